@@ -1,0 +1,51 @@
+// Amounts, currencies and exchange rates: their ranges, and how they're read, shown and converted.
+
+pub type Money = Decimal(2)
+type Factor = Decimal(10)
+
+// The upper ends are far beyond any receipt. They keep the arithmetic from overflowing.
+pub const max_amount: Money = 9_999_999_999.99
+pub type Amount = Money where 0 <= it <= max_amount
+
+// What one unit of a receipt's currency costs in the home currency.
+pub type Rate = Factor where 0 < it <= 100_000_000
+
+pub type Currency = Text where is_currency_code(it), "must be three capital letters"
+
+fn is_currency_code(text: Str) -> Bool {
+  text.size == 3 and text.bytes.all(letter => letter is 'A'..='Z')
+}
+
+// A comma is refused, since "1,250" means different amounts in different countries.
+pub fn read_amount(text: Str) -> Amount? { Amount.of(try Money.read(text)) }
+
+pub fn read_rate(text: Str) -> Rate? { Rate.of(try Factor.read(text)) }
+
+pub fn read_currency(text: Str) -> Currency? { Currency.of(text.upper_ascii()) }
+
+// Reads an amount, or a percentage of the bill such as "12.5%".
+pub fn read_tip(text: Str, bill: Amount) -> Amount? {
+  digits = text.strip_suffix("%") else return read_amount(text)
+  percent = try read_amount(digits.trim())
+  Amount.of(try bill.mul_div(percent.units, 100 * 100, :half_up))
+}
+
+pub fn show_cents(cents: Int) -> Text { Money.units(cents).text().with_commas() }
+
+pub fn show_rate(rate: Rate) -> Text { rate.text().without_trailing_zeros() }
+
+const rate_scale = 10_000_000_000
+
+// Whether `home` is `cents` times the rate, to the nearest cent, with half a cent going up.
+pub spec fn is_converted(cents: Int, rate: Rate, home: Int) -> Bool {
+  (2 * home - 1) * rate_scale <= 2 * cents * rate.units < (2 * home + 1) * rate_scale
+}
+
+// Returns none if the result would be more than `max_amount`.
+pub fn convert(cents: Size, rate: Rate) -> Size? {
+  claim if result is some(home) { is_converted(cents, rate, home) }
+  claim (result is none) == (2 * cents * rate.units >= (2 * max_amount.units + 1) * rate_scale)
+
+  home = (i128(cents) * rate.units + rate_scale / 2) / rate_scale
+  if home <= max_amount.units { Size(home) } else { none }
+}

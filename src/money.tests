@@ -1,0 +1,38 @@
+test "an amount has at most two places" {
+  expect read_amount("12") == 12.00
+  expect read_amount("12.5") == 12.50
+  expect read_amount(".5") == 0.50
+  expect read_amount("9999999999.99") == max_amount
+  expect read_amount(each("", "-1", "1.005", "1,250", "ten", "10000000000")) is none
+}
+
+test "a rate is above zero" {
+  expect read_rate("0.0000391") == 0.0000391
+  expect read_rate(each("", "0", "-1", "0.00000000001", "100000001")) is none
+}
+
+test "a currency is three letters, in either case" {
+  expect read_currency("eur") == "EUR"
+  expect read_currency(each("", "EU", "EURO", "E1R", "€")) is none
+}
+
+test "a tip is an amount or a percentage" {
+  expect read_tip("4", 80.00) == 4.00
+  expect read_tip("12.5%", 80.00) == 10.00
+  expect read_tip("10 %", 0.05) == 0.01
+  expect read_tip(each("%", "-5%", "101%"), max_amount) is none
+}
+
+test "amounts and rates are shown as people write them" {
+  expect show_cents(-123456) == "-1,234.56" and show_cents(5) == "0.05"
+  expect show_rate(1.085) == "1.085" and show_rate(100) == "100"
+}
+
+test "a rate that's shown reads back" (rate: Rate) { expect read_rate(show_rate(rate)) == rate }
+
+test "a conversion rounds to the nearest cent, and half a cent goes up" {
+  expect convert(10000, 1.085) == 10850
+  expect convert(1, 0.5) == 1 and convert(1, 0.4999999999) == 0
+  expect convert(max_amount.units, 1) == max_amount.units
+  expect convert(max_amount.units, 100_000_000) is none
+}
