@@ -1,7 +1,7 @@
 // Amounts, currencies and exchange rates: their ranges, and how they're read, shown and converted.
 
 pub type Money = Decimal(2)
-type Factor = Decimal(10)
+pub type Factor = Decimal(10)
 
 // The upper ends are far beyond any receipt. They keep the arithmetic from overflowing.
 pub const max_amount: Money = 9_999_999_999.99
@@ -41,10 +41,14 @@ pub spec fn is_converted(cents: Int, rate: Rate, home: Int) -> Bool {
   (2 * home - 1) * rate_scale <= 2 * cents * rate.units < (2 * home + 1) * rate_scale
 }
 
+pub spec fn can_convert(cents: Int, rate: Rate) -> Bool {
+  2 * cents * rate.units < (2 * max_amount.units + 1) * rate_scale
+}
+
 // Returns none if the result would be more than `max_amount`.
 pub fn convert(cents: Size, rate: Rate) -> Size? {
   claim if result is some(home) { is_converted(cents, rate, home) }
-  claim (result is none) == (2 * cents * rate.units >= (2 * max_amount.units + 1) * rate_scale)
+  claim (result is not none) == can_convert(cents, rate)
 
   home = (i128(cents) * rate.units + rate_scale / 2) / rate_scale
   if home <= max_amount.units { Size(home) } else { none }
