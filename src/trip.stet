@@ -1,0 +1,145 @@
+// Everything that's been entered: the friends, their receipts and the currency that they settle in.
+import unicode
+import ./money { Currency, Rate }
+import ./receipt { Cell, Receipt }
+
+// Receipts are frozen so that the versions kept for undo share those that haven't changed.
+pub type Trip {
+  pub readonly home: Currency,
+  pub readonly friends: List<Text>,
+  pub readonly receipts: List<Frozen<Receipt>>,
+}
+  claim every receipt in @receipts {
+    receipt.cells.size == @friends.size and receipt.payer < @friends.size
+  }
+  claim every receipt in @receipts { receipt.currency != @home or receipt.rate == 1 }
+
+// A change that wasn't made, and what to tell the user.
+pub data Refusal { message: Text }
+
+pub fn Trip.new(home: Currency) -> Trip { Trip { home, friends: [], receipts: [] } }
+
+pub fn Trip.find_friend(self, name: Str) -> Size? {
+  key = unicode.name_key(name)
+  @friends.find_where(friend => unicode.name_key(friend) == key)
+}
+
+// `owner` is the friend who may already have this name.
+fn Trip.free_name(self, typed: Str, owner: Size?) -> Text {
+  name = unicode.trim(typed)
+  if name.is_empty() { fail Refusal { message: "A friend needs a name." } }
+  if @find_friend(name) is some(holder) and some(holder) != owner {
+    fail Refusal { message: "{@friends[holder]} is already on the trip." }
+  }
+
+  name
+}
+
+// The new friend's cells are blank in the receipts so far.
+pub fn Trip.add_friend(edit self, name: Str) {
+  @friends.push(@free_name(name, none))
+  @receipts = @receipts.map(receipt => Frozen.of(Receipt {
+    ..receipt.value,
+    cells: receipt.cells + [Cell.blank],
+  }))
+}
+
+pub fn Trip.rename_friend(edit self, person: Size, name: Str) {
+  require person < @friends.size
+
+  @friends[person] = @free_name(name, person)
+}
+
+// This refuses anyone who has a part in a receipt, since that would change what the others owe.
+pub fn Trip.remove_friend(edit self, person: Size) {
+  require person < @friends.size
+
+  name = @friends[person]
+  for row, receipt in @receipts {
+    if receipt.payer == person {
+      fail Refusal { message: "{name} paid for row {row + 1}. Change its payer first." }
+    }
+
+    if receipt.cells[person] is not :blank {
+      fail Refusal { message: "{name} joined row {row + 1}. Blank their cells first." }
+    }
+  }
+
+  @friends.remove(person)
+  @receipts = @receipts.map(receipt => Frozen.of(without_person(receipt.value, person)))
+}
+
+fn without_person(take receipt: Receipt, person: Size) -> Receipt {
+  receipt.cells.remove(person)
+  if receipt.payer > person { receipt.payer -= 1 }
+  receipt
+}
+
+// Adds a row that everyone shares equally, with the payer, currency and rate of the one above.
+pub fn Trip.add_receipt(edit self, title: Str) {
+  require not @friends.is_empty()
+
+  cells = List.filled(@friends.size, Cell.shares(1))
+  receipt = if @receipts.last() is some(above) {
+    Receipt { ..above.value, title, amount: 0, tip: 0, cells }
+  } else {
+    Receipt { title, payer: 0, amount: 0, currency: @home, rate: 1, cells }
+  }
+
+  @receipts.push(Frozen.of(receipt))
+}
+
+pub fn Trip.replace_receipt(edit self, row: Size, take receipt: Receipt) {
+  require row < @receipts.size
+  require receipt.cells.size == @friends.size and receipt.payer < @friends.size
+  require receipt.currency != @home or receipt.rate == 1
+
+  @receipts[row] = Frozen.of(receipt)
+}
+
+pub fn Trip.remove_receipt(edit self, row: Size) {
+  require row < @receipts.size
+
+  @receipts.remove(row)
+}
+
+// The old rate is dropped. The new one is that of the last receipt in this currency, if any.
+pub fn Trip.set_currency(edit self, row: Size, currency: Currency) {
+  require row < @receipts.size
+
+  if @receipts[row].currency == currency { return }
+  rate = @latest_rate(currency)
+  @replace_receipt(row, Receipt { ..@receipts[row].value, currency, rate })
+}
+
+fn Trip.latest_rate(self, currency: Currency) -> Rate? {
+  if currency == @home { return 1 }
+  (try @receipts.last_where(receipt => receipt.currency == currency)).rate
+}
+
+// Other receipts in the same currency get this rate too, if they have none yet.
+pub fn Trip.set_rate(edit self, row: Size, rate: Rate) {
+  require row < @receipts.size
+
+  currency = @receipts[row].currency
+  if currency == @home and rate != 1 {
+    fail Refusal { message: "{@home} is the home currency. Change the row's currency first." }
+  }
+
+  for other in 0..@receipts.size {
+    receipt = @receipts[other].value
+    if other == row or (receipt.currency == currency and receipt.rate is none) {
+      @replace_receipt(other, Receipt { ..receipt, rate })
+    }
+  }
+}
+
+// The rates were prices in the old home currency, so they have to be entered again.
+pub fn Trip.set_home(edit self, home: Currency) {
+  if home == @home { return }
+  @home = home
+  @receipts = @receipts.map(receipt => {
+    rate: Rate? = if receipt.currency == home { 1 } else { none }
+    Frozen.of(Receipt { ..receipt.value, rate })
+  })
+}

@@ -1,0 +1,70 @@
+fn trip_of(names: [Str], receipts: Int) -> Trip {
+  var trip = Trip.new("USD")
+  for name in names { trip.add_friend(name) }
+  for _ in 0..receipts { trip.add_receipt("Taxi") }
+  trip
+}
+
+fn Trip.rates(self) -> List<Rate?> { @receipts.map(receipt => receipt.rate) }
+
+test "a name can't be blank or taken, but its owner can respell it" {
+  var trip = trip_of(["ann", " Zoë "], 0)
+  expect trip.add_friend(each(" ", "ANN", "zoË")) fails Refusal { .. }
+  expect trip.rename_friend(1, "Ann") fails Refusal { message: "ann is already on the trip." }
+  trip.rename_friend(0, "Ann")
+  expect trip.friends == ["Ann", "Zoë"]
+}
+
+test "a friend who's added later has no part in earlier receipts" {
+  var trip = trip_of(["Ann"], 1)
+  trip.add_friend("Ben")
+  trip.add_receipt("Lunch")
+  expect trip.receipts[0].cells == [:shares(1), :blank]
+  expect trip.receipts[1].cells == [:shares(1), :shares(1)]
+}
+
+test "only a friend with no part in any receipt can go, and the others keep theirs" {
+  var trip = trip_of(["Ann", "Ben", "Cat"], 1)
+  trip.replace_receipt(0, Receipt {
+    ..trip.receipts[0].value,
+    payer: 2,
+    cells: [:blank, :fixed(5), :blank],
+  })
+
+  expect trip.remove_friend(each(1, 2)) fails Refusal { .. }
+  trip.remove_friend(0)
+  expect trip.friends == ["Ben", "Cat"]
+  expect trip.receipts[0].payer == 1 and trip.receipts[0].cells == [:fixed(5), :blank]
+}
+
+test "a rate fills the gaps in its currency, and leaves other rates alone" {
+  var trip = trip_of(["Ann"], 4)
+  trip.set_currency(0, "EUR")
+  trip.set_currency(1, "EUR")
+  trip.set_currency(2, "JPY")
+  expect trip.rates() == [none, none, none, 1]
+  trip.set_rate(0, 1.1)
+  trip.set_rate(0, 1.2)
+  expect trip.rates() == [1.2, 1.1, none, 1]
+  expect trip.set_rate(3, 2) fails Refusal { .. }
+}
+
+test "a row that changes its currency takes that currency's latest rate" {
+  var trip = trip_of(["Ann"], 2)
+  trip.set_currency(0, "EUR")
+  trip.set_rate(0, 1.1)
+  trip.set_currency(1, "EUR")
+  trip.set_currency(0, "USD")
+  trip.add_receipt("Lunch")
+  expect trip.rates() == [1, 1.1, 1.1]
+}
+
+test "a new home currency needs new rates" {
+  var trip = trip_of(["Ann"], 2)
+  trip.set_currency(0, "EUR")
+  trip.set_rate(0, 1.1)
+  trip.set_home("USD")
+  expect trip.rates() == [1.1, 1]
+  trip.set_home("EUR")
+  expect trip.rates() == [1, none]
+}
