@@ -1,0 +1,79 @@
+// Everything that's worked out from a trip: each receipt's portions, and each friend's balance.
+import ./receipt { Problem, Receipt, Split, adds_up, is_complete, is_proportional, spares_blanks }
+import ./rota { Rota }
+import ./trip { Trip }
+
+pub type Outcome = counted(payer: Size, split: Split) | left_out(Problem)
+
+// In cents of the home currency. `used` is the sum of a friend's portions.
+pub data Account { paid: Int = 0, used: Int = 0 }
+
+// There's an outcome for each receipt, and an account for each friend.
+pub type Ledger { pub readonly outcomes: List<Outcome>, pub readonly accounts: List<Account> }
+  claim @accounts.sum(account => account.paid - account.used) == 0
+
+spec fn is_outcome_of(receipt: Receipt, outcome: Outcome) -> Bool {
+  match outcome {
+    :counted(payer, split) => payer == receipt.payer
+      and is_complete(receipt)
+      and adds_up(receipt, split)
+      and spares_blanks(receipt, split)
+      and is_proportional(receipt, split)
+    :left_out(_) => not is_complete(receipt)
+  }
+}
+
+spec fn paid_by(person: Int, outcome: Outcome) -> Int {
+  if outcome is :counted(payer, split) and payer == person { split.total } else { 0 }
+}
+
+spec fn used_by(person: Int, outcome: Outcome) -> Int {
+  if outcome is :counted(_, split) and split.portions.get(person) is some(portion) {
+    portion.cents
+  } else {
+    0
+  }
+}
+
+// One rota runs down the rows, so a leftover cent in one decides who takes the next.
+pub fn Ledger.new(trip: Trip) -> Ledger {
+  claim result.outcomes.size == trip.receipts.size and result.accounts.size == trip.friends.size
+  claim every row, outcome in result.outcomes { is_outcome_of(trip.receipts[row].value, outcome) }
+  claim every person, account in result.accounts {
+    account.paid == result.outcomes.sum(outcome => paid_by(person, outcome))
+      and account.used == result.outcomes.sum(outcome => used_by(person, outcome))
+  }
+
+  var turns = Rota.new(trip.friends.size)
+  var outcomes = List<Outcome>(), accounts = List.filled(trip.friends.size, Account {})
+  for receipt in trip.receipts {
+    split = receipt.value.split(edit turns) catch problem {
+      outcomes.push(:left_out(problem))
+      continue
+    }
+
+    post(edit accounts, receipt.payer, split)
+    outcomes.push(:counted(receipt.payer, split))
+  }
+
+  Ledger { outcomes, accounts }
+}
+
+fn post(edit accounts: List<Account>, payer: Size, split: Split) {
+  require payer < accounts.size and split.portions.size == accounts.size
+
+  accounts[payer].paid += split.total
+  for person, portion in split.portions { accounts[person].used += portion.cents }
+}
+
+// A friend is ahead if their balance is above zero, and behind if it's below.
+pub fn Ledger.balances(self) -> List<Int> {
+  claim result.size == @accounts.size and result.sum() == 0
+  claim every person, account in @accounts { result[person] == account.paid - account.used }
+
+  @accounts.map(account => account.paid - account.used)
+}
+
+pub fn Ledger.total(self) -> Int { @accounts.sum(account => account.paid) }
+
+pub fn Ledger.left_out_count(self) -> Size { @outcomes.count(outcome => outcome is :left_out(_)) }

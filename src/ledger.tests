@@ -1,0 +1,41 @@
+import ./money { Amount }
+import ./receipt { Cell }
+
+fn trip_of(rows: [(Size, Amount, [Cell; 3])]) -> Trip {
+  var trip = Trip.new("USD")
+  for name in ["Ann", "Ben", "Cat"] { trip.add_friend(name) }
+  for row, (payer, amount, cells) in rows {
+    trip.add_receipt("Taxi")
+    trip.replace_receipt(row, Receipt {
+      ..trip.receipts[row].value,
+      payer,
+      amount,
+      cells: copy cells[..],
+    })
+  }
+
+  trip
+}
+
+const everyone: [Cell; 3] = [:shares(1), :shares(1), :shares(1)]
+
+test "a balance is what someone paid, less their portions" {
+  ledger = Ledger.new(trip_of([(0, 30, everyone), (1, 8, [:fixed(3), :blank, :shares(1)])]))
+  expect ledger.accounts[0] == Account { paid: 3000, used: 1300 }
+  expect ledger.balances() == [1700, -200, -1500] and ledger.total() == 3800
+}
+
+test "three friends who each buy a round of 10.00 end up square" {
+  ledger = Ledger.new(trip_of([(0, 10, everyone), (1, 10, everyone), (2, 10, everyone)]))
+  expect ledger.balances() == [0, 0, 0]
+}
+
+test "a receipt that can't be split credits nobody, and charges nobody" {
+  ledger = Ledger.new(trip_of([(0, 30, [:blank, :fixed(10), :blank])]))
+  expect ledger.outcomes == [:left_out(:fixed_too_low(2000))] and ledger.left_out_count() == 1
+  expect ledger.balances() == [0, 0, 0]
+}
+
+test "a trip with nobody on it has no balances" {
+  expect Ledger.new(Trip.new("USD")).balances() == []
+}
