@@ -1,0 +1,58 @@
+// The payments that square everyone.
+
+// `from` and `to` are positions among the friends.
+pub data Repayment { from: Size, to: Size, cents: Int }
+
+spec fn effect_on(person: Int, payment: Repayment) -> Int {
+  (if payment.from == person { payment.cents } else { 0 })
+    - (if payment.to == person { payment.cents } else { 0 })
+}
+
+pub fn plan(balances: [Int]) -> List<Repayment> {
+  proved require balances.sum() == 0
+
+  claim terminates
+  claim every person, balance in balances {
+    balance + result.sum(payment => effect_on(person, payment)) == 0
+  }
+
+  claim result.is_empty() or result.size < balances.count(balance => balance != 0)
+
+  // Nobody has to pass money along for someone else.
+  claim every payment in result {
+    payment.from < balances.size
+      and payment.to < balances.size
+      and payment.cents > 0
+      and balances[payment.from] < 0
+      and balances[payment.to] > 0
+  }
+
+  people = List.filled_by(balances.size, person => person)
+  var left = copy balances, payments = List<Repayment>()
+
+  // Each payment squares at least one person, and the last squares two.
+  while left.any(balance => balance != 0) {
+    decreases left.count(balance => balance != 0)
+    invariant left.size == balances.size and left.sum() == 0
+    invariant every person, balance in balances {
+      left[person] == balance + payments.sum(payment => effect_on(person, payment))
+        and min(balance, 0) <= left[person] <= max(balance, 0)
+    }
+
+    invariant payments.is_empty()
+      or payments.size + max(left.count(balance => balance != 0), 1)
+        <= balances.count(balance => balance != 0)
+    invariant left.count(balance => balance != 0) <= balances.count(balance => balance != 0)
+
+    from = people.filter(person => left[person] < 0).min_by(person => left[person])
+      else panic("the balances add up to zero")
+    to = people.filter(person => left[person] > 0).min_by(person => -left[person])
+      else panic("the balances add up to zero")
+    cents = min(-left[from], left[to])
+    left[from] += cents
+    left[to] -= cents
+    payments.push(Repayment { from, to, cents })
+  }
+
+  payments.sorted_by(payment => (payment.from, payment.to))
+}
