@@ -1,4 +1,5 @@
 // The payments that square everyone.
+import ./circles
 
 // `from` and `to` are positions among the friends.
 pub data Repayment { from: Size, to: Size, cents: Int }
@@ -8,6 +9,8 @@ spec fn effect_on(person: Int, payment: Repayment) -> Int {
     - (if payment.to == person { payment.cents } else { 0 })
 }
 
+// In one circle after another, whoever owes most pays whoever is owed most. The circles only choose
+// the order, so a mistake in them could lengthen the list but couldn't break these claims.
 pub fn plan(balances: [Int]) -> List<Repayment> {
   proved require balances.sum() == 0
 
@@ -27,6 +30,7 @@ pub fn plan(balances: [Int]) -> List<Repayment> {
       and balances[payment.to] > 0
   }
 
+  circle_of = circles.find(balances)
   people = List.filled_by(balances.size, person => person)
   var left = copy balances, payments = List<Repayment>()
 
@@ -44,9 +48,13 @@ pub fn plan(balances: [Int]) -> List<Repayment> {
         <= balances.count(balance => balance != 0)
     invariant left.count(balance => balance != 0) <= balances.count(balance => balance != 0)
 
-    from = people.filter(person => left[person] < 0).min_by(person => left[person])
+    from = people
+        .filter(person => left[person] < 0)
+        .min_by(person => (circle_of[person], left[person]))
       else panic("the balances add up to zero")
-    to = people.filter(person => left[person] > 0).min_by(person => -left[person])
+    to = people
+        .filter(person => left[person] > 0)
+        .min_by(person => (circle_of[person], -left[person]))
       else panic("the balances add up to zero")
     cents = min(-left[from], left[to])
     left[from] += cents
