@@ -1,0 +1,97 @@
+// The grid's columns, and what it means to type something into each.
+import unicode
+import ./money { Amount, Currency }
+import ./receipt { Cell, Shares, max_shares }
+import ./trip { Refusal, Trip }
+
+pub type Field = title | payer | amount | tip | currency | rate | friend(Size)
+
+const receipt_fields: List<Field> = [:title, :payer, :amount, :tip, :currency, :rate]
+
+// From left to right.
+pub fn all_fields(trip: Trip) -> List<Field> {
+  receipt_fields + List.filled_by(trip.friends.size, person => Field.friend(person))
+}
+
+// Returns what you'd type to enter this cell as it is.
+pub fn Field.text_in(self, trip: Trip, row: Size) -> Text {
+  receipt = trip.receipts[row]
+  match self {
+    :title => receipt.title
+    :payer => trip.friends[receipt.payer]
+    :amount => if receipt.amount == 0 { "" } else { receipt.amount.text() }
+    :tip => if receipt.tip == 0 { "" } else { receipt.tip.text() }
+    :currency => receipt.currency
+    :rate => if receipt.rate is some(rate) { money.show_rate(rate) } else { "" }
+    :friend(person) => match receipt.cells[person] {
+      :blank => ""
+      :shares(count) => "{count}"
+      :fixed(amount) => "={amount.text()}"
+    }
+  }
+}
+
+// Puts what was typed into this cell, or fails with a Refusal and changes nothing.
+pub fn Field.enter(self, edit trip: Trip, row: Size, typed: Str) {
+  text = unicode.trim(typed)
+  var receipt = trip.receipts[row].value
+  match self {
+    :title => receipt.title = text
+    :payer => receipt.payer = read_payer(trip, text)
+    :amount => receipt.amount = if text.is_empty() { 0 } else { read_amount(text) }
+    :tip => receipt.tip = if text.is_empty() { 0 } else { read_tip(text, receipt.amount) }
+    :currency => return trip.set_currency(row, read_currency(text))
+    :rate => return trip.set_rate(row, read_rate(text))
+    :friend(person) => receipt.cells[person] = read_cell(text)
+  }
+
+  trip.replace_receipt(row, receipt)
+}
+
+// Takes a whole name, or the start of just one.
+fn read_payer(trip: Trip, text: Str) -> Size {
+  if trip.find_friend(text) is some(person) { return person }
+  start = unicode.name_key(text)
+  is_match = trip.friends.map(name => unicode.name_key(name).starts_with(start))
+  if is_match.count(it => it) > 1 {
+    fail Refusal { message: "Several names start that way. Type more of the name." }
+  }
+
+  is_match.find(true) else fail Refusal { message: "Nobody on the trip has that name." }
+}
+
+fn read_amount(text: Str) -> Amount {
+  money.read_amount(text) else fail Refusal {
+    message: "Type an amount like 1250.50, without commas, from 0 to {money.max_amount}.",
+  }
+}
+
+fn read_tip(text: Str, bill: Amount) -> Amount {
+  if bill == 0 and text.ends_with("%") {
+    fail Refusal { message: "Enter the receipt's amount before a percentage of it." }
+  }
+
+  money.read_tip(text, bill) else fail Refusal {
+    message: "Type a tip like 4.50 or 10%, that comes to at most {money.max_amount}.",
+  }
+}
+
+pub fn read_currency(text: Str) -> Currency {
+  money.read_currency(text) else fail Refusal { message: "Type three letters, like EUR." }
+}
+
+fn read_rate(text: Str) -> money.Rate {
+  money.read_rate(text) else fail Refusal {
+    message: "Type a rate like 1.085: above 0, up to 100 million, with up to 10 places.",
+  }
+}
+
+// "1.5" is refused and not guessed at, since it could mean shares or money.
+fn read_cell(text: Str) -> Cell {
+  if text.is_empty() or text == "0" { return :blank }
+  if text.strip_prefix("=") is some(amount) { return :fixed(read_amount(amount.trim())) }
+  if text.to_int() is some(number) and Shares.of(number) is some(count) { return :shares(count) }
+  fail Refusal {
+    message: "Shares are whole numbers up to {max_shares}. Start a fixed amount with =, as in =12.50.",
+  }
+}
