@@ -1,0 +1,71 @@
+// Draws the grid of receipts against friends.
+import extra/term_ui as ui
+import extra/tui { Run, Style }
+import ./app { App }
+import ./field { Field, all_fields }
+import ./sheet { Column }
+
+const max_name_width = 12
+
+pub fn short_name(name: Str) -> Text { tui.truncate(name, max_name_width) }
+
+pub fn heading_style(is_current: Bool) -> Style {
+  Style { bold: true, color: if is_current { :cyan } else { :usual }, underline: is_current }
+}
+
+pub fn show(edit app: App) {
+  ui.canvas((edit frame) => {
+    room = max(frame.rows - 1, 0)
+    rows = app.grid_scroll.follow_row(app.cursor.row, app.trip.receipts.size, room)
+    columns = all_fields(app.trip.value).map(field => Column {
+      cells: [Run { text: heading(app, field), style: heading_style(field == app.field()) }]
+        + rows.map(row => cell(app, row, field)),
+      align: if field is :title | :payer { :left } else { :right },
+    })
+
+    sheet.draw(
+      edit frame,
+      columns[0],
+      columns[1..],
+      max(app.cursor.column - 1, 0),
+      edit app.grid_scroll,
+    )
+  })
+}
+
+fn heading(app: App, field: Field) -> Text {
+  match field {
+    :title => "Receipt"
+    :payer => "Payer"
+    :amount => "Amount"
+    :tip => "Tip"
+    :currency => "Cur"
+    :rate => "Rate"
+    :friend(person) => short_name(app.trip.friends[person])
+  }
+}
+
+fn cell(app: App, row: Size, field: Field) -> Run {
+  entered = field.text_in(app.trip.value, row)
+  is_left_out = app.ledger.outcomes[row] is :left_out(_)
+  text = match field {
+    :title => {
+      number = "{row + 1}".pad_start("{app.trip.receipts.size}".size)
+      if is_left_out { "{number}!{entered}" } else { "{number} {entered}" }
+    }
+    :payer => short_name(entered)
+    _ if entered.is_empty() => "·"
+    else => entered
+  }
+
+  is_selected = row == app.cursor.row and field == app.field()
+  is_home = field is :currency | :rate and app.trip.receipts[row].currency == app.trip.home
+  Run {
+    text,
+    style: Style {
+      color: if is_left_out { :yellow } else { :usual },
+      dim: (entered.is_empty() or is_home) and not is_selected,
+      reverse: is_selected,
+    },
+  }
+}
