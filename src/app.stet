@@ -13,6 +13,7 @@ pub type App {
   pub readonly ledger: Frozen<Ledger>,
   pub readonly cursor: Cursor = Cursor {},
   pub grid_scroll: Scroll = Scroll {},
+  pub footer_scroll: Scroll = Scroll {},
 }
   // The figures are never out of date.
   claim @ledger.value == Ledger.new(@trip.value)

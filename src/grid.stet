@@ -10,7 +10,7 @@ const max_name_width = 12
 pub fn short_name(name: Str) -> Text { tui.truncate(name, max_name_width) }
 
 pub fn heading_style(is_current: Bool) -> Style {
-  Style { bold: true, color: if is_current { :cyan } else { :usual }, underline: is_current }
+  Style { bold: true, color: if is_current { :cyan } else { :usual } }
 }
 
 pub fn show(edit app: App) {

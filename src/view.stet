@@ -2,6 +2,7 @@
 import extra/term_ui as ui
 import extra/tui { Key }
 import ./app { App }
+import ./footer
 import ./grid
 
 const rows_per_page = 10
@@ -9,6 +10,9 @@ const rows_per_page = 10
 // This runs several times for each key, so it changes the trip only inside a handler.
 pub fn show(edit app: App) {
   grid.show(edit app)
+  ui.separator()
+  footer.show(edit app)
+  ui.separator()
   movement_keys(edit app)
   if ui.is_pressed(:char('q'), help: "quit") { ui.quit() }
   ui.key_help()

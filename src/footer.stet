@@ -1,0 +1,105 @@
+// Draws the footer: how the cursor's receipt is split, and who is ahead or behind.
+import extra/term_ui as ui
+import extra/tui { Run, Style }
+import ./app { App }
+import ./grid
+import ./money { show_cents }
+import ./receipt { Problem, Receipt, Split }
+import ./sheet { Column }
+
+const labels = ["This row", "Paid", "Used", "Balance", ""]
+
+pub fn show(edit app: App) {
+  summary(app)
+  ui.canvas(height: :fixed(labels.size + 1), (edit frame) => {
+    if app.trip.friends.is_empty() { return }
+    heading = Run { text: "In {app.trip.home}", style: Style { dim: true } }
+    left = Column { cells: [heading] + labels.map(text => Run { text }), align: :left }
+    balances = app.ledger.value.balances()
+    columns = List.filled_by(balances.size, person => friend_column(app, person, balances[person]))
+    sheet.draw(edit frame, left, columns, app.friend() else 0, edit app.footer_scroll)
+  })
+}
+
+// Each cell ends in a space or a star, so that the digits line up.
+fn friend_column(app: App, person: Size, balance: Int) -> Column {
+  account = app.ledger.accounts[person]
+  (sign, word, color) = standing(balance)
+  Column {
+    cells: [
+      Run {
+        text: "{grid.short_name(app.trip.friends[person])} ",
+        style: grid.heading_style(app.friend() == person),
+      },
+      Run { text: portion_text(app, person) },
+      Run { text: "{show_cents(account.paid)} " },
+      Run { text: "{show_cents(account.used)} " },
+      Run { text: "{sign}{show_cents(balance.abs())} ", style: Style { color, bold: true } },
+      Run { text: "{word} ", style: Style { color } },
+    ],
+  }
+}
+
+fn standing(balance: Int) -> (Str, Str, tui.Color) {
+  if balance > 0 { return ("+", "ahead", :green) }
+  if balance < 0 { return ("-", "behind", :red) }
+  ("", "square", :usual)
+}
+
+fn portion_text(app: App, person: Size) -> Text {
+  some(:counted(_, split)) = app.ledger.outcomes.get(app.cursor.row) else return ""
+  if app.trip.receipts[app.cursor.row].cells[person] is :blank { return "· " }
+  portion = split.portions[person]
+  show_cents(portion.cents) + if portion.has_leftover { "*" } else { " " }
+}
+
+fn summary(app: App) {
+  if app.trip.friends.is_empty() { return ui.label("Press f to add the friends who went.") }
+  if app.trip.receipts.is_empty() { return ui.label("Press a to add the first receipt.") }
+
+  row = app.cursor.row
+  receipt = app.trip.receipts[row].value
+  match app.ledger.outcomes[row] {
+    :left_out(problem) => ui.text(
+      "Row {row + 1} isn't counted: {explain(problem, receipt)}.",
+      style: Style { color: :yellow },
+    )
+    :counted(_, split) => {
+      var runs: List<Run> = [
+        Run { text: "Row {row + 1}: {working(receipt, split, app.trip.home)}" },
+      ]
+      if split.portions.any(portion => portion.has_leftover) {
+        runs.push(Run { text: "  * has a leftover cent", style: Style { dim: true } })
+      }
+
+      ui.styled_text(runs)
+    }
+  }
+}
+
+// Shows how the total comes about.
+fn working(receipt: Receipt, split: Split, home: Str) -> Text {
+  total = "{show_cents(split.total)} {home}"
+  amount = show_cents(receipt.amount.units)
+  with_tip = "{amount} + {show_cents(receipt.tip.units)} tip"
+  if receipt.currency == home {
+    return if receipt.tip == 0 { total } else { "{with_tip} = {total}" }
+  }
+
+  rate = receipt.rate else panic("a receipt that was split has a rate")
+  paid = if receipt.tip == 0 { amount } else { "({with_tip})" }
+  "{paid} {receipt.currency} × {money.show_rate(rate)} = {total}"
+}
+
+fn explain(problem: Problem, receipt: Receipt) -> Text {
+  match problem {
+    :no_amount => "it needs an amount"
+    :no_rate => "it needs a rate for {receipt.currency}"
+    :nobody_joined => "nobody has a part in it"
+    :fixed_too_high(cents) =>
+      "the fixed amounts are {show_cents(cents)} {receipt.currency} too much"
+    :fixed_too_low(cents) =>
+      "{show_cents(cents)} {receipt.currency} is left, and nobody has a share"
+    :too_large => "its total is over {show_cents(money.max_amount.units)}"
+  }
+}
