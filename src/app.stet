@@ -1,17 +1,24 @@
 // The state of the interface, and what the user can do to it. It knows nothing about keys.
 import ./field { Field, all_fields }
 import ./ledger { Ledger }
+import ./prompt { Prompt }
+import ./receipt { Cell, Receipt }
 import ./sheet { Scroll }
 import ./trip { Trip }
 
 // `column` is a position in `all_fields`. While there are no receipts, `row` is 0.
 pub data Cursor { row: Size = 0, column: Size = 0 }
 
+// A message about the last key.
+pub type Notice = done(Text) | refused(Text)
+
 // The whole App is copied for each key, so its large parts are frozen.
 pub type App {
   pub readonly trip: Frozen<Trip>,
   pub readonly ledger: Frozen<Ledger>,
   pub readonly cursor: Cursor = Cursor {},
+  pub prompt: Prompt? = none,
+  pub notice: Notice? = none,
   pub grid_scroll: Scroll = Scroll {},
   pub footer_scroll: Scroll = Scroll {},
 }
@@ -39,4 +46,48 @@ pub fn App.move_to(edit self, row: Int, column: Int) {
 
 pub fn App.move_by(edit self, rows: Int, columns: Int) {
   @move_to(@cursor.row + rows, @cursor.column + columns)
+}
+
+pub fn App.has_receipts(self) -> Bool { not @trip.receipts.is_empty() }
+
+// Every change to the trip goes through here. If `apply` fails, the trip stays as it was.
+pub fn App.change<E>(edit self, apply: fn(edit Trip) fails E) {
+  var trip = @trip.value
+  apply(edit trip)
+  @ledger = Frozen.of(Ledger.new(trip))
+  @trip = Frozen.of(trip)
+}
+
+// Puts what was typed into the cursor's cell.
+pub fn App.enter(edit self, typed: Str) {
+  (field, row) = (@field(), @cursor.row)
+  @change(trip => field.enter(edit trip, row, typed))
+}
+
+fn App.change_receipt(edit self, apply: fn(edit Receipt)) {
+  row = @cursor.row
+  var changed = @trip.receipts[row].value
+  apply(edit changed)
+  @change(trip => trip.replace_receipt(row, changed))
+}
+
+pub fn App.next_payer(edit self) {
+  @change_receipt(receipt => receipt.payer = (receipt.payer + 1) % receipt.cells.size)
+}
+
+// Gives a blank cell one share, and blanks any other.
+pub fn App.toggle_friend(edit self, person: Size) {
+  @change_receipt(receipt => {
+    receipt.cells[person] = if receipt.cells[person] is :blank { :shares(1) } else { :blank }
+  })
+}
+
+// Gives each blank cell in the row one share, or blanks the row if everyone has already joined.
+pub fn App.toggle_everyone(edit self) {
+  @change_receipt(receipt => {
+    has_everyone = not receipt.cells.has(Cell.blank)
+    for edit cell in receipt.cells {
+      if has_everyone { cell = :blank } else if cell is :blank { cell = :shares(1) }
+    }
+  })
 }

@@ -1,21 +1,99 @@
 // How the screen is laid out, and what each key does.
 import extra/term_ui as ui
-import extra/tui { Key }
+import extra/tui { Key, Style }
 import ./app { App }
 import ./footer
 import ./grid
+import ./prompt
+import ./trip { Refusal }
 
 const rows_per_page = 10
 
 // This runs several times for each key, so it changes the trip only inside a handler.
 pub fn show(edit app: App) {
+  ui.intercept_keys(_ => {
+    app.notice = none
+    false
+  })
+
   grid.show(edit app)
   ui.separator()
   footer.show(edit app)
   ui.separator()
+  if app.prompt is none { command_lines(edit app) } else { prompt_lines(edit app) }
+}
+
+// Makes a change, or shows why it was refused.
+fn attempt(edit app: App, change: fn(edit App) fails Refusal) {
+  change(edit app) catch refusal { app.notice = :refused(refusal.message) }
+}
+
+// Shows the notice, or else the hint.
+fn message_line(app: App, hint: Str) {
+  match app.notice {
+    some(:done(message)) => ui.text(message, style: Style { color: :cyan })
+    some(:refused(message)) => ui.text(message, style: Style { color: :red, bold: true })
+    none => ui.label(hint)
+  }
+}
+
+fn prompt_lines(edit app: App) {
+  question = app.prompt?.question else panic("a prompt is open")
+  wording = prompt.wording(app, question)
+  var is_submitted = false
+  ui.row(gap: 1, () => {
+    ui.label("{wording.label}:", style: Style { color: :cyan, bold: true }, width: :at_most(24))
+    if edit app.prompt is some(open) {
+      is_submitted = ui.text_input("answer", edit open.draft, placeholder: wording.default)
+    }
+  })
+
+  message_line(app, "{wording.hint} Esc closes.")
+
+  if ui.is_pressed(:tab) or is_submitted {
+    attempt(edit app, current => prompt.submit(edit current))
+  }
+
+  if ui.is_pressed(:escape) { app.prompt = none }
+}
+
+fn command_lines(edit app: App) {
+  message_line(app, cell_hint(app))
   movement_keys(edit app)
+  if app.has_receipts() { cell_keys(edit app) }
   if ui.is_pressed(:char('q'), help: "quit") { ui.quit() }
   ui.key_help()
+}
+
+fn cell_hint(app: App) -> Str {
+  if not app.has_receipts() { return "" }
+  match app.field() {
+    :title | :currency => "Arrows move. Enter edits."
+    :payer => "Space picks the next payer. Enter takes a name."
+    :amount | :tip | :rate => "Type a number, or press Enter to edit."
+    :friend(_) => "Type 2 for shares or =12.50 for a fixed amount. Space joins or leaves."
+  }
+}
+
+fn cell_keys(edit app: App) {
+  field = app.field()
+  if ui.is_pressed(:enter) { prompt.edit_cell(edit app) }
+  if field is :amount | :tip | :rate | :friend(_) {
+    // A sign starts an answer too, so that "-5" and "$5" are refused and aren't taken for 5.
+    for char in "0123456789.,=-$€£¥".chars {
+      if ui.is_pressed(:char(char)) { prompt.edit_cell(edit app, "{char}") }
+    }
+  }
+
+  if field is :amount | :tip | :friend(_) and is_either_pressed(:backspace, :delete) {
+    attempt(edit app, current => current.enter(""))
+  }
+
+  if field is :payer and ui.is_pressed(:char(' ')) { app.next_payer() }
+  if field is :friend(person) {
+    if ui.is_pressed(:char(' ')) { app.toggle_friend(person) }
+    if ui.is_pressed(:char('e')) { app.toggle_everyone() }
+  }
 }
 
 fn is_either_pressed(key: Key, other: Key) -> Bool { ui.is_pressed(key) or ui.is_pressed(other) }

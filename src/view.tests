@@ -4,6 +4,8 @@ import ./trip { Trip }
 
 const down = "\x1b[B"
 const right = "\x1b[C"
+const escape = "\x1b"
+const backspace = "\x7f"
 const end = "\x1b[F"
 const page_down = "\x1b[6~"
 
@@ -88,4 +90,39 @@ test "the footer says why a row isn't counted" {
   )
   var screen = Screen.new(trip_of(["Ann"], [row]))
   expect screen.press("").contains("Row 1 isn't counted: {reason}.")
+}
+
+fn taxi() -> Trip { trip_of(["Ann", "Ben", "Cat"], ["Taxi | Ann | 30"]) }
+
+test "a row is filled in from left to right, and a new currency asks for its rate" {
+  var screen = Screen.new(taxi())
+  expect screen.press("\r home\r" + "\rb\r" + "50\t" + "10%\r" + "\reur\r")
+    .contains("1 EUR in USD:")
+  text = screen.press("2\r" + "=20\r" + "2\r")
+  expect text.contains("1 Taxi home Ben 50.00 5.00 EUR 2 =20.00 2 1\n")
+  expect text.contains("Balance -44.00 +66.00 -22.00\n")
+}
+
+test "an answer that's refused stays open, to be corrected or dropped" {
+  var screen = Screen.new(taxi())
+  expect screen.press("{end}1.5\r").contains("Cat: 1.5\nShares are whole numbers")
+  expect not screen.press(backspace).contains("Shares are whole numbers")
+  _ = screen.press(escape)
+  expect screen.app.trip.value == taxi() and screen.app.prompt is none
+  expect screen.press(each("-5\r", "$5\r")).contains("Shares are whole numbers")
+}
+
+test "an empty answer keeps the payer and the currency" {
+  var screen = Screen.new(taxi())
+  _ = screen.press("l\r\rll\r\r")
+  expect screen.app.trip.value == taxi() and screen.app.prompt is none
+}
+
+test "single keys change the payer and who joined" {
+  var screen = Screen.new(taxi())
+  expect screen.press("l  ").contains("Taxi Cat") and screen.press(" ").contains("Taxi Ann")
+  expect screen.press("{end} ").contains("USD 1 1 1 ·\n")
+  expect screen.press(" h{backspace}h3\r").contains("USD 1 3 · 1\n")
+  expect screen.press("e").contains("USD 1 3 1 1\n")
+  expect screen.press("e").contains("USD 1 · · ·\n")
 }

@@ -1,0 +1,68 @@
+// The questions that are asked on the bottom line, and what their answers do.
+import unicode
+import ./app { App }
+
+pub type Question =
+  | cell  // The one at the cursor, which stays there until the prompt closes.
+
+pub data Prompt { question: Question, draft: Text = "" }
+
+// If there's a `default`, it's what an empty answer means.
+pub data Wording { label: Text, hint: Text, default: Text = "" }
+
+pub fn wording(app: App, question: Question) -> Wording {
+  match question {
+    :cell => cell_wording(app)
+  }
+}
+
+fn cell_wording(app: App) -> Wording {
+  receipt = app.trip.receipts[app.cursor.row]
+  currency = receipt.currency
+  match app.field() {
+    :title => Wording { label: "Receipt", hint: "What was it for?" }
+    :payer => Wording {
+      label: "Paid by",
+      hint: "The start of a name is enough.",
+      default: app.trip.friends[receipt.payer],
+    }
+    :amount => Wording { label: "Amount in {currency}", hint: "Leave out the tip." }
+    :tip => Wording { label: "Tip in {currency}", hint: "An amount like 4.50, or 10%." }
+    :currency => Wording { label: "Currency", hint: "Three letters, like EUR.", default: currency }
+    :rate => Wording { label: "1 {currency} in {app.trip.home}", hint: "A rate like 1.085." }
+    :friend(person) => Wording {
+      label: app.trip.friends[person],
+      hint: "Shares like 2, a fixed amount of {currency} like =12.50, or nothing.",
+    }
+  }
+}
+
+// Starts to edit the cursor's cell, from its own text unless `start` is to replace that.
+pub fn edit_cell(edit app: App, start: Str? = none) {
+  require app.has_receipts()
+
+  has_default = not cell_wording(app).default.is_empty()
+  current = if has_default { "" } else { app.field().text_in(app.trip.value, app.cursor.row) }
+  app.prompt = Prompt { question: :cell, draft: start else current }
+}
+
+// After a Refusal, the prompt stays open so that the answer can be corrected.
+pub fn submit(edit app: App) {
+  prompt = app.prompt else panic("a prompt is open")
+  typed = unicode.trim(prompt.draft)
+  answer: Text = if typed.is_empty() { wording(app, prompt.question).default } else { typed }
+  next = apply(edit app, prompt.question, answer)
+  app.prompt = next.map(question => Prompt { question })
+}
+
+// Returns the question that follows, if any.
+fn apply(edit app: App, question: Question, answer: Str) -> Question? {
+  match question {
+    :cell => {
+      app.enter(answer)
+      needs_rate = app.field() is :currency and app.trip.receipts[app.cursor.row].rate is none
+      app.move_by(0, 1)
+      if needs_rate { :cell } else { none }
+    }
+  }
+}
