@@ -25,8 +25,10 @@ pub type App {
   // The figures are never out of date.
   claim @ledger.value == Ledger.new(@trip.value)
 
+// A trip with nobody on it begins by asking for its currency, and then for the friends.
 pub fn App.new(take trip: Trip) -> App {
-  App { ledger: Frozen.of(Ledger.new(trip)), trip: Frozen.of(trip) }
+  prompt: Prompt? = if trip.friends.is_empty() { Prompt { question: :home_currency } } else { none }
+  App { prompt, ledger: Frozen.of(Ledger.new(trip)), trip: Frozen.of(trip) }
 }
 
 pub fn App.field(self) -> Field { all_fields(@trip.value)[@cursor.column] }
@@ -56,6 +58,7 @@ pub fn App.change<E>(edit self, apply: fn(edit Trip) fails E) {
   apply(edit trip)
   @ledger = Frozen.of(Ledger.new(trip))
   @trip = Frozen.of(trip)
+  @move_by(0, 0)  // The cursor's row or column may have gone.
 }
 
 // Puts what was typed into the cursor's cell.
@@ -90,4 +93,22 @@ pub fn App.toggle_everyone(edit self) {
       if has_everyone { cell = :blank } else if cell is :blank { cell = :shares(1) }
     }
   })
+}
+
+// Leaves the cursor on the new row's payer.
+pub fn App.add_receipt(edit self, title: Str) {
+  @change(trip => trip.add_receipt(title))
+  @move_to(@trip.receipts.size - 1, 1)
+}
+
+pub fn App.remove_receipt(edit self) {
+  row = @cursor.row
+  @notice = :done("Removed row {row + 1}: {@trip.receipts[row].title}")
+  @change(trip => trip.remove_receipt(row))
+}
+
+pub fn App.remove_friend(edit self, person: Size) {
+  name = @trip.friends[person]
+  @change(trip => trip.remove_friend(person))
+  @notice = :done("Removed {name}.")
 }

@@ -1,9 +1,16 @@
 // The questions that are asked on the bottom line, and what their answers do.
 import unicode
 import ./app { App }
+import ./field
 
 pub type Question =
   | cell  // The one at the cursor, which stays there until the prompt closes.
+  | new_title
+  | new_payer
+  | new_amount
+  | new_friend
+  | rename(Size)
+  | home_currency
 
 pub data Prompt { question: Question, draft: Text = "" }
 
@@ -12,7 +19,26 @@ pub data Wording { label: Text, hint: Text, default: Text = "" }
 
 pub fn wording(app: App, question: Question) -> Wording {
   match question {
-    :cell => cell_wording(app)
+    :cell | :new_payer | :new_amount => cell_wording(app)
+    :new_title => Wording { label: "New receipt", hint: "What was it for?" }
+    :new_friend => Wording {
+      label: "New friend",
+      hint: "One name at a time. An empty one ends the list.",
+    }
+    :rename(person) => Wording {
+      label: "New name",
+      hint: "Their cells stay as they are.",
+      default: app.trip.friends[person],
+    }
+    :home_currency => Wording {
+      label: "Home currency",
+      hint: if app.has_receipts() {
+        "Changing this clears the rates, for you to enter again."
+      } else {
+        "Three letters, like EUR. You'll repay each other in this."
+      },
+      default: app.trip.home,
+    }
   }
 }
 
@@ -36,6 +62,8 @@ fn cell_wording(app: App) -> Wording {
     }
   }
 }
+
+pub fn ask(edit app: App, question: Question) { app.prompt = Prompt { question } }
 
 // Starts to edit the cursor's cell, from its own text unless `start` is to replace that.
 pub fn edit_cell(edit app: App, start: Str? = none) {
@@ -62,7 +90,28 @@ fn apply(edit app: App, question: Question, answer: Str) -> Question? {
       app.enter(answer)
       needs_rate = app.field() is :currency and app.trip.receipts[app.cursor.row].rate is none
       app.move_by(0, 1)
-      if needs_rate { :cell } else { none }
+      if needs_rate { return :cell }
+    }
+    :new_title => {
+      app.add_receipt(answer)
+      return :new_payer
+    }
+    :new_payer | :new_amount => {
+      app.enter(answer)
+      app.move_by(0, 1)
+      if question is :new_payer { return :new_amount }
+    }
+    :new_friend => if not answer.is_empty() {
+      app.change(trip => trip.add_friend(answer))
+      return :new_friend
+    }
+    :rename(person) => app.change(trip => trip.rename_friend(person, answer))
+    :home_currency => {
+      home = field.read_currency(answer)
+      app.change(trip => trip.set_home(home))
+      if app.trip.friends.is_empty() { return :new_friend }
     }
   }
+
+  none
 }

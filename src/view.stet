@@ -61,6 +61,7 @@ fn command_lines(edit app: App) {
   message_line(app, cell_hint(app))
   movement_keys(edit app)
   if app.has_receipts() { cell_keys(edit app) }
+  trip_keys(edit app)
   if ui.is_pressed(:char('q'), help: "quit") { ui.quit() }
   ui.key_help()
 }
@@ -72,6 +73,20 @@ fn cell_hint(app: App) -> Str {
     :payer => "Space picks the next payer. Enter takes a name."
     :amount | :tip | :rate => "Type a number, or press Enter to edit."
     :friend(_) => "Type 2 for shares or =12.50 for a fixed amount. Space joins or leaves."
+  }
+}
+
+fn trip_keys(edit app: App) {
+  if not app.trip.friends.is_empty() and ui.is_pressed(:char('a'), help: "add receipt") {
+    prompt.ask(edit app, :new_title)
+  }
+
+  if app.has_receipts() and ui.is_pressed(:char('x')) { app.remove_receipt() }
+  if ui.is_pressed(:char('f'), help: "add friend") { prompt.ask(edit app, :new_friend) }
+  if ui.is_pressed(:char('c')) { prompt.ask(edit app, :home_currency) }
+  if app.friend() is some(person) {
+    if ui.is_pressed(:char('n')) { prompt.ask(edit app, :rename(person)) }
+    if ui.is_pressed(:char('X')) { attempt(edit app, current => current.remove_friend(person)) }
   }
 }
 

@@ -126,3 +126,37 @@ test "single keys change the payer and who joined" {
   expect screen.press("e").contains("USD 1 3 1 1\n")
   expect screen.press("e").contains("USD 1 · · ·\n")
 }
+
+test "a new trip asks for its currency and friends, and a new receipt for its payer and amount" {
+  var screen = Screen.new(Trip.new("USD"))
+  expect screen.press("").contains("Home currency: USD")
+  expect screen.press("gbp\rQuinn\rxavi\r\r").contains("Press a to add the first receipt.")
+  text = screen.press("aFerry\rx\r25\r")
+  expect text.contains("1 Ferry xavi 25.00 · GBP 1 1 1\n")
+  expect text.contains("Balance -12.50 +12.50\n")
+  expect screen.app.field() is :tip and screen.app.prompt is none
+}
+
+test "a receipt can't be added before there's someone to pay it" {
+  var screen = Screen.new(Trip.new("USD"))
+  expect screen.press("{escape}a").contains("Press f to add") and screen.app.prompt is none
+}
+
+test "a friend is renamed, and can be removed once their cells are blank" {
+  var screen = Screen.new(taxi())
+  expect screen.press("{end}nKat\rX").contains("Kat joined row 1. Blank their cells first.")
+  expect screen.press(" X").contains("Rate Ann Ben\n") and screen.app.friend() == 1
+}
+
+test "removing the last row moves the cursor up" {
+  var screen = Screen.new(lisbon())
+  expect screen.press("jjjx").contains("Removed row 4: Surf lesson")
+  expect screen.selection_after("") == "3 Fish dinner"
+  expect screen.press("xxxx").contains("Press a to add")
+}
+
+test "a new home currency leaves rows uncounted until they have rates" {
+  var screen = Screen.new(taxi())
+  expect screen.press("ceur\r").contains("it needs a rate for USD")
+  expect screen.press("lllll.9\r").contains("30.00 USD × 0.9 = 27.00 EUR")
+}
