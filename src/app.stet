@@ -12,6 +12,9 @@ pub data Cursor { row: Size = 0, column: Size = 0 }
 // A message about the last key.
 pub type Notice = done(Text) | refused(Text)
 
+// A trip to go back or forward to, and where the cursor was when the change was made.
+type Version { trip: Frozen<Trip>, cursor: Cursor }
+
 // The whole App is copied for each key, so its large parts are frozen.
 pub type App {
   pub readonly trip: Frozen<Trip>,
@@ -21,6 +24,8 @@ pub type App {
   pub notice: Notice? = none,
   pub grid_scroll: Scroll = Scroll {},
   pub footer_scroll: Scroll = Scroll {},
+  past: List<Version> = [],
+  future: List<Version> = [],
 }
   // The figures are never out of date.
   claim @ledger.value == Ledger.new(@trip.value)
@@ -56,9 +61,37 @@ pub fn App.has_receipts(self) -> Bool { not @trip.receipts.is_empty() }
 pub fn App.change<E>(edit self, apply: fn(edit Trip) fails E) {
   var trip = @trip.value
   apply(edit trip)
-  @ledger = Frozen.of(Ledger.new(trip))
-  @trip = Frozen.of(trip)
-  @move_by(0, 0)  // The cursor's row or column may have gone.
+  if trip == @trip.value { return }
+
+  @future.clear()
+  @past.push(@switch_to(Version { trip: Frozen.of(trip), cursor: @cursor }))
+}
+
+// Returns the version that would switch back.
+fn App.switch_to(edit self, version: Version) -> Version {
+  back = Version { trip: @trip, cursor: version.cursor }
+  @ledger = Frozen.of(Ledger.new(version.trip.value))
+  @trip = version.trip
+  @move_to(version.cursor.row, version.cursor.column)  // That row or column may have gone.
+  back
+}
+
+pub fn App.undo(edit self) {
+  if @past.pop() is some(version) {
+    @future.push(@switch_to(version))
+    @notice = :done("Undone. Press r to redo.")
+  } else {
+    @notice = :refused("There's nothing to undo.")
+  }
+}
+
+pub fn App.redo(edit self) {
+  if @future.pop() is some(version) {
+    @past.push(@switch_to(version))
+    @notice = :done("Redone.")
+  } else {
+    @notice = :refused("There's nothing to redo.")
+  }
 }
 
 // Puts what was typed into the cursor's cell.

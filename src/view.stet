@@ -83,6 +83,8 @@ fn trip_keys(edit app: App) {
 
   if app.has_receipts() and ui.is_pressed(:char('x')) { app.remove_receipt() }
   if ui.is_pressed(:char('f'), help: "add friend") { prompt.ask(edit app, :new_friend) }
+  if ui.is_pressed(:char('u'), help: "undo") { app.undo() }
+  if ui.is_pressed(:char('r')) { app.redo() }
   if ui.is_pressed(:char('c')) { prompt.ask(edit app, :home_currency) }
   if app.friend() is some(person) {
     if ui.is_pressed(:char('n')) { prompt.ask(edit app, :rename(person)) }

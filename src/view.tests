@@ -160,3 +160,25 @@ test "a new home currency leaves rows uncounted until they have rates" {
   expect screen.press("ceur\r").contains("it needs a rate for USD")
   expect screen.press("lllll.9\r").contains("30.00 USD × 0.9 = 27.00 EUR")
 }
+
+test "every kind of change is undone and redone" {
+  var screen = Screen.new(lisbon())
+  _ = screen.press(
+    each("x", "ll5\r", "l ", "{end}e", "fGus\r\r", "{end}nFi\r", "ceur\r", "aTea\r{escape}")
+  )
+  changed = screen.app.trip.value
+  expect changed != lisbon()
+  expect screen.press("u").contains("Undone") and screen.app.trip.value == lisbon()
+  expect screen.press("r").contains("Redone") and screen.app.trip.value == changed
+}
+
+test "undo returns to the cell that changed, and skips an edit that changed nothing" {
+  var screen = Screen.new(lisbon())
+  expect screen.selection_after("jll5\rjj\r\ru") == "840.00"
+  expect screen.press("u").contains("nothing to undo")
+}
+
+test "a new change drops what could have been redone" {
+  var screen = Screen.new(lisbon())
+  expect screen.press("xul r").contains("nothing to redo")
+}
