@@ -6,6 +6,12 @@ import ./receipt { Cell, Receipt }
 import ./sheet { Scroll }
 import ./trip { Trip }
 
+pub table Page | title: Str {
+  receipts     | "Receipts"
+  repayments   | "Repayments"
+  help         | "Help"
+}
+
 // `column` is a position in `all_fields`. While there are no receipts, `row` is 0.
 pub data Cursor { row: Size = 0, column: Size = 0 }
 
@@ -20,6 +26,7 @@ pub type App {
   pub readonly trip: Frozen<Trip>,
   pub readonly ledger: Frozen<Ledger>,
   pub readonly cursor: Cursor = Cursor {},
+  pub page: Page = :receipts,
   pub prompt: Prompt? = none,
   pub notice: Notice? = none,
   pub grid_scroll: Scroll = Scroll {},

@@ -1,9 +1,11 @@
 // How the screen is laid out, and what each key does.
 import extra/term_ui as ui
 import extra/tui { Key, Style }
-import ./app { App }
+import ./app { App, Page }
 import ./footer
 import ./grid
+import ./money
+import ./pages
 import ./prompt
 import ./trip { Refusal }
 
@@ -16,6 +18,56 @@ pub fn show(edit app: App) {
     false
   })
 
+  header(app)
+  ui.separator()
+  match app.page {
+    :receipts => return receipts_page(edit app)
+    :repayments => pages.show_repayments(app)
+    :help => pages.show_help()
+  }
+
+  if ui.is_pressed(:escape, help: "back") { app.page = :receipts }
+  page_keys(edit app)
+}
+
+fn header(app: App) {
+  ui.row(gap: 2, () => {
+    for page in Page.all {
+      style = if page == app.page {
+        Style { color: :cyan, bold: true }
+      } else {
+        Style { dim: true }
+      }
+
+      ui.label(page.title, style: style)
+    }
+
+    ui.spacer()
+    left_out = app.ledger.value.left_out_count()
+    if left_out > 0 {
+      ui.label("{left_out} not counted", style: Style { color: :yellow })
+    }
+
+    receipts = app.trip.receipts.size.with_noun("receipt", "receipts")
+    ui.label("{receipts}, {money.show_cents(app.ledger.value.total())} {app.trip.home}")
+  })
+}
+
+// A page's own key goes back to the grid.
+fn page_keys(edit app: App) {
+  if ui.is_pressed(:char('p'), help: if app.page is :repayments { "" } else { "repayments" }) {
+    app.page = if app.page is :repayments { :receipts } else { :repayments }
+  }
+
+  if ui.is_pressed(:char('?'), help: if app.page is :help { "" } else { "help" }) {
+    app.page = if app.page is :help { :receipts } else { :help }
+  }
+
+  if ui.is_pressed(:char('q'), help: "quit") { ui.quit() }
+  ui.key_help()
+}
+
+fn receipts_page(edit app: App) {
   grid.show(edit app)
   ui.separator()
   footer.show(edit app)
@@ -62,8 +114,7 @@ fn command_lines(edit app: App) {
   movement_keys(edit app)
   if app.has_receipts() { cell_keys(edit app) }
   trip_keys(edit app)
-  if ui.is_pressed(:char('q'), help: "quit") { ui.quit() }
-  ui.key_help()
+  page_keys(edit app)
 }
 
 fn cell_hint(app: App) -> Str {

@@ -182,3 +182,31 @@ test "a new change drops what could have been redone" {
   var screen = Screen.new(lisbon())
   expect screen.press("xul r").contains("nothing to redo")
 }
+
+test "the last page lists the repayments, and follows each edit" {
+  var screen = Screen.new(taxi())
+  expect screen.press("p")
+    .contains("2 payments square everyone:\n\nBen pays Ann 10.00 USD\nCat pays Ann 10.00 USD\n")
+  expect screen.press("p{end} p")
+    .contains("1 payment squares everyone:\n\nBen pays Ann 15.00 USD\n")
+  expect screen.press("{escape}xp").contains("Nobody owes anything.")
+}
+
+test "both pages warn of a receipt that isn't counted" {
+  var screen = Screen.new(taxi())
+  expect screen.press("aLunch\r{escape}").contains("1 not counted 2 receipts, 30.00 USD")
+  expect screen.press("p").contains("This leaves out 1 receipt")
+}
+
+test "a long list of repayments scrolls" {
+  names = List.filled_by(40, number => "P{number}")
+  var screen = Screen.new(trip_of(names.map(name => name[..]), ["Bus | P0 | 40"]))
+  expect not screen.press("p").contains("P39 pays")
+    and screen.press(end).contains("P39 pays P0 1.00 USD")
+}
+
+test "the help fits the screen, and the grid's keys do nothing there" {
+  var screen = Screen.new(taxi())
+  expect screen.press("?x").contains("A rate is what") and screen.app.trip.value == taxi()
+  expect screen.press("?").contains("1 Taxi")
+}

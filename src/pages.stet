@@ -1,0 +1,65 @@
+// Draws the pages that have nothing to edit: the repayments and the help.
+import unicode
+import extra/term_ui as ui
+import extra/tui { Style }
+import ./app { App }
+import ./money
+import ./repayments
+
+pub fn show_repayments(app: App) {
+  ledger = app.ledger.value
+  payments = repayments.plan(ledger.balances())
+  names = app.trip.friends
+  rows = payments.map(payment => {
+    row: List<Text> = [
+      names[payment.from],
+      "pays",
+      names[payment.to],
+      "{money.show_cents(payment.cents)} {app.trip.home}",
+    ]
+    row
+  })
+
+  ui.column(height: :fill, gap: 1, padding: (2, 1), () => {
+    if ledger.left_out_count() > 0 {
+      ui.text(
+        "This leaves out {ledger.left_out_count().with_noun("receipt", "receipts")}, marked ! in the grid. Don't pay yet.",
+        style: Style { color: :yellow, bold: true },
+      )
+    }
+
+    if payments.is_empty() { return ui.text("Nobody owes anything.") }
+    ui.text(
+      "{payments.size.with_noun("payment squares", "payments square")} everyone:",
+      style: Style { bold: true },
+    )
+    ui.scroll(
+      "repayments",
+      () => ui.text(unicode.format_table(rows, [:left, :left, :left, :right]).trim_end()),
+    )
+  })
+}
+
+const help = """
+  Anywhere in the grid
+    arrows, h j k l   move, as do Tab, Home, End, Page Up and Page Down
+    Enter             edit the cell, or just start typing a number
+    Backspace         clear an amount, a tip or a friend's cell
+    a, x              add a receipt, or remove this one
+    f, c              add friends, or change the home currency
+    u, r              undo, or redo
+    p, q              see the repayments, or quit
+
+  In a friend's column
+    2                 two shares of what the fixed amounts leave
+    =12.50            a fixed amount in the row's currency, before the tip
+    Space, e          join or leave the row, for this friend or for everyone
+    n, X              rename this friend, or remove them
+
+  A tip can be an amount or a percentage, and follows what each person had.
+  A rate is what 1 of the row's currency costs in the home currency.
+  """
+
+pub fn show_help() {
+  ui.column(padding: (2, 1), () => ui.scroll("help", () => ui.text(help)))
+}
