@@ -1,26 +1,48 @@
-// program
+// trip [FILE]
 //
-// Shows a screen on the terminal until the user quits.
+// Splits a trip's expenses on a full screen, and saves them in FILE as they change.
 import cli
 import io
 import screen_io { ScreenIo }
 import terminal
 import extra/term_ui as ui
+import extra/tui { Style }
 import ./app { App }
-import ./trip { Trip }
+import ./trip_file { TripFile }
 import ./view
 
-// Counts key presses.
-data Options is cli.Cli {}
+// Splits a trip's expenses among friends. They're kept in FILE, or else in trip.json.
+data Options { file: cli.File? }
+
+Options is cli.Cli { file as "FILE" }
 
 // How long the program has to finish after a signal such as SIGTERM.
 const time_to_stop = 5s
+const save_delay = 200ms
+
+type State { app: App, file: TripFile, save_error: Text? = none }
+
+// A save that fails is tried again, with a warning on the screen until it works.
+fn autosave(edit state: State) {
+  if state.file.holds(state.app.trip) {
+    state.save_error = none
+  } else if ui.every("save", save_delay) {
+    state.file.save(state.app.trip) catch e { state.save_error = "{e}" }
+  }
+
+  if state.save_error is some(reason) {
+    ui.text("Not saved: {reason}", style: Style { color: :red, bold: true, reverse: true })
+  }
+}
 
 // Takes over the terminal, runs the view until it ends, and then puts the terminal back.
-fn run_on_screen(edit app: App) -> ui.Ending {
+fn run_on_screen(edit state: State) -> ui.Ending {
+  // Without the mouse, the terminal lets people select and copy the repayments.
+  options = ui.Options { uses_mouse: false, uses_alt: false }
   (ending, received) = terminal.full_screen(time_to_stop, screen => with ScreenIo = screen.io() {
-    ui.run(edit app, (edit draft, edit provider) => with ui.View = edit provider {
-      view.show(edit draft)
+    ui.run(edit state, options, (edit draft, edit provider) => with ui.View = edit provider {
+      view.show(edit draft.app)
+      autosave(edit draft)
     })
   })
 
@@ -30,15 +52,23 @@ fn run_on_screen(edit app: App) -> ui.Ending {
 }
 
 fn main() -> u8 {
-  _ = cli.read<Options>("program") catch e { return cli.report(e) }
-  var app = App.new(Trip.new("USD"))
-  ending = run_on_screen(edit app) catch e {
-    return io.report(1, "program: can't use the terminal: {e}")
-  }
+  options = cli.read<Options>("trip") catch e { return cli.report(e) }
+  path: Path = if options.file is some(named) { named.path() } else { "trip.json" }
+  file = TripFile.open(path) catch e { return io.report(1, "trip: can't read the trip: {e}") }
 
-  // Save the user's work however it ended, but act on what they chose only after a quit.
-  match ending {
+  var state = State { app: App.new(file.saved.value), file }
+  code: u8 = match run_on_screen(edit state) {
     :quit => 0
     :interrupted => 130  // as a shell reports Ctrl-C
+  } catch e {
+    io.report(1, "trip: can't use the terminal: {e}")
   }
+
+  // The work is saved however the screen ended.
+  state.file.save(state.app.trip) catch e {
+    Console.print(state.app.trip.value.to_json())
+    return io.report(1, "trip: can't save the trip, so it's printed above: {e}")
+  }
+
+  code
 }

@@ -1,37 +1,149 @@
-// These tests run the real main on a fake terminal. Time is simulated, so waiting takes no time.
-import sockets { FakeSignals }
-import system { FakeEnv, FakeLog, FakeStdin, FakeStdout }
-import unix { FakeTerminal }
+// These tests run the real main on a simulated machine, where waiting takes no time.
+import tasks
+import extra/tui
+import server/scenarios {
+  HostProcess, becomes_true, main_host, read_file, run_command, start_command, write_file,
+}
+import ./samples { lisbon }
+import ./trip { Trip }
 
-with Env = FakeEnv.new(),
-  Log = FakeLog.new(),
-  Signals = FakeSignals.new(),
-  Stdin = FakeStdin { input: [], stays_open: true },
-  Stdout, Console = FakeStdout.new(),
-  Terminal = FakeTerminal.new()
-
-test "q quits, and the terminal is put back" {
-  // If the q were lost, the program would rightly keep running.
-  run_as_written()
-  Stdin.after(2s, "\r\rq")
-  expect main() == 0 and Terminal.mode is :normal
-  expect Stdout.out.contains("Payer")
+fn with_lisbon(scene: fn()) {
+  scenarios.run(main, autostart: false, files: [("lisbon.json", lisbon().to_json())], scene)
 }
 
-test "Ctrl-C isn't a success" {
-  run_as_written()
-  Stdin.after(1s, "\x03")
-  expect main() == 130
+fn screen(process: HostProcess) -> Text {
+  var pane = tui.Pane.new(80, 24, 0)
+  _ = pane.push(process.terminal_output().bytes)
+  pane.frame(0).text()
 }
 
-test "the terminal is put back after SIGTERM" {
-  run_as_written()  // If the signal were lost, the program would rightly keep running.
-  Signals.after(1s, :term)
-  _ = main()
-  expect Terminal.mode is :normal and Signals.exit_signal == :term
+// Types the keys, and waits for the screen to show the text.
+fn press(process: HostProcess, keys: Str, expected: Str) {
+  process.type_text(keys)
+  expect becomes_true(5s, () => screen(process).contains(expected))
 }
 
-test "it says so if there's no terminal" {
-  Terminal.attached = false
-  expect main() == 1 and Log.lines.any(line => line.contains("can't use the terminal"))
+fn open_lisbon() -> HostProcess {
+  process = start_command("lisbon.json", has_terminal: true)
+  press(process, "", "4 receipts")
+  process
+}
+
+fn saved_titles() -> List<Text> {
+  text = read_file("lisbon.json") else panic("the file has gone")
+  trip = Trip.from_json(text) catch e { panic("the file is damaged: {e}") }
+  trip.receipts.map(receipt => receipt.title)
+}
+
+test "a new trip is kept in trip.json, and is there the next time" with scenarios {
+  with_lisbon(() => {
+    first = start_command("", has_terminal: true)
+    first.type_text("eur\rAnn\rBen\r\raTaxi\rb\r30\rq")
+    expect first.wait_for_exit(5s) == 0
+    press(start_command("trip.json", has_terminal: true), "p", "Ann  pays  Ben  15.00 EUR")
+  })
+}
+
+test "only looking makes no file" with scenarios {
+  with_lisbon(() => {
+    process = start_command("", has_terminal: true)
+    process.type_text("\r\rq")
+    expect process.wait_for_exit(5s) == 0 and read_file("trip.json") is none
+  })
+}
+
+test "Ctrl-C saves the last change" with scenarios {
+  with_lisbon(() => {
+    process = open_lisbon()
+    process.type_text("x\x03")
+    expect process.wait_for_exit(5s) == 130 and saved_titles().size == 3
+  })
+}
+
+test "SIGTERM saves the last change, and puts the shell's screen back" with scenarios {
+  with_lisbon(() => {
+    process = open_lisbon()
+    press(process, "x", "3 receipts")
+    process.signal(:term)
+    expect process.wait_for_exit(5s) == 143 and saved_titles().size == 3
+    expect process.terminal_output().contains("\x1b[?1049l")
+  })
+}
+
+test "of two copies that edit at once, one saves and the other says that it can't" with scenarios {
+  with_lisbon(() => {
+    (first, second) = (open_lisbon(), open_lisbon())
+    first.type_text("aTea\r\r3\r")
+    second.type_text("aBus\r\r4\r")
+    _ = tasks.sleep(5s)
+
+    warning = "Not saved: the file has been changed by someone else"
+    has_first_won = saved_titles().has("Tea")
+    expect saved_titles().has("Bus") != has_first_won
+    expect screen(first).contains(warning) != has_first_won
+    expect screen(second).contains(warning) == has_first_won
+
+    loser = if has_first_won { second } else { first }
+    loser.type_text("q")
+    expect loser.wait_for_exit(5s) == 1 and saved_titles().has("Tea") == has_first_won
+    expect loser.terminal_output()
+      .contains(if has_first_won { `"title": "Bus"` } else { `"title": "Tea"` })
+  })
+}
+
+test "a full disk is reported until there's room again" with scenarios {
+  with_lisbon(() => {
+    process = open_lisbon()
+    main_host().edit_disk(disk => disk.free_bytes = 0)
+    press(process, "x", "Not saved")
+    expect saved_titles().size == 4
+
+    main_host().edit_disk(disk => disk.free_bytes = 1 << 20)
+    expect becomes_true(5s, () => not screen(process).contains("Not saved"))
+    expect saved_titles().size == 3
+  })
+}
+
+test "whatever fails, the file has a whole trip, and a clean exit means that it's the new one"
+    with scenarios {
+  with_lisbon(() => {
+    before = saved_titles()
+    var has_succeeded = false
+    simulate(() => {
+      process = start_command("lisbon.json", has_terminal: true)
+      process.type_text("x")
+      _ = tasks.sleep(1s)
+      process.type_text("xq")
+      has_succeeded = process.wait_for_exit(1m) == 0
+    })
+
+    after = saved_titles()
+    expect after == before[2..] or (not has_succeeded and (after == before or after == before[1..]))
+  })
+}
+
+test "a file that isn't a valid trip is left alone" with scenarios {
+  (good, bad) = each(
+    ("\{", "shopping list"),
+    (`"payer": 4`, `"payer": 6`),
+    (`"Fay"`, `"Fay", "Gus"`),
+    (`"Fay"`, `"ann"`),
+    (`"USD"`, `"EUR"`),
+    (`"tip"`, `"tips"`),
+    (`840.00`, `-840.00`),
+  )
+  with_lisbon(() => {
+    damaged = lisbon().to_json().replace(good, bad)
+    write_file("lisbon.json", damaged)
+    result = run_command("lisbon.json")
+    expect result.exit_code == 1 and result.stderr.contains("can't read the trip")
+    expect read_file("lisbon.json") == damaged
+  })
+}
+
+test "it says so if there's no terminal" with scenarios {
+  with_lisbon(() => {
+    result = run_command("lisbon.json")
+    expect result.exit_code == 1 and result.stderr.contains("can't use the terminal")
+  })
 }

@@ -1,12 +1,20 @@
 // Everything that's been entered: the friends, their receipts and the currency that they settle in.
+import json { Json }
 import unicode
 import ./money { Currency, Rate }
 import ./receipt { Cell, Receipt }
 
+pub type Names = List<Text> where are_distinct_names(it), "can't have a blank or repeated name"
+
+fn are_distinct_names(names: [Text]) -> Bool {
+  keys = Set.of(names.map(name => unicode.name_key(name)))
+  keys.size == names.size and not keys.has("")
+}
+
 // Receipts are frozen so that the versions kept for undo share those that haven't changed.
 pub type Trip {
   pub readonly home: Currency,
-  pub readonly friends: List<Text>,
+  pub readonly friends: Names,
   pub readonly receipts: List<Frozen<Receipt>>,
 }
   claim every receipt in @receipts {
@@ -14,10 +22,17 @@ pub type Trip {
   }
   claim every receipt in @receipts { receipt.currency != @home or receipt.rate == 1 }
 
+Trip is Json { is_saved = true }
+
 // A change that wasn't made, and what to tell the user.
 pub data Refusal { message: Text }
 
 pub fn Trip.new(home: Currency) -> Trip { Trip { home, friends: [], receipts: [] } }
+
+pub fn Trip.to_json(self) -> Text { json.pretty(json.encode(self)) + "\n" }
+
+// Reading tests the ranges and the claims above, since the file may have been edited by hand.
+pub fn Trip.from_json(bytes: [u8]) -> Trip { json.decode_saved<Trip>(bytes) }
 
 pub fn Trip.find_friend(self, name: Str) -> Size? {
   key = unicode.name_key(name)
