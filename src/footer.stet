@@ -10,7 +10,7 @@ import ./sheet { Column }
 const labels = ["This row", "Paid", "Used", "Balance", ""]
 
 pub fn show(edit app: App) {
-  summary(app)
+  if app.has_receipts() { summary(app) } else { ui.label(next_step(app)) }
   ui.canvas(height: :fixed(labels.size + 1), (edit frame) => {
     if app.trip.friends.is_empty() { return }
     heading = Run { text: "In {app.trip.home}", style: Style { dim: true } }
@@ -53,10 +53,13 @@ fn portion_text(app: App, person: Size) -> Text {
   show_cents(portion.cents) + if portion.has_leftover { "*" } else { " " }
 }
 
-fn summary(app: App) {
-  if app.trip.friends.is_empty() { return ui.label("Press f to add the friends who went.") }
-  if app.trip.receipts.is_empty() { return ui.label("Press a to add the first receipt.") }
+fn next_step(app: App) -> Str {
+  if app.prompt is not none { return "Type your answer below, and press Enter." }
+  if app.trip.friends.is_empty() { return "Press f to add the friends who went." }
+  "Press a to add the first receipt."
+}
 
+fn summary(app: App) {
   row = app.cursor.row
   receipt = app.trip.receipts[row].value
   match app.ledger.outcomes[row] {

@@ -130,6 +130,7 @@ test "single keys change the payer and who joined" {
 test "a new trip asks for its currency and friends, and a new receipt for its payer and amount" {
   var screen = Screen.new(Trip.new("USD"))
   expect screen.press("").contains("Home currency: USD")
+  expect not screen.press("").contains("Press f")
   expect screen.press("gbp\rQuinn\rxavi\r\r").contains("Press a to add the first receipt.")
   text = screen.press("aFerry\rx\r25\r")
   expect text.contains("1 Ferry xavi 25.00 · GBP 1 1 1\n")
