@@ -211,3 +211,58 @@ test "the help fits the screen, and the grid's keys do nothing there" {
   expect screen.press("?x").contains("A rate is what") and screen.app.trip.value == taxi()
   expect screen.press("?").contains("1 Taxi")
 }
+
+const strokes: List<Text> = [
+  "h",
+  "j",
+  "k",
+  "l",
+  "lll",
+  end,
+  "\r",
+  "\t",
+  escape,
+  backspace,
+  " ",
+  "e",
+  "a",
+  "x",
+  "f",
+  "n",
+  "X",
+  "c",
+  "u",
+  "r",
+  "p",
+  "?",
+  "2",
+  "=3.33",
+  "10%",
+  "9999999999",
+  "eur",
+  "李",
+  "5\r",
+  "\rjpy\r",
+  "fGus\r\r",
+  "aTea\r\r1\r",
+]
+
+type Choices = List<u8> where it.size <= 60
+
+test "any keys can be typed on any size of screen, and undone" (
+  choices: Choices,
+  columns: u8,
+  rows: u8,
+  is_new: Bool,
+) {
+  set_time_limit(120s)
+  start = if is_new { Trip.new("USD") } else { taxi() }
+  var screen = Screen.new(start, (columns % 100, rows % 30))
+  for choice in choices {
+    _ = screen.frame_after(strokes[choice % strokes.size])
+    expect Trip.from_json(screen.app.trip.value.to_json()) == screen.app.trip.value
+  }
+
+  _ = screen.frame_after(escape + "u".repeat(3 * choices.size))
+  expect screen.app.trip.value == start
+}

@@ -1,7 +1,6 @@
 // Types into the built program, PROGRAM, on a terminal of its own, and checks what it draws.
-//
-// Keep this to starting, a key or two and quitting. Test whole screens with a ui.Session.
 import exec
+import io
 import net
 import settings
 import tasks
@@ -15,7 +14,9 @@ fn wait_for(terminal: net.Conn, edit screen: tui.Pane, text: Str) {
   }
 }
 
-fn main() {
+// Runs the program on trip.json. Each step has keys to type, and the text that they should bring
+// up.
+fn play(steps: [(Str, Str)]) {
   program = settings.program("PROGRAM") else panic("PROGRAM isn't set")
   options = exec.Start {
     input: :terminal,
@@ -25,14 +26,48 @@ fn main() {
     input_permit: exec.any_input(),
   }
 
-  // To pass arguments, write "{program} ARG" in place of `program`.
   :started(child) = exec.start(program, options) else panic("it didn't start")
   terminal = Exec.stream(child, :input) else panic("it has no terminal")
   var screen = tui.Pane.new(80, 24, 0)
   wait_for(terminal, edit screen, "Payer")
-  terminal.add("\r\rq".bytes)
+  for (keys, expected) in steps {
+    terminal.add(keys.bytes)
+    wait_for(terminal, edit screen, expected)
+  }
+
+  terminal.add("q".bytes)
 
   // Read to the end, since it can't end while the terminal's buffer is full.
   while tasks.limit_waits(10s, () => terminal.next()) is not none {}
   if not exec.wait_for_end(child) is :exited(0) { panic("it didn't end cleanly") }
+}
+
+// Sixteen friends, which is the slowest number to settle, and 5,000 receipts for the largest
+// amount.
+fn huge_trip() -> Text {
+  friends = List.filled_by(16, person => "\"P{person}\"").join(",")
+  cells = List.filled(16, `{"shares":999}`).join(",")
+  receipt = `{"title":"Yacht","payer":0,"amount":9999999999.99,"currency":"USD","rate":1,"cells":[`
+    + cells
+    + "]}"
+  `{"home":"USD","friends":[`
+    + friends
+    + `],"receipts":[`
+    + List.filled(5000, receipt).join(",")
+    + "]}"
+}
+
+fn main() {
+  // This is the example in README.md. The second run finds what the first one saved.
+  play([
+    ("usd\rAnn\rBen\rCat\r\r", "Press a"),
+    ("aDinner\rAnn\r90\r", "Row 1: 90.00 USD"),
+    ("10%\r\reur\r1.1\r", "108.90 USD"),
+    ("2\r=30\r", "+60.50"),
+    ("p", "Ben  pays  Ann  36.30 USD"),
+  ])
+  play([("p", "Cat  pays  Ann  24.20 USD")])
+
+  io.save("trip.json", huge_trip())
+  play([("x", "4,999 receipts, 49,989,999,999,950.01 USD"), ("p", "15 payments square everyone")])
 }
