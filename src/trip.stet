@@ -52,6 +52,7 @@ fn Trip.free_name(self, typed: Str, owner: Size?) -> Text {
 
 // The new friend's cells are blank in the receipts so far.
 pub fn Trip.add_friend(edit self, name: Str) {
+  // allow(slow-guard): the names are few, and seldom change.
   @friends.push(@free_name(name, none))
   @receipts = @receipts.map(receipt => Frozen.of(Receipt {
     ..receipt.value,
@@ -62,6 +63,7 @@ pub fn Trip.add_friend(edit self, name: Str) {
 pub fn Trip.rename_friend(edit self, person: Size, name: Str) {
   require person < @friends.size
 
+  // allow(slow-guard): the names are few, and seldom change.
   @friends[person] = @free_name(name, person)
 }
 
