@@ -50,6 +50,9 @@ pub fn convert(cents: Size, rate: Rate) -> Size? {
   claim if result is some(home) { is_converted(cents, rate, home) }
   claim (result is not none) == can_convert(cents, rate)
 
+  // The claims above share `rate_scale` with the code, so this one pins it down.
+  claim if rate == 1 and result is some(home) { home == cents }
+
   home = (i128(cents) * rate.units + rate_scale / 2) / rate_scale
   if home <= max_amount.units { Size(home) } else { none }
 }
