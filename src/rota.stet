@@ -10,7 +10,29 @@ pub data Portion { cents: Size, has_leftover: Bool = false }
 pub type Rota { pub readonly last_turns: List<Int>, pub readonly turns: Int }
   claim every turn in @last_turns { turn <= @turns }
 
-pub fn Rota.new(people: Size) -> Rota { Rota { last_turns: List.filled(people, 0), turns: 0 } }
+// Whether `person` comes before `other` in the line.
+pub spec fn Rota.is_ahead(self, person: Int, other: Int) -> Bool {
+  0 <= person < @last_turns.size
+    and 0 <= other < @last_turns.size
+    and (@last_turns[person] < @last_turns[other]
+      or (@last_turns[person] == @last_turns[other] and person < other))
+}
+
+// Whether one person is ahead of another after a row. Someone who took a cent goes behind someone
+// who didn't. If both took one, or neither did, they stay in the order that they were in.
+pub spec fn is_ahead_after(was_ahead: Bool, took_one: Bool, other_took_one: Bool) -> Bool {
+  if took_one == other_took_one { was_ahead } else { other_took_one }
+}
+
+pub fn Rota.new(people: Size) -> Rota {
+  // The line starts from the left.
+  claim result.last_turns.size == people
+  claim every person in 0..people {
+    every other in 0..people { result.is_ahead(person, other) == (person < other) }
+  }
+
+  Rota { last_turns: List.filled(people, 0), turns: 0 }
+}
 
 // Chooses `count` of the candidates, and sends them to the back of the line.
 fn Rota.take_turns(edit self, is_candidate: [Bool], count: Size) -> List<Bool> {
@@ -30,8 +52,15 @@ fn Rota.take_turns(edit self, is_candidate: [Bool], count: Size) -> List<Bool> {
   claim every person, is_chosen in result {
     every other in 0..result.size {
       if is_chosen and is_candidate[other] and not result[other] {
-        (old @last_turns)[person] <= (old @last_turns)[other]
+        (old self).is_ahead(person, other)
       }
+    }
+  }
+
+  claim every person, is_chosen in result {
+    every other in 0..result.size {
+      @is_ahead(person, other)
+        == is_ahead_after((old self).is_ahead(person, other), is_chosen, result[other])
     }
   }
 
@@ -84,11 +113,22 @@ pub fn Rota.divide(edit self, total: Size, weights: [Weight]) -> List<Portion> {
     }
   }
 
-  // Nobody who pays less than their exact part was ahead of them in the line.
+  // Two who take a cent together rejoin the line in the order that they left it.
+  claim every person, portion in result {
+    every other in 0..result.size {
+      @is_ahead(person, other) == is_ahead_after(
+        (old self).is_ahead(person, other),
+        portion.has_leftover,
+        result[other].has_leftover,
+      )
+    }
+  }
+
+  // They were ahead of everyone who pays less than their exact part.
   claim every person, portion in result {
     every other in 0..result.size {
       if portion.has_leftover and result[other].cents * weights.sum() < total * weights[other] {
-        (old @last_turns)[person] <= (old @last_turns)[other]
+        (old self).is_ahead(person, other)
       }
     }
   }

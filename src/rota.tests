@@ -1,4 +1,5 @@
 fn Rota.cents(edit self, total: Size, weights: [Weight]) -> List<Size> {
+  if weights.sum() == 0 { panic("a test's weights can't all be zero") }
   @divide(total, weights).map(portion => portion.cents)
 }
 
@@ -8,6 +9,13 @@ test "a leftover cent goes to each person in turn" {
   expect rota.cents(1000, [1, 1, 1]) == [333, 334, 333]
   expect rota.cents(1001, [1, 1, 1]) == [334, 333, 334]
   expect rota.cents(1000, [1, 1, 1]) == [333, 334, 333]
+}
+
+test "two who take a cent together keep their order, even if that's right to left" {
+  var rota = Rota.new(3)
+  expect rota.cents(2, [1, 1, 1]) == [1, 1, 0]
+  expect rota.cents(2, [1, 1, 1]) == [1, 0, 1]
+  expect rota.cents(1, [1, 0, 1]) == [0, 0, 1]
 }
 
 test "two pairs whose receipts alternate each take turns" {
