@@ -1,5 +1,8 @@
 // Everything that's worked out from a trip: each receipt's portions, and each friend's balance.
-import ./receipt { Problem, Receipt, Split, adds_up, is_complete, is_proportional, spares_blanks }
+import ./receipt {
+  Problem, Receipt, Split, adds_up, is_complete, is_proportional, marks_leftovers, rounding,
+  spares_blanks,
+}
 import ./rota { Rota }
 import ./trip { Trip }
 
@@ -19,6 +22,7 @@ spec fn is_outcome_of(receipt: Receipt, outcome: Outcome) -> Bool {
       and adds_up(receipt, split)
       and spares_blanks(receipt, split)
       and is_proportional(receipt, split)
+      and marks_leftovers(receipt, split)
     :left_out(_) => not is_complete(receipt)
   }
 }
@@ -35,10 +39,41 @@ spec fn used_by(person: Int, outcome: Outcome) -> Int {
   }
 }
 
+spec fn takes_cent(person: Int, outcome: Outcome) -> Bool {
+  outcome is :counted(_, split)
+    and split.portions.get(person) is some(portion)
+    and portion.has_leftover
+}
+
+// Whether `person` has waited longer than `other` for a leftover cent, after these rows. The latest
+// row in which just one of them took a cent decides. If there's none, it's the one on the left.
+spec fn has_waited_longer(person: Int, other: Int, outcomes: [Outcome]) -> Bool {
+  latest = outcomes.last() else return person < other
+  if takes_cent(person, latest) != takes_cent(other, latest) { return takes_cent(other, latest) }
+  has_waited_longer(person, other, outcomes[..outcomes.size - 1])
+}
+
+// Whoever takes a leftover cent has waited longer than everyone who pays less than their exact
+// part.
+spec fn is_in_turn(receipt: Receipt, outcome: Outcome, above: [Outcome]) -> Bool {
+  :counted(_, split) = outcome else return true
+  every person in 0..receipt.cells.size {
+    every other in 0..receipt.cells.size {
+      if takes_cent(person, outcome) and rounding(receipt, split, other) < 0 {
+        has_waited_longer(person, other, above)
+      }
+    }
+  }
+}
+
 // One rota runs down the rows, so a leftover cent in one decides who takes the next.
 pub fn Ledger.new(trip: Trip) -> Ledger {
   claim result.outcomes.size == trip.receipts.size and result.accounts.size == trip.friends.size
   claim every row, outcome in result.outcomes { is_outcome_of(trip.receipts[row].value, outcome) }
+  claim every row, outcome in result.outcomes {
+    is_in_turn(trip.receipts[row].value, outcome, result.outcomes[..row])
+  }
+
   claim every person, account in result.accounts {
     account.paid == result.outcomes.sum(outcome => paid_by(person, outcome))
       and account.used == result.outcomes.sum(outcome => used_by(person, outcome))
@@ -46,7 +81,18 @@ pub fn Ledger.new(trip: Trip) -> Ledger {
 
   var turns = Rota.new(trip.friends.size)
   var outcomes = List<Outcome>(), accounts = List.filled(trip.friends.size, Account {})
-  for receipt in trip.receipts {
+  for row, receipt in trip.receipts {
+    invariant outcomes.size == row
+    invariant every person in 0..trip.friends.size {
+      every other in 0..trip.friends.size {
+        turns.is_ahead(person, other) == has_waited_longer(person, other, outcomes)
+      }
+    }
+
+    invariant every done, outcome in outcomes {
+      is_in_turn(trip.receipts[done].value, outcome, outcomes[..done])
+    }
+
     split = receipt.value.split(edit turns) catch problem {
       outcomes.push(:left_out(problem))
       continue

@@ -37,6 +37,11 @@ test "a receipt that can't be split credits nobody, and charges nobody" {
   expect ledger.balances() == [0, 0, 0]
 }
 
+test "the line for leftover cents carries on past a row that isn't counted" {
+  ledger = Ledger.new(trip_of([(0, 10, everyone), (0, 0, everyone), (0, 10, everyone)]))
+  expect ledger.accounts.map(account => account.used) == [667, 667, 666]
+}
+
 test "a trip with nobody on it has no balances" {
   expect Ledger.new(Trip.new("USD")).balances() == []
 }

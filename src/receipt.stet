@@ -127,6 +127,20 @@ pub spec fn is_proportional(receipt: Receipt, split: Split) -> Bool {
   }
 }
 
+// Above zero if someone pays more than their exact part of the total, and below if they pay less.
+pub spec fn rounding(receipt: Receipt, split: Split, person: Int) -> Int {
+  cell = receipt.cells.get(person) else return 0
+  portion = split.portions.get(person) else return 0
+  portion.cents * (receipt.amount.units * parts(receipt)) - split.total * had(receipt, cell)
+}
+
+// A leftover cent is marked on just those who pay more than their exact part.
+pub spec fn marks_leftovers(receipt: Receipt, split: Split) -> Bool {
+  every person, portion in split.portions {
+    portion.has_leftover == (rounding(receipt, split, person) > 0)
+  }
+}
+
 // The tip and the conversion go into one total, so that each portion is rounded only once.
 pub fn Receipt.split(self, edit turns: Rota) -> Split {
   require turns.last_turns.size == @cells.size
@@ -135,6 +149,31 @@ pub fn Receipt.split(self, edit turns: Rota) -> Split {
   claim if succeeds { adds_up(self, result) }
   claim if succeeds { spares_blanks(self, result) }
   claim if succeeds { is_proportional(self, result) }
+  claim if succeeds { marks_leftovers(self, result) }
+
+  // Leftover cents go by the line that's passed in, which then moves on for the next receipt.
+  claim if succeeds {
+    every person, portion in result.portions {
+      every other in 0..@cells.size {
+        if portion.has_leftover and rounding(self, result, other) < 0 {
+          (old turns).is_ahead(person, other)
+        }
+      }
+    }
+  }
+
+  claim if succeeds {
+    every person, portion in result.portions {
+      every other in 0..@cells.size {
+        turns.is_ahead(person, other) == rota.is_ahead_after(
+          (old turns).is_ahead(person, other),
+          portion.has_leftover,
+          result.portions[other].has_leftover,
+        )
+      }
+    }
+  }
+
   claim if fails { turns == old turns }
   claim turns.last_turns.size == @cells.size
 
