@@ -1,4 +1,6 @@
 // Everything that's worked out from a trip: each receipt's portions, and each friend's balance.
+part proofs/turns
+
 import ./receipt {
   Problem, Receipt, Split, adds_up, is_complete, is_proportional, marks_leftovers, rounding,
   spares_blanks,
@@ -66,14 +68,17 @@ spec fn is_in_turn(receipt: Receipt, outcome: Outcome, above: [Outcome]) -> Bool
   }
 }
 
+// Each row is split as it should be, and its leftover cents go to those whose turn it is.
+spec fn follows_rules(trip: Trip, outcomes: [Outcome]) -> Bool {
+  outcomes.size == trip.receipts.size and every row, outcome in outcomes {
+    is_outcome_of(trip.receipts[row].value, outcome)
+      and is_in_turn(trip.receipts[row].value, outcome, outcomes[..row])
+  }
+}
+
 // One rota runs down the rows, so a leftover cent in one decides who takes the next.
 pub fn Ledger.new(trip: Trip) -> Ledger {
-  claim result.outcomes.size == trip.receipts.size and result.accounts.size == trip.friends.size
-  claim every row, outcome in result.outcomes { is_outcome_of(trip.receipts[row].value, outcome) }
-  claim every row, outcome in result.outcomes {
-    is_in_turn(trip.receipts[row].value, outcome, result.outcomes[..row])
-  }
-
+  claim follows_rules(trip, result.outcomes) and result.accounts.size == trip.friends.size
   claim every person, account in result.accounts {
     account.paid == result.outcomes.sum(outcome => paid_by(person, outcome))
       and account.used == result.outcomes.sum(outcome => used_by(person, outcome))
@@ -82,7 +87,13 @@ pub fn Ledger.new(trip: Trip) -> Ledger {
   var turns = Rota.new(trip.friends.size)
   var outcomes = List<Outcome>(), accounts = List.filled(trip.friends.size, Account {})
   for row, receipt in trip.receipts {
-    invariant outcomes.size == row
+    invariant outcomes.size == row and accounts.size == trip.friends.size
+    invariant accounts.sum(account => account.paid - account.used) == 0
+    invariant every person, account in accounts {
+      account.paid == outcomes.sum(outcome => paid_by(person, outcome))
+        and account.used == outcomes.sum(outcome => used_by(person, outcome))
+    }
+
     invariant every person in 0..trip.friends.size {
       every other in 0..trip.friends.size {
         turns.is_ahead(person, other) == has_waited_longer(person, other, outcomes)
@@ -90,7 +101,8 @@ pub fn Ledger.new(trip: Trip) -> Ledger {
     }
 
     invariant every done, outcome in outcomes {
-      is_in_turn(trip.receipts[done].value, outcome, outcomes[..done])
+      is_outcome_of(trip.receipts[done].value, outcome)
+        and is_in_turn(trip.receipts[done].value, outcome, outcomes[..done])
     }
 
     split = receipt.value.split(edit turns) catch problem {
@@ -108,6 +120,16 @@ pub fn Ledger.new(trip: Trip) -> Ledger {
 fn post(edit accounts: List<Account>, payer: Size, split: Split) {
   require payer < accounts.size and split.portions.size == accounts.size
 
+  claim accounts.size == old accounts.size
+  claim accounts.sum(account => account.paid - account.used)
+    == (old accounts).sum(account => account.paid - account.used)
+      + split.total
+      - split.portions.sum(portion => portion.cents)
+  claim every person, account in accounts {
+    account.paid == (old accounts)[person].paid + (if person == payer { split.total } else { 0 })
+      and account.used == (old accounts)[person].used + split.portions[person].cents
+  }
+
   accounts[payer].paid += split.total
   for person, portion in split.portions { accounts[person].used += portion.cents }
 }
@@ -123,3 +145,17 @@ pub fn Ledger.balances(self) -> List<Int> {
 pub fn Ledger.total(self) -> Int { @accounts.sum(account => account.paid) }
 
 pub fn Ledger.left_out_count(self) -> Size { @outcomes.count(outcome => outcome is :left_out(_)) }
+
+// However long the trip, rounding never costs me more than a cent over a friend who had the same.
+pub proof fn alike_pay_alike(trip: Trip, left: Size, right: Size) {
+  require left < right < trip.friends.size
+  require every receipt in trip.receipts { receipt.cells[left] == receipt.cells[right] }
+
+  claim if Ledger.new(trip) returns ledger {
+    -1 <= ledger.accounts[left].used - ledger.accounts[right].used <= 1
+  }
+
+  if Ledger.new(trip) returns ledger {
+    alike_alternate(trip, ledger.outcomes, ledger.outcomes.size, left, right)
+  }
+}
