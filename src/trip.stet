@@ -50,8 +50,40 @@ fn Trip.free_name(self, typed: Str, owner: Size?) -> Text {
   name
 }
 
+// Where a friend's column is once a new one has been put in at `gap`.
+pub spec fn moved_past(gap: Int, person: Int) -> Int {
+  if person < gap { person } else { person + 1 }
+}
+
+// `wider` is the same receipt with a blank cell put in at `gap`. The same friend paid it.
+pub spec fn has_extra_blank(wider: Receipt, gap: Int, receipt: Receipt) -> Bool {
+  wider.cells.get(gap) is some(:blank)
+    and wider.cells.without(gap) == receipt.cells
+    and wider.payer == moved_past(gap, receipt.payer)
+    and wider == Receipt { ..receipt, payer: wider.payer, cells: wider.cells }
+}
+
+// `wider` is the same trip with one more friend, at `gap`, who has no part in any receipt.
+pub spec fn has_bystander(wider: Trip, gap: Int, trip: Trip) -> Bool {
+  0 <= gap < wider.friends.size
+    and wider.friends.without(gap) == trip.friends
+    and wider.home == trip.home
+    and wider.receipts.size == trip.receipts.size
+    and every row, receipt in trip.receipts {
+      has_extra_blank(wider.receipts[row].value, gap, receipt.value)
+    }
+}
+
 // The new friend's cells are blank in the receipts so far.
 pub fn Trip.add_friend(edit self, name: Str) {
+  claim fails
+    == (unicode.trim(name).is_empty() or (old self).find_friend(unicode.trim(name)) is not none)
+  claim if fails { self == old self }
+  claim if succeeds {
+    has_bystander(self, old @friends.size, old self)
+      and @friends[old @friends.size] == unicode.trim(name)
+  }
+
   // allow(slow-guard): the names are few, and seldom change.
   @friends.push(@free_name(name, none))
   @receipts = @receipts.map(receipt => Frozen.of(Receipt {
@@ -63,6 +95,16 @@ pub fn Trip.add_friend(edit self, name: Str) {
 pub fn Trip.rename_friend(edit self, person: Size, name: Str) {
   require person < @friends.size
 
+  claim fails
+    == (unicode.trim(name).is_empty()
+      or ((old self).find_friend(unicode.trim(name)) is some(holder) and holder != person))
+  claim if fails { self == old self }
+  claim @home == old @home and @receipts == old @receipts
+  claim if succeeds {
+    @friends[person] == unicode.trim(name)
+      and @friends.without(person) == (old @friends).without(person)
+  }
+
   // allow(slow-guard): the names are few, and seldom change.
   @friends[person] = @free_name(name, person)
 }
@@ -70,6 +112,13 @@ pub fn Trip.rename_friend(edit self, person: Size, name: Str) {
 // This refuses anyone who has a part in a receipt, since that would change what the others owe.
 pub fn Trip.remove_friend(edit self, person: Size) {
   require person < @friends.size
+
+  claim succeeds == every receipt in old @receipts {
+    receipt.payer != person and receipt.cells[person] is :blank
+  }
+
+  claim if fails { self == old self }
+  claim if succeeds { has_bystander(old self, person, self) }
 
   name = @friends[person]
   for row, receipt in @receipts {
