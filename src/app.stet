@@ -1,6 +1,6 @@
 // The state of the interface, and what the user can do to it. It knows nothing about keys.
 import ./field { Field, all_fields }
-import ./ledger { Ledger }
+import ./ledger { Account, Ledger, bystander_changes_nothing, is_ledger_of, names_change_nothing }
 import ./prompt { Prompt }
 import ./receipt { Cell, Receipt }
 import ./sheet { Scroll }
@@ -36,6 +36,7 @@ pub type App {
 }
   // The figures are never out of date.
   claim @ledger.value == Ledger.new(@trip.value)
+  claim is_ledger_of(@trip.value, @ledger.value)
 
 // A trip with nobody on it begins by asking for its currency, and then for the friends.
 pub fn App.new(take trip: Trip) -> App {
@@ -147,8 +148,39 @@ pub fn App.remove_receipt(edit self) {
   @change(trip => trip.remove_receipt(row))
 }
 
+pub fn App.add_friend(edit self, name: Str) {
+  // The newcomer starts from nothing, and nobody else's figures move by a cent.
+  claim if succeeds { @ledger.accounts == old @ledger.accounts + [Account {}] }
+
+  spec before = self
+  @change(trip => trip.add_friend(name))
+  proof bystander_changes_nothing(
+    @trip.value, @ledger.value, before.trip.friends.size, before.trip.value, before.ledger.value,
+  )
+}
+
+pub fn App.rename_friend(edit self, person: Size, name: Str) {
+  claim @ledger.accounts == old @ledger.accounts
+
+  spec before = self
+  @change(trip => trip.rename_friend(person, name))
+  proof names_change_nothing(@trip.value, @ledger.value, before.trip.value, before.ledger.value)
+}
+
 pub fn App.remove_friend(edit self, person: Size) {
+  require person < @trip.friends.size
+
+  // No debt leaves with them, and nobody else's figures move by a cent.
+  claim if succeeds {
+    (old @ledger.accounts)[person] == Account {}
+      and @ledger.accounts == (old @ledger.accounts).without(person)
+  }
+
+  spec before = self
   name = @trip.friends[person]
   @change(trip => trip.remove_friend(person))
+  proof bystander_changes_nothing(
+    before.trip.value, before.ledger.value, person, @trip.value, @ledger.value,
+  )
   @notice = :done("Removed {name}.")
 }

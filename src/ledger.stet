@@ -1,12 +1,12 @@
 // Everything that's worked out from a trip: each receipt's portions, and each friend's balance.
-part proofs/turns
+part proofs/bystanders, proofs/turns
 
 import ./receipt {
-  Problem, Receipt, Split, adds_up, is_complete, is_proportional, marks_leftovers, rounding,
-  spares_blanks,
+  Problem, Receipt, Split, adds_up, had, parts, is_complete, is_proportional, marks_leftovers,
+  rounding, spares_blanks,
 }
-import ./rota { Rota }
-import ./trip { Trip }
+import ./rota { Portion, Rota }
+import ./trip { Trip, has_bystander, has_extra_blank, moved_past }
 
 pub type Outcome = counted(payer: Size, split: Split) | left_out(Problem)
 
@@ -76,13 +76,19 @@ spec fn follows_rules(trip: Trip, outcomes: [Outcome]) -> Bool {
   }
 }
 
+pub spec fn is_ledger_of(trip: Trip, ledger: Ledger) -> Bool {
+  opaque
+  follows_rules(trip, ledger.outcomes)
+    and ledger.accounts.size == trip.friends.size
+    and every person, account in ledger.accounts {
+      account.paid == ledger.outcomes.sum(outcome => paid_by(person, outcome))
+        and account.used == ledger.outcomes.sum(outcome => used_by(person, outcome))
+    }
+}
+
 // One rota runs down the rows, so a leftover cent in one decides who takes the next.
 pub fn Ledger.new(trip: Trip) -> Ledger {
-  claim follows_rules(trip, result.outcomes) and result.accounts.size == trip.friends.size
-  claim every person, account in result.accounts {
-    account.paid == result.outcomes.sum(outcome => paid_by(person, outcome))
-      and account.used == result.outcomes.sum(outcome => used_by(person, outcome))
-  }
+  claim is_ledger_of(trip, result)
 
   var turns = Rota.new(trip.friends.size)
   var outcomes = List<Outcome>(), accounts = List.filled(trip.friends.size, Account {})
@@ -147,15 +153,37 @@ pub fn Ledger.total(self) -> Int { @accounts.sum(account => account.paid) }
 pub fn Ledger.left_out_count(self) -> Size { @outcomes.count(outcome => outcome is :left_out(_)) }
 
 // However long the trip, rounding never costs me more than a cent over a friend who had the same.
-pub proof fn alike_pay_alike(trip: Trip, left: Size, right: Size) {
-  require left < right < trip.friends.size
+pub proof fn alike_pay_alike(trip: Trip, ledger: Ledger, left: Size, right: Size) {
+  require is_ledger_of(trip, ledger) and left < right < trip.friends.size
   require every receipt in trip.receipts { receipt.cells[left] == receipt.cells[right] }
 
-  claim if Ledger.new(trip) returns ledger {
-    -1 <= ledger.accounts[left].used - ledger.accounts[right].used <= 1
-  }
+  claim -1 <= ledger.accounts[left].used - ledger.accounts[right].used <= 1
 
-  if Ledger.new(trip) returns ledger {
-    alike_alternate(trip, ledger.outcomes, ledger.outcomes.size, left, right)
-  }
+  alike_alternate(trip, ledger.outcomes, ledger.outcomes.size, left, right)
+}
+
+// A friend who has no part in any receipt owes nothing, and moves nobody else's cent.
+pub proof fn bystander_changes_nothing(
+  wider: Trip,
+  wide_ledger: Ledger,
+  gap: Int,
+  trip: Trip,
+  ledger: Ledger,
+) {
+  require is_ledger_of(wider, wide_ledger) and is_ledger_of(trip, ledger)
+  require has_bystander(wider, gap, trip)
+
+  claim wide_ledger.accounts.without(gap) == ledger.accounts
+    and wide_ledger.accounts[gap] == Account {}
+
+  same_accounts(trip, ledger, wider, wide_ledger, gap)
+}
+
+pub proof fn names_change_nothing(renamed: Trip, after: Ledger, trip: Trip, before: Ledger) {
+  require is_ledger_of(renamed, after) and is_ledger_of(trip, before)
+  require renamed.friends.size == trip.friends.size and renamed.receipts == trip.receipts
+
+  claim after.accounts == before.accounts
+
+  same_accounts(trip, before, renamed, after, trip.friends.size)
 }

@@ -102,10 +102,10 @@ fn apply(edit app: App, question: Question, answer: Str) -> Question? {
       if question is :new_payer { return :new_amount }
     }
     :new_friend => if not answer.is_empty() {
-      app.change(trip => trip.add_friend(answer))
+      app.add_friend(answer)
       return :new_friend
     }
-    :rename(person) => app.change(trip => trip.rename_friend(person, answer))
+    :rename(person) => app.rename_friend(person, answer)
     :home_currency => {
       home = field.read_currency(answer)
       app.change(trip => trip.set_home(home))

@@ -49,9 +49,9 @@ spec fn remainder(receipt: Receipt) -> Int {
 }
 
 // What someone had is `had(receipt, cell) / parts(receipt)` cents of the receipt's currency.
-spec fn parts(receipt: Receipt) -> Int { max(all_shares(receipt), 1) }
+pub spec fn parts(receipt: Receipt) -> Int { max(all_shares(receipt), 1) }
 
-spec fn had(receipt: Receipt, cell: Cell) -> Int {
+pub spec fn had(receipt: Receipt, cell: Cell) -> Int {
   match cell {
     :blank => 0
     :shares(count) => remainder(receipt) * count
