@@ -1,10 +1,10 @@
 // The state of the interface, and what the user can do to it. It knows nothing about keys.
-import ./field { Field, all_fields }
+import ./field { Field, all_fields, is_edit_of }
 import ./ledger { Account, Ledger, bystander_changes_nothing, is_ledger_of, names_change_nothing }
 import ./prompt { Prompt }
 import ./receipt { Cell, Receipt }
 import ./sheet { Scroll }
-import ./trip { Trip }
+import ./trip { Trip, changes_only }
 
 pub table Page | title: Str {
   receipts     | "Receipts"
@@ -104,6 +104,12 @@ pub fn App.redo(edit self) {
 
 // Puts what was typed into the cursor's cell.
 pub fn App.enter(edit self, typed: Str) {
+  claim if fails {
+    @trip == old @trip
+  } else {
+    is_edit_of((old self).field(), old @cursor.row, old @trip.value, @trip.value)
+  }
+
   (field, row) = (@field(), @cursor.row)
   @change(trip => field.enter(edit trip, row, typed))
 }
@@ -116,11 +122,15 @@ fn App.change_receipt(edit self, apply: fn(edit Receipt)) {
 }
 
 pub fn App.next_payer(edit self) {
+  claim is_edit_of(:payer, old @cursor.row, old @trip.value, @trip.value)
+
   @change_receipt(receipt => receipt.payer = (receipt.payer + 1) % receipt.cells.size)
 }
 
 // Gives a blank cell one share, and blanks any other.
 pub fn App.toggle_friend(edit self, person: Size) {
+  claim is_edit_of(:friend(person), old @cursor.row, old @trip.value, @trip.value)
+
   @change_receipt(receipt => {
     receipt.cells[person] = if receipt.cells[person] is :blank { :shares(1) } else { :blank }
   })
@@ -128,6 +138,8 @@ pub fn App.toggle_friend(edit self, person: Size) {
 
 // Gives each blank cell in the row one share, or blanks the row if everyone has already joined.
 pub fn App.toggle_everyone(edit self) {
+  claim changes_only(old @cursor.row, old @trip.value, @trip.value)
+
   @change_receipt(receipt => {
     has_everyone = not receipt.cells.has(Cell.blank)
     for edit cell in receipt.cells {
@@ -143,6 +155,8 @@ pub fn App.add_receipt(edit self, title: Str) {
 }
 
 pub fn App.remove_receipt(edit self) {
+  claim @trip.receipts == (old @trip.receipts).without(old @cursor.row)
+
   row = @cursor.row
   @notice = :done("Removed row {row + 1}: {@trip.receipts[row].title}")
   @change(trip => trip.remove_receipt(row))

@@ -1,8 +1,8 @@
 // The grid's columns, and what it means to type something into each.
 import unicode
 import ./money { Amount, Currency }
-import ./receipt { Cell, Shares, max_shares }
-import ./trip { Refusal, Trip }
+import ./receipt { Cell, Receipt, Shares, max_shares }
+import ./trip { Refusal, Trip, changes_only, spreads_rate }
 
 pub type Field = title | payer | amount | tip | currency | rate | friend(Size)
 
@@ -31,8 +31,36 @@ pub fn Field.text_in(self, trip: Trip, row: Size) -> Text {
   }
 }
 
+// Nothing differs but this cell, and the row's rate if the cell is its currency.
+spec fn changes_only_cell(field: Field, before: Receipt, after: Receipt) -> Bool {
+  match field {
+    :title => after == Receipt { ..before, title: after.title }
+    :payer => after == Receipt { ..before, payer: after.payer }
+    :amount => after == Receipt { ..before, amount: after.amount }
+    :tip => after == Receipt { ..before, tip: after.tip }
+    :currency => after == Receipt { ..before, currency: after.currency, rate: after.rate }
+    :rate => after == Receipt { ..before, rate: after.rate }
+    :friend(person) => after == Receipt { ..before, cells: after.cells }
+      and after.cells.size == before.cells.size
+      and every other, cell in before.cells { other == person or after.cells[other] == cell }
+  }
+}
+
+// An edit stays in its cell, except that a rate also goes to the rows that were missing it.
+pub spec fn is_edit_of(field: Field, row: Int, before: Trip, after: Trip) -> Bool {
+  0 <= row < before.receipts.size == after.receipts.size
+    and changes_only_cell(field, before.receipts[row].value, after.receipts[row].value)
+    and if field is :rate {
+      spreads_rate(row, after.receipts[row].rate, before, after)
+    } else {
+      changes_only(row, before, after)
+    }
+}
+
 // Puts what was typed into this cell, or fails with a Refusal and changes nothing.
 pub fn Field.enter(self, edit trip: Trip, row: Size, typed: Str) {
+  claim if fails { trip == old trip } else { is_edit_of(self, row, old trip, trip) }
+
   text = unicode.trim(typed)
   var receipt = trip.receipts[row].value
   match self {

@@ -141,9 +141,38 @@ fn without_person(take receipt: Receipt, person: Size) -> Receipt {
   receipt
 }
 
+pub spec fn has_same_friends_and_home(before: Trip, after: Trip) -> Bool {
+  after.friends == before.friends and after.home == before.home
+}
+
+// Nothing differs but this row.
+pub spec fn changes_only(row: Int, before: Trip, after: Trip) -> Bool {
+  has_same_friends_and_home(before, after)
+    and after.receipts.size == before.receipts.size
+    and every other, receipt in before.receipts { other == row or after.receipts[other] == receipt }
+}
+
+// This row gets the rate, as do those in its currency that had none. Nothing else differs.
+pub spec fn spreads_rate(row: Int, rate: Rate?, before: Trip, after: Trip) -> Bool {
+  has_same_friends_and_home(before, after)
+    and 0 <= row < before.receipts.size == after.receipts.size
+    and every other, receipt in before.receipts {
+      is_missing = receipt.rate is none and receipt.currency == before.receipts[row].currency
+      after.receipts[other].value
+        == if other == row or is_missing {
+          Receipt { ..receipt.value, rate }
+        } else {
+          receipt.value
+        }
+    }
+}
+
 // Adds a row that everyone shares equally, with the payer, currency and rate of the one above.
 pub fn Trip.add_receipt(edit self, title: Str) {
   require not @friends.is_empty()
+
+  claim has_same_friends_and_home(old self, self) and @receipts.size == old @receipts.size + 1
+  claim @receipts[..old @receipts.size] == old @receipts
 
   cells = List.filled(@friends.size, Cell.shares(1))
   receipt = if @receipts.last() is some(above) {
@@ -160,11 +189,15 @@ pub fn Trip.replace_receipt(edit self, row: Size, take receipt: Receipt) {
   require receipt.cells.size == @friends.size and receipt.payer < @friends.size
   require receipt.currency != @home or receipt.rate == 1
 
+  claim changes_only(row, old self, self) and @receipts[row].value == receipt
+
   @receipts[row] = Frozen.of(receipt)
 }
 
 pub fn Trip.remove_receipt(edit self, row: Size) {
   require row < @receipts.size
+
+  claim has_same_friends_and_home(old self, self) and @receipts == (old @receipts).without(row)
 
   @receipts.remove(row)
 }
@@ -172,6 +205,15 @@ pub fn Trip.remove_receipt(edit self, row: Size) {
 // The old rate is dropped. The new one is that of the last receipt in this currency, if any.
 pub fn Trip.set_currency(edit self, row: Size, currency: Currency) {
   require row < @receipts.size
+
+  claim changes_only(row, old self, self)
+  claim @receipts[row].value
+    == Receipt { ..(old @receipts)[row].value, currency, rate: @receipts[row].rate }
+
+  // A price for one currency is never taken for another's.
+  claim currency == @home or @receipts[row].rate is none or any receipt in old @receipts {
+    receipt.currency == currency and receipt.rate == @receipts[row].rate
+  }
 
   if @receipts[row].currency == currency { return }
   rate = @latest_rate(currency)
@@ -186,6 +228,9 @@ fn Trip.latest_rate(self, currency: Currency) -> Rate? {
 // Other receipts in the same currency get this rate too, if they have none yet.
 pub fn Trip.set_rate(edit self, row: Size, rate: Rate) {
   require row < @receipts.size
+
+  claim fails == ((old @receipts)[row].currency == old @home and rate != 1)
+  claim if fails { self == old self } else { spreads_rate(row, rate, old self, self) }
 
   currency = @receipts[row].currency
   if currency == @home and rate != 1 {
@@ -202,6 +247,17 @@ pub fn Trip.set_rate(edit self, row: Size, rate: Rate) {
 
 // The rates were prices in the old home currency, so they have to be entered again.
 pub fn Trip.set_home(edit self, home: Currency) {
+  claim @home == home and @friends == old @friends and @receipts.size == old @receipts.size
+  claim every row, receipt in @receipts {
+    receipt.value == Receipt { ..(old @receipts)[row].value, rate: receipt.rate }
+  }
+
+  claim if home == old @home {
+    self == old self
+  } else {
+    every receipt in @receipts { receipt.currency == home or receipt.rate is none }
+  }
+
   if home == @home { return }
   @home = home
   @receipts = @receipts.map(receipt => {
