@@ -3,6 +3,7 @@ import ./field { Field, all_fields, is_edit_of }
 import ./ledger { Account, Ledger, bystander_changes_nothing, is_ledger_of, names_change_nothing }
 import ./prompt { Prompt }
 import ./receipt { Cell, Receipt }
+import ./repayments { Transfer, settles }
 import ./sheet { Scroll }
 import ./trip { Trip, changes_only }
 
@@ -64,6 +65,12 @@ pub fn App.move_by(edit self, rows: Int, columns: Int) {
 }
 
 pub fn App.has_receipts(self) -> Bool { not @trip.receipts.is_empty() }
+
+pub fn App.repayments(self) -> List<Transfer> {
+  claim settles(result, @trip.friends, @ledger.value.balances())
+
+  repayments.by_name(@trip.friends, @ledger.value.balances())
+}
 
 // Every change to the trip goes through here. If `apply` fails, the trip stays as it was.
 pub fn App.change<E>(edit self, apply: fn(edit Trip) fails E) {

@@ -4,17 +4,15 @@ import extra/term_ui as ui
 import extra/tui { Style }
 import ./app { App }
 import ./money
-import ./repayments
 
 pub fn show_repayments(app: App) {
   ledger = app.ledger.value
-  payments = repayments.plan(ledger.balances())
-  names = app.trip.friends
+  payments = app.repayments()
   rows = payments.map(payment => {
     row: List<Text> = [
-      names[payment.from],
+      payment.payer,
       "pays",
-      names[payment.to],
+      payment.receiver,
       "{money.show_cents(payment.cents)} {app.trip.home}",
     ]
     row

@@ -1,5 +1,6 @@
 // The payments that square everyone.
 import ./circles
+import ./trip { Names }
 
 // `from` and `to` are positions among the friends.
 pub data Repayment { from: Size, to: Size, cents: Int }
@@ -63,4 +64,39 @@ pub fn plan(balances: [Int]) -> List<Repayment> {
   }
 
   payments.sorted_by(payment => (payment.from, payment.to))
+}
+
+// A repayment as it's shown.
+pub data Transfer { payer: Text, receiver: Text, cents: Int }
+
+// What the friend with this name pays, less what they're paid.
+spec fn net_paid_by(name: Str, transfer: Transfer) -> Int {
+  (if transfer.payer == name { transfer.cents } else { 0 })
+    - (if transfer.receiver == name { transfer.cents } else { 0 })
+}
+
+// If everyone does what the list says beside their name, they all end up square.
+pub spec fn settles(transfers: [Transfer], names: [Text], balances: [Int]) -> Bool {
+  names.size == balances.size
+    and (every person, name in names {
+      balances[person] + transfers.sum(transfer => net_paid_by(name, transfer)) == 0
+    })
+    and (transfers.is_empty() or transfers.size < balances.count(balance => balance != 0))
+    and every transfer in transfers {
+      transfer.cents > 0
+        and (any person, name in names { name == transfer.payer and balances[person] < 0 })
+        and any person, name in names { name == transfer.receiver and balances[person] > 0 }
+    }
+}
+
+pub fn by_name(names: Names, balances: [Int]) -> List<Transfer> {
+  proved require balances.sum() == 0 and balances.size == names.size
+
+  claim settles(result, names, balances)
+
+  plan(balances).map(payment => Transfer {
+    payer: names[payment.from],
+    receiver: names[payment.to],
+    cents: payment.cents,
+  })
 }
