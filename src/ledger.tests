@@ -1,6 +1,6 @@
-import ./money { Amount, Money }
+import ./model
+import ./money { Amount }
 import ./receipt { Cell }
-import ./samples
 
 fn trip_of(rows: [(Size, Amount, [Cell; 3])]) -> Trip {
   var trip = Trip.new("USD")
@@ -46,63 +46,6 @@ test "a trip with nobody on it has no balances" {
   expect Ledger.new(Trip.new("USD")).balances() == []
 }
 
-type Cents = Int where 0 <= it <= 5000
-type Hundredths = Int where 1 <= it <= 300
-type Person = Size where it < 4
-type Choice = absent | one_share | two_shares | fixed(Cents)
-
-// The amount is `shared` plus the fixed amounts, so that most rows can be split.
-type Row { payer: Person, shared: Cents, tip: Cents, rate: Hundredths, choices: [Choice; 4] }
-
-fn Row.amount(self) -> Int {
-  @shared + @choices.sum(choice => if choice is :fixed(cents) { Int(cents) } else { 0 })
-}
-
-fn Row.typed(self) -> Text {
-  cells = @choices.map(choice => match choice {
-    :fixed(cents) => "={Money.units(cents)}"
-    :absent => ""
-    :one_share => "1"
-    :two_shares => "2"
-  })
-
-  "Meal|{@payer}|{Money.units(@amount())}|{Money.units(@tip)}|EUR|{Money.units(@rate)}|{cells.join("|")}"
-}
-
-// Works the balances out from the spec's words, with a queue of people for the leftover cents.
-fn modeled_balances(rows: [Row]) -> List<Int> {
-  var balances = List.filled(4, 0), queue: List<Size> = [0, 1, 2, 3]
-  for row in rows {
-    shares =
-      row.choices.count(it => it is :one_share) + 2 * row.choices.count(it => it is :two_shares)
-    if row.amount() == 0 or (shares == 0 and row.shared > 0) { continue }
-
-    // In 840ths of a cent, which any count of shares up to 8 divides.
-    had = row.choices.map(choice => match choice {
-      :fixed(cents) => 840 * cents
-      :absent => 0
-      :one_share => 840 * row.shared / shares
-      :two_shares => 2 * 840 * row.shared / shares
-    })
-
-    total = ((row.amount() + row.tip) * row.rate + 50) / 100
-    balances[row.payer] += total
-    for person, part in had { balances[person] -= total * part / had.sum() }
-
-    for person in copy queue {
-      if balances.sum() > 0 and total * had[person] % had.sum() > 0 {
-        balances[person] -= 1
-        queue.retain(other => other != person)
-        queue.push(person)
-      }
-    }
-  }
-
-  balances
-}
-
-test "typed rows give the same balances as a plain model" (rows: List<Row>) {
-  lines = rows.map(row => row.typed())
-  trip = samples.trip_of(["0", "1", "2", "3"], lines.map(line => line[..]))
-  expect Ledger.new(trip).balances() == modeled_balances(rows)
+test "typed rows give the same balances as a plain model" (rows: List<model.Row>) {
+  expect Ledger.new(model.typed_trip(rows)).balances() == model.balances(rows)
 }

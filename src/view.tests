@@ -1,4 +1,5 @@
 // A Session runs the view with no terminal.
+import ./model
 import ./samples { lisbon, trip_of }
 import ./trip { Trip }
 
@@ -191,6 +192,26 @@ test "the last page lists the repayments, and follows each edit" {
   expect screen.press("p{end} p")
     .contains("1 payment squares everyone:\n\nBen pays Ann 15.00 USD\n")
   expect screen.press("{escape}xp").contains("Nobody owes anything.")
+}
+
+test "friends who pay what the page says end up square" (rows: List<model.Row>) {
+  var screen = Screen.new(model.typed_trip(rows))
+  text = screen.press("p")
+  balances = model.balances(rows)
+  var left = copy balances, count = 0
+  for line in text.lines().filter(line => line.contains(" pays ")) {
+    [payer, "pays", receiver, amount, "USD"] = line.words().list() else panic("can't read {line}")
+    from = model.names.find(payer) else panic("{payer} isn't on the trip")
+    to = model.names.find(receiver) else panic("{receiver} isn't on the trip")
+    cents = amount.replace(",", "").replace(".", "").to_int() else panic("can't read {amount}")
+    expect balances[from] < 0 and balances[to] > 0 and cents > 0 and amount[amount.size - 3] == '.'
+    left[from] += cents
+    left[to] -= cents
+    count += 1
+  }
+
+  expect left == [0, 0, 0, 0] and count < model.names.size
+  expect text.contains(if count == 0 { "Nobody owes anything." } else { "\n{count} payment" })
 }
 
 test "both pages warn of a receipt that isn't counted" {
