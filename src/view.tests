@@ -1,5 +1,8 @@
 // A Session runs the view with no terminal.
 import ./model
+import ./money { Money }
+import ./proofread
+import ./receipt { Receipt }
 import ./samples { lisbon, trip_of }
 import ./trip { Trip }
 
@@ -28,6 +31,17 @@ fn Screen.press(edit self, keys: Str) -> Text {
 
 fn Screen.selection_after(edit self, keys: Str) -> Text {
   ui.highlighted_text(@frame_after(keys)).trim()
+}
+
+// Compares the screen with the trip. If it's too small to read, a copy is drawn on one that isn't.
+fn Screen.proofread_after(edit self, keys: Str) {
+  frame = @frame_after(keys)
+  (columns, rows) = proofread.smallest_size(@app)
+  if frame.columns >= columns and frame.rows >= rows { return proofread.check(frame, @app) }
+
+  var larger = Screen { app: @app, session: ui.Session.new((max(columns, 80), max(rows, 24))) }
+  larger_frame = larger.frame_after("")
+  proofread.check(larger_frame, larger.app)
 }
 
 test "six friends fit in 80 columns" {
@@ -266,24 +280,51 @@ const strokes: List<Text> = [
   "\rjpy\r",
   "fGus\r\r",
   "aTea\r\r1\r",
+  "aHotel\rb\r1234.57\r",
+  "fMaximiliana Wolf\r\r",
+  end + "h X",
 ]
 
 type Choices = List<u8> where it.size <= 60
 
-test "any keys can be typed on any size of screen, and undone" (
+type Start = empty | taxi | lisbon
+
+test "any keys can be typed on any size of screen, which shows the trip, and then be undone" (
   choices: Choices,
   columns: u8,
   rows: u8,
-  is_new: Bool,
+  first: Start,
 ) {
   set_time_limit(120s)
-  start = if is_new { Trip.new("USD") } else { taxi() }
+  start = match first {
+    :empty => Trip.new("USD")
+    :taxi => taxi()
+    :lisbon => lisbon()
+  }
+
   var screen = Screen.new(start, (columns % 100, rows % 30))
   for choice in choices {
-    _ = screen.frame_after(strokes[choice % strokes.size])
+    screen.proofread_after(strokes[choice % strokes.size])
     expect Trip.from_json(screen.app.trip.value.to_json()) == screen.app.trip.value
   }
 
-  _ = screen.frame_after(escape + "u".repeat(3 * choices.size))
+  screen.proofread_after(escape + "p")
+  screen.proofread_after(escape + "u".repeat(3 * choices.size))
   expect screen.app.trip.value == start
+}
+
+test "the figures stay with their names and rows as the grid and the footer scroll" {
+  set_time_limit(120s)
+  var trip = lisbon()
+  for row in 4..12 {
+    trip.add_receipt("Round {row}")
+    trip.replace_receipt(row, Receipt {
+      ..trip.receipts[row].value,
+      payer: row % 6,
+      amount: Money.units(row * 123457),
+    })
+  }
+
+  var screen = Screen.new(trip, (each(48, 61), 20))
+  for key in ("lj".repeat(12) + "hk".repeat(12)).chars { screen.proofread_after("{key}") }
 }

@@ -1,0 +1,221 @@
+// Compares a screen with the trip that it should show. It has its own wording and formatting, and
+// shares only the proved arithmetic with the code that draws.
+import extra/term_ui as ui
+import extra/tui { Frame }
+import ./app { App }
+import ./ledger { Ledger, Outcome }
+import ./receipt { Receipt }
+import ./trip { Trip }
+
+// A name or a title may be cut short with an ellipsis, but a figure has to be whole.
+type Entry = words(Text) | figure(Text)
+
+fn squeezed(text: Str) -> Text { text.words().list().join(" ") }
+
+fn plain(cents: Int) -> Text { "{cents / 100}.{(cents % 100).zero_pad(2)}" }
+
+fn grouped(cents: Int) -> Text { "{(cents / 100).with_commas()}.{(cents % 100).zero_pad(2)}" }
+
+fn rate_text(receipt: Receipt) -> Text {
+  rate = receipt.rate else return "·"
+  rate.text().without_trailing_zeros()
+}
+
+// Returns what follows this entry, if the line starts with it.
+fn after(entry: Entry, line: Str) -> Str? {
+  :words(text) | :figure(text) = entry
+  whole = squeezed(text)
+  if whole.is_empty() { return line }
+  if line == whole { return "" }
+  if line.strip_prefix("{whole} ") is some(rest) { return rest }
+  (start, rest) = line.cut_text("…")
+  if entry is :words(_) and whole.starts_with(start) { (try rest).trim_start() } else { none }
+}
+
+fn reads_as(line: Str, entries: [Entry]) -> Bool {
+  var rest = line
+  for entry in entries { rest = after(entry, rest) else return false }
+  rest.is_empty()
+}
+
+// Whether the lines have each row's label, and then a run of its columns that starts after the
+// `hidden` ones and includes the cursor's. Arrows have to point to any that are left out.
+fn shows_table(lines: [Text], rows: [List<Entry>], hidden: Size, cursor: Size) -> Bool {
+  count = rows[0].size - 1
+  if lines.size != rows.size or hidden > cursor { return false }
+  for end in cursor + 1..=count {
+    has_arrows = lines[0].contains("‹") == (hidden > 0) and lines[0].contains("›") == (end < count)
+    if has_arrows and every row, entries in rows {
+      line = squeezed(lines[row].replace("‹", " ").replace("›", " "))
+      reads_as(line, [entries[0]] + entries[1 + hidden..1 + end])
+    } {
+      return true
+    }
+  }
+
+  false
+}
+
+fn grid_row(trip: Trip, row: Size, outcome: Outcome) -> List<Entry> {
+  receipt = trip.receipts[row].value
+  entries: List<Entry> = [
+    :words("{row + 1}{if outcome is :left_out(_) { "!" } else { " " }}{receipt.title}"),
+    :words(trip.friends[receipt.payer]),
+    :figure(if receipt.amount == 0 { "·" } else { plain(receipt.amount.units) }),
+    :figure(if receipt.tip == 0 { "·" } else { plain(receipt.tip.units) }),
+    :figure(receipt.currency),
+    :figure(rate_text(receipt)),
+  ]
+  entries + receipt.cells.map(cell => Entry.figure(match cell {
+    :blank => "·"
+    :shares(count) => "{count}"
+    :fixed(amount) => "={plain(amount.units)}"
+  }))
+}
+
+fn check_grid(lines: [Text], selection: Str, app: App, ledger: Ledger) {
+  (trip, top) = (app.trip.value, app.grid_scroll.top)
+  headings = ["Receipt", "Payer", "Amount", "Tip", "Cur", "Rate"].map(word => Entry.words(word))
+  var rows: List<List<Entry>> = [headings + trip.friends.map(name => Entry.words(name))]
+  for row in top..top + min(trip.receipts.size, lines.size - 1) {
+    rows.push(grid_row(trip, row, ledger.outcomes[row]))
+  }
+
+  column = app.cursor.column
+  expect shows_table(lines[..rows.size], rows, app.grid_scroll.hidden, max(column - 1, 0))
+  expect lines[rows.size..].all(line => line.is_empty())
+  if app.has_receipts() {
+    expect reads_as(selection, [rows[1 + app.cursor.row - top][column]])
+  }
+}
+
+fn portion_text(trip: Trip, ledger: Ledger, row: Size, person: Size) -> Text {
+  some(:counted(_, split)) = ledger.outcomes.get(row) else return ""
+  portion = split.portions[person]
+  if trip.receipts[row].cells[person] is :blank { return "·" }
+  if portion.has_leftover { "{grouped(portion.cents)}*" } else { grouped(portion.cents) }
+}
+
+fn check_balances(lines: [Text], app: App, ledger: Ledger) {
+  trip = app.trip.value
+  if trip.friends.is_empty() {
+    expect lines.all(line => line.is_empty())
+    return
+  }
+
+  labels: List<Text> = ["In {trip.home}", "This row", "Paid", "Used", "Balance", ""]
+  var rows = labels.map(label => List.filled(1, Entry.words(label)))
+  for person, account in ledger.accounts {
+    (paid, used) = (account.paid, account.used)
+    (sign, word) = if paid > used {
+      ("+", "ahead")
+    } else if paid < used {
+      ("-", "behind")
+    } else {
+      ("", "square")
+    }
+
+    rows[0].push(:words(trip.friends[person]))
+    rows[1].push(:figure(portion_text(trip, ledger, app.cursor.row, person)))
+    rows[2].push(:figure(grouped(paid)))
+    rows[3].push(:figure(grouped(used)))
+    rows[4].push(:figure("{sign}{grouped((paid - used).abs())}"))
+    rows[5].push(:figure(word))
+  }
+
+  expect shows_table(lines, rows, app.footer_scroll.hidden, max(app.cursor.column - 6, 0))
+}
+
+fn check_summary(summary: Str, trip: Trip, row: Size, outcome: Outcome) {
+  :counted(_, split) = outcome else {
+    expect summary.starts_with("Row {row + 1} isn't counted: ")
+    return
+  }
+
+  receipt = trip.receipts[row].value
+  var sum = grouped(receipt.amount.units)
+  if receipt.tip > 0 { sum = "{sum} + {grouped(receipt.tip.units)} tip" }
+  if receipt.currency != trip.home {
+    if receipt.tip > 0 { sum = "({sum})" }
+    sum.add(" {receipt.currency} × {rate_text(receipt)}")
+  }
+
+  working: Text = if sum == grouped(split.total) { "" } else { "{sum} = " }
+  has_leftover = split.portions.any(portion => portion.has_leftover)
+  key = if has_leftover { " * has a leftover cent" } else { "" }
+  expect summary == "Row {row + 1}: {working}{grouped(split.total)} {trip.home}{key}"
+}
+
+fn check_header(line: Str, columns: Size, trip: Trip, ledger: Ledger) {
+  total =
+    ledger.outcomes.sum(outcome => if outcome is :counted(_, split) { Int(split.total) } else { 0 })
+  left_out = ledger.outcomes.count(outcome => outcome is :left_out(_))
+  warning: Text = if left_out == 0 { "" } else { "{left_out} not counted " }
+  receipts = trip.receipts.size.with_noun("receipt", "receipts")
+  header = "Receipts Repayments Help {warning}{receipts}, {grouped(total)} {trip.home}"
+
+  // The gaps take up to six columns more than they do here.
+  expect line == header or (columns < header.size + 6 and line.contains("…"))
+}
+
+fn check_repayments(lines: [Text], app: App, ledger: Ledger) {
+  // A new App works the list out from the trip alone.
+  transfers = App.new(app.trip.value).repayments()
+  var expected = List<Text>()
+  left_out = ledger.outcomes.count(outcome => outcome is :left_out(_))
+  if left_out > 0 {
+    expected.push("This leaves out {left_out.with_noun("receipt", "receipts")},")
+    expected.push("marked ! in the grid. Don't pay yet.")
+  }
+
+  expected.push(match transfers.size {
+    0 => "Nobody owes anything."
+    1 => "1 payment squares everyone:"
+    else => "{transfers.size} payments square everyone:"
+  })
+
+  for transfer in transfers {
+    expected.push(
+      "{transfer.payer} pays {transfer.receiver} {grouped(transfer.cents)} {app.trip.home}"
+    )
+  }
+
+  expect squeezed(lines.join(" ")) == squeezed(expected.join(" ") + " escape back ? help q quit")
+}
+
+// The smallest screen that `check` can read. On a smaller one, parts of a page are cut off.
+pub fn smallest_size(app: App) -> (Int, Int) {
+  longest = app.trip.friends.map(name => tui.display_width(name)).max() else 0
+  if app.page is :repayments {
+    (40 + 2 * longest, 12 + app.trip.friends.size)
+  } else {
+    (45 + longest, 20)
+  }
+}
+
+pub fn check(frame: Frame, app: App) {
+  trip = app.trip.value
+  ledger = Ledger.new(trip)
+  var sections: List<List<Text>> = [[]]
+  for line in frame.text().lines() {
+    if line.starts_with("──") {
+      sections.push([])
+    } else {
+      sections[sections.size - 1].push(squeezed(line))
+    }
+  }
+
+  check_header(sections[0][0], frame.columns, trip, ledger)
+  match app.page {
+    :receipts => {
+      check_grid(sections[1], squeezed(ui.highlighted_text(frame)), app, ledger)
+      footer = sections[2]
+      check_balances(footer[footer.size - 6..], app, ledger)
+      if ledger.outcomes.get(app.cursor.row) is some(outcome) {
+        check_summary(footer[..footer.size - 6].join(" "), trip, app.cursor.row, outcome)
+      }
+    }
+    :repayments => check_repayments(sections[1], app, ledger)
+    :help => {}
+  }
+}
