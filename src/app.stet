@@ -146,6 +146,19 @@ pub fn App.toggle_friend(edit self, person: Size) {
 // Gives each blank cell in the row one share, or blanks the row if everyone has already joined.
 pub fn App.toggle_everyone(edit self) {
   claim changes_only(old @cursor.row, old @trip.value, @trip.value)
+  claim (old @trip.receipts).get(old @cursor.row) is some(before)
+    and @trip.receipts.get(old @cursor.row) is some(after)
+    and after.value == Receipt { ..before.value, cells: after.cells }
+    and every person, cell in before.cells {
+      after.cells[person]
+        == if cell is :blank {
+          Cell.shares(1)
+        } else if before.cells.has(Cell.blank) {
+          cell
+        } else {
+          Cell.blank
+        }
+    }
 
   @change_receipt(receipt => {
     has_everyone = not receipt.cells.has(Cell.blank)

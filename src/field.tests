@@ -21,6 +21,7 @@ test "a payer is a whole name, or the start of just one" {
 
 test "the numbers are checked as they come in" {
   expect entered(:amount, "7") == "7.00" and entered(:rate, "1.250") == "1.25"
+  expect entered(:amount, "") == ""
   expect entered(:tip, "15%") == "12.00" and entered(:tip, "") == ""
   expect entered(
     each(Field.amount, Field.tip, Field.rate, Field.currency),

@@ -173,6 +173,16 @@ pub fn Trip.add_receipt(edit self, title: Str) {
 
   claim has_same_friends_and_home(old self, self) and @receipts.size == old @receipts.size + 1
   claim @receipts[..old @receipts.size] == old @receipts
+  claim @receipts.last() is some(added)
+    and added.title == title
+    and added.amount == 0
+    and added.tip == 0
+    and added.cells.all(cell => cell is :shares(1))
+    and if (old @receipts).last() is some(above) {
+      added.payer == above.payer and added.currency == above.currency and added.rate == above.rate
+    } else {
+      added.currency == @home
+    }
 
   cells = List.filled(@friends.size, Cell.shares(1))
   receipt = if @receipts.last() is some(above) {

@@ -59,6 +59,17 @@ test "a row that changes its currency takes that currency's latest rate" {
   expect trip.rates() == [1, 1.1, 1.1]
 }
 
+test "of several rates for a currency, a row takes the one furthest down" {
+  var trip = trip_of(["Ann"], 3)
+  for row, rate in [Rate(1.1), Rate(1.2)] {
+    trip.set_currency(row + 1, "EUR")
+    trip.set_rate(row + 1, rate)
+  }
+
+  trip.set_currency(0, "EUR")
+  expect trip.rates() == [1.2, 1.1, 1.2]
+}
+
 test "a new home currency needs new rates" {
   var trip = trip_of(["Ann"], 2)
   trip.set_currency(0, "EUR")
