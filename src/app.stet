@@ -39,6 +39,17 @@ pub type App {
   claim @ledger.value == Ledger.new(@trip.value)
   claim is_ledger_of(@trip.value, @ledger.value)
 
+  // After any step, undo or redo can still reach the trip as it was, and each one before that.
+  claim every pub method {
+    trips(old @past, old @trip)
+      .is_prefix_of(trips(@past, @trip) + @future.last_items(1).map(version => version.trip))
+  }
+
+// The trips that undo can go back to, oldest first, and then the current one.
+spec fn trips(past: [Version], current: Frozen<Trip>) -> [Frozen<Trip>] {
+  past.map(version => version.trip) + [current]
+}
+
 // A trip with nobody on it begins by asking for its currency, and then for the friends.
 pub fn App.new(take trip: Trip) -> App {
   prompt: Prompt? = if trip.friends.is_empty() { Prompt { question: :home_currency } } else { none }
@@ -92,6 +103,8 @@ fn App.switch_to(edit self, version: Version) -> Version {
 }
 
 pub fn App.undo(edit self) {
+  claim @trip == if (old @past).last() is some(version) { version.trip } else { old @trip }
+
   if @past.pop() is some(version) {
     @future.push(@switch_to(version))
     @notice = :done("Undone. Press r to redo.")
@@ -101,6 +114,8 @@ pub fn App.undo(edit self) {
 }
 
 pub fn App.redo(edit self) {
+  claim @trip == if (old @future).last() is some(version) { version.trip } else { old @trip }
+
   if @future.pop() is some(version) {
     @past.push(@switch_to(version))
     @notice = :done("Redone.")

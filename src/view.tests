@@ -186,6 +186,16 @@ test "every kind of change is undone and redone" {
   expect changed != lisbon()
   expect screen.press("u").contains("Undone") and screen.app.trip.value == lisbon()
   expect screen.press("r").contains("Redone") and screen.app.trip.value == changed
+  expect screen.press("u").contains("Undone") and screen.app.trip.value == lisbon()
+}
+
+test "undo and redo go all the way, past the removal of a friend" {
+  var screen = Screen.new(taxi())
+  _ = screen.press("ll45\r{end} Xx")
+  changed = screen.app.trip.value
+  expect changed.friends == ["Ann", "Ben"] and changed.receipts.is_empty()
+  expect not screen.press("uuuu").contains("nothing to undo") and screen.app.trip.value == taxi()
+  expect not screen.press("rrrr").contains("nothing to redo") and screen.app.trip.value == changed
 }
 
 test "undo returns to the cell that changed, and skips an edit that changed nothing" {
