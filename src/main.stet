@@ -41,8 +41,9 @@ fn run_on_screen(edit state: State) -> ui.Ending {
   options = ui.Options { uses_mouse: false, uses_alt: false }
   (ending, received) = terminal.full_screen(time_to_stop, screen => with ScreenIo = screen.io() {
     ui.run(edit state, options, (edit draft, edit provider) => with ui.View = edit provider {
-      view.show(edit draft.app)
+      // The warning goes at the top, since a short screen cuts off what's at the bottom.
       autosave(edit draft)
+      view.show(edit draft.app)
     })
   })
 

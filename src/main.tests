@@ -11,8 +11,8 @@ fn with_lisbon(scene: fn()) {
   scenarios.run(main, autostart: false, files: [("lisbon.json", lisbon().to_json())], scene)
 }
 
-fn screen(process: HostProcess) -> Text {
-  var pane = tui.Pane.new(80, 24, 0)
+fn screen(process: HostProcess, rows: Size = 24) -> Text {
+  var pane = tui.Pane.new(80, rows, 0)
   _ = pane.push(process.terminal_output().bytes)
   pane.frame(0).text()
 }
@@ -101,6 +101,26 @@ test "a full disk is reported until there's room again" with scenarios {
     main_host().edit_disk(disk => disk.free_bytes = 1 << 20)
     expect becomes_true(5s, () => not screen(process).contains("Not saved"))
     expect saved_titles().size == 3
+  })
+}
+
+test "the warning of a failed save is on every page, however short the screen" with scenarios {
+  (rows, keys) = (each(3, 12, 24), each("", "p", "?", "a"))
+  with_lisbon(() => {
+    process = open_lisbon()
+    main_host().edit_disk(disk => disk.free_bytes = 0)
+    process.resize(80, rows)
+    process.type_text("x{keys}")
+    expect becomes_true(5s, () => screen(process, rows).contains("Not saved"))
+  })
+}
+
+test "an answer that's half typed survives the warning of a failed save" with scenarios {
+  with_lisbon(() => {
+    process = open_lisbon()
+    main_host().edit_disk(disk => disk.free_bytes = 0)
+    press(process, "xaTa\x1b[D", "Not saved")
+    press(process, "e", "New receipt: Tea")
   })
 }
 
