@@ -11,6 +11,9 @@ import ./app { App }
 import ./trip_file { TripFile }
 import ./view
 
+// Nothing writes a file but the save that first looks for someone else's changes.
+claim never uses files except [files.read, trip_file.TripFile.save]
+
 // Splits a trip's expenses among friends. They're kept in FILE, or else in trip.json.
 data Options { file: cli.File? }
 

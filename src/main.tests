@@ -70,6 +70,22 @@ test "SIGTERM saves the last change, and puts the shell's screen back" with scen
   })
 }
 
+test "a change is on the disk within a quarter of a second, even while keys keep coming"
+    with scenarios {
+  keys = each("", "l", " ")
+  with_lisbon(() => {
+    process = open_lisbon()
+    process.type_text("xl")
+    for _ in 0..5 {
+      _ = tasks.sleep(50ms)
+      process.type_text(keys)
+    }
+
+    process.signal(:kill)
+    expect saved_titles().size == 3
+  })
+}
+
 test "of two copies that edit at once, one saves and the other says that it can't" with scenarios {
   with_lisbon(() => {
     (first, second) = (open_lisbon(), open_lisbon())
@@ -151,6 +167,9 @@ test "a file that isn't a valid trip is left alone" with scenarios {
     (`"USD"`, `"EUR"`),
     (`"tip"`, `"tips"`),
     (`840.00`, `-840.00`),
+    (`840.00`, `840.005`),
+    (`1.09`, `0`),
+    (`"shares": 3`, `"shares": 0`),
   )
   with_lisbon(() => {
     damaged = lisbon().to_json().replace(good, bad)

@@ -22,3 +22,15 @@ test "a file that has been removed is made again" {
   file.save(Frozen.of(lisbon()))
   expect TripFile.open("trip.json").saved.value == lisbon()
 }
+
+test "a file that someone else has made or changed is left as it is, however often I try" {
+  var file = TripFile.open("trip.json")
+  if each(false, true) { file.save(Frozen.of(Trip.new("EUR"))) }
+  theirs = each("", "shopping list", Trip.new("JPY").to_json())
+  io.save("trip.json", theirs)
+  for _ in 0..2 {
+    expect file.save(Frozen.of(lisbon())) fails ChangedElsewhere {}
+  }
+
+  expect io.read_text("trip.json") == theirs and not file.holds(Frozen.of(lisbon()))
+}
