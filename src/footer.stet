@@ -28,7 +28,7 @@ fn friend_column(app: App, person: Size, balance: Int) -> Column {
   Column {
     cells: [
       Run {
-        text: "{grid.short_name(app.trip.friends[person])} ",
+        text: "{grid.short_name(app, app.trip.friends[person])} ",
         style: grid.heading_style(app.friend() == person),
       },
       Run { text: portion_text(app, person) },

@@ -7,7 +7,12 @@ import ./sheet { Column }
 
 const max_name_width = 12
 
-pub fn short_name(name: Str) -> Text { tui.truncate(name, max_name_width) }
+// A long name is cut short, unless what's left of it could be taken for another friend's.
+pub fn short_name(app: App, name: Str) -> Text {
+  short = tui.truncate(name, max_name_width)
+  start = short.strip_suffix("…") else return short
+  if app.trip.friends.count(friend => friend.starts_with(start)) > 1 { name } else { short }
+}
 
 pub fn heading_style(is_current: Bool) -> Style {
   Style { bold: true, color: if is_current { :cyan } else { :usual } }
@@ -41,7 +46,7 @@ fn heading(app: App, field: Field) -> Text {
     :tip => "Tip"
     :currency => "Cur"
     :rate => "Rate"
-    :friend(person) => short_name(app.trip.friends[person])
+    :friend(person) => short_name(app, app.trip.friends[person])
   }
 }
 
@@ -53,7 +58,7 @@ fn cell(app: App, row: Size, field: Field) -> Run {
       number = "{row + 1}".pad_start("{app.trip.receipts.size}".size)
       if is_left_out { "{number}!{entered}" } else { "{number} {entered}" }
     }
-    :payer => short_name(entered)
+    :payer => short_name(app, entered)
     _ if entered.is_empty() => "·"
     else => entered
   }

@@ -66,6 +66,15 @@ test "a small screen scrolls to the cursor" {
   expect screen.press("").contains("40 Coffee") and not screen.press("").contains("Payer")
 }
 
+test "a long name is cut short only if it can still be told from the others" {
+  names = ["Christopher Adams", "Christopher Brown", "Maximiliana Wolf"]
+  var screen = Screen.new(trip_of(names, ["Taxi | Christopher B | 30"]), (120, 24))
+  text = screen.press("")
+  expect text.contains("Rate Christopher Adams Christopher Brown Maximiliana…\n")
+  expect text.contains("1 Taxi Christopher Brown 30.00")
+  expect text.contains("In USD Christopher Adams Christopher Brown Maximiliana…\n")
+}
+
 test "a row that can't be split is marked" {
   var screen = Screen.new(trip_of(["Ann"], ["Taxi|Ann|10||EUR"]))
   expect screen.press("").contains("1!Taxi Ann 10.00 · EUR · 1")
