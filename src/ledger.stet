@@ -94,12 +94,17 @@ pub fn Ledger.new(trip: Trip) -> Ledger {
   var outcomes = List<Outcome>(), accounts = List.filled(trip.friends.size, Account {})
   for row, receipt in trip.receipts {
     invariant outcomes.size == row and accounts.size == trip.friends.size
+
+    // Each row credits its payer with just what it charges to everyone.
     invariant accounts.sum(account => account.paid - account.used) == 0
+
+    // The accounts are those of the rows so far.
     invariant every person, account in accounts {
       account.paid == outcomes.sum(outcome => paid_by(person, outcome))
         and account.used == outcomes.sum(outcome => used_by(person, outcome))
     }
 
+    // The rota's line is the one that the rows so far call for.
     invariant every person in 0..trip.friends.size {
       every other in 0..trip.friends.size {
         turns.is_ahead(person, other) == has_waited_longer(person, other, outcomes)

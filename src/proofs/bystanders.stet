@@ -65,8 +65,6 @@ proof fn same_rows(
       wide_outcomes[..row],
       gap,
     )
-    prove outcomes[..rows][..row] == outcomes[..row]
-    prove wide_outcomes[..rows][..row] == wide_outcomes[..row]
   }
 }
 

@@ -18,7 +18,6 @@ proof fn alike_alternate(trip: Trip, outcomes: [Outcome], rows: Int, left: Int, 
     row = rows - 1
     alike_alternate(trip, outcomes, row, left, right)
     alike_in_row(trip.receipts[row].value, outcomes[row], outcomes[..row], left, right)
-    prove outcomes[..rows][..row] == outcomes[..row]
   }
 }
 
