@@ -14,10 +14,12 @@
 5. My balance is what I paid less my portions, and all the balances add up to zero.
 6. The repayments square everyone, and there are fewer of them than there are people.
 7. What I've entered isn't lost or overwritten without my being told.
+8. Someone else being added, renamed or removed never changes my cells, what I paid for or my balance.
+9. Typing into a cell changes no other cell, apart from the rates described below.
 
 ## Other rules
 - Fixed amounts come off first, and the shares divide the rest. If nothing is left, those with shares pay nothing.
-- Leftover cents take turns down the rows, and ties go to the leftmost friend. So editing one row can move a cent in a later one.
+- Leftover cents take turns down the rows, so editing one row can move a cent in a later one. Among those who have had none, the leftmost goes first. Two who take a cent on the same row rejoin the line in the order that they left it, which needn't be left to right.
 - There's no limit on friends or receipts. An amount, a tip and a converted total are each at most 9,999,999,999.99, and a row with a larger total isn't counted. Shares are whole numbers up to 999. A rate is at most 100 million, with up to 10 places.
 - Any three letters are a currency, and every currency has two decimal places. Numbers are typed with a decimal point and no commas.
 - A new row gives everyone one share, and takes the payer, currency and rate of the row above. A new friend is blank in the rows so far.
@@ -25,6 +27,7 @@
 - A row in the home currency has a rate of 1. A row that changes currency takes the rate of the last row in that currency. A rate that's entered also goes to the rows in its currency that have none.
 - Changing the home currency keeps each row's currency and clears the other rates.
 - Names have to differ by more than case. A friend can be removed only if they paid for nothing and all their cells are blank.
+- The grid and the footer cut a name to 12 columns, unless another name starts with what would be left.
 - Undo goes back as far as the start of this run.
-- A change is saved within about 200 ms, and at exit. While saving fails, a warning stays on the screen. If it still fails at exit, the trip is printed as JSON and the exit code is 1.
+- A change is saved within about 200 ms, and at exit. While saving fails, a warning stays at the top of the screen. If it still fails at exit, the trip is printed as JSON and the exit code is 1.
 - A file that isn't a valid trip, or that someone else has changed since it was opened, is never overwritten.
