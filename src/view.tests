@@ -11,6 +11,9 @@ const right = "\x1b[C"
 const escape = "\x1b"
 const backspace = "\x7f"
 const end = "\x1b[F"
+const home = "\x1b[H"
+const shift_tab = "\x1b[Z"
+const page_up = "\x1b[5~"
 const page_down = "\x1b[6~"
 
 type Screen { app: App, session: ui.Session }
@@ -57,6 +60,8 @@ test "the cursor moves by arrows and letters, and stops at the edges" {
   expect screen.selection_after("{down}{right}l") == "840.00"
   expect screen.selection_after("jjjjj\t\t\t") == "1.09"
   expect screen.selection_after("{end}lkk") == "2"
+  expect screen.selection_after(shift_tab.repeat(2)) == "3"
+  expect screen.selection_after(home + page_up) == "1 Airport taxi"
 }
 
 test "a small screen scrolls to the cursor" {
