@@ -29,6 +29,12 @@ test "the numbers are checked as they come in" {
   ) fails Refusal { .. }
 }
 
+test "a point between thousands, or an e, isn't taken for another amount" {
+  typed = each("1.250", "25.000", "1e3")
+  expect entered(each(Field.amount, Field.tip), typed) fails Refusal { .. }
+  expect entered(:friend(1), "={typed}") fails Refusal { .. }
+}
+
 test "a percentage of an amount that's missing is refused" {
   expect samples.trip_of(["Ann"], ["Taxi | Ann | | 10%"]) fails Refusal { .. }
 }
