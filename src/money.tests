@@ -6,6 +6,43 @@ test "an amount has at most two places" {
   expect read_amount(each("", "-1", "1.005", "1,250", "ten", "10000000000")) is none
 }
 
+// Every text of up to five of these characters.
+fn spellings() -> List<Text> {
+  var texts: List<Text> = [""]
+  for _ in 0..5 {
+    texts = texts.flat_map(text => "05.,eE+-".char_list().map(char => "{text}{char}"))
+    texts.push("")
+  }
+
+  texts
+}
+
+// Gives "05.50" and "5.5" the same spelling, and "5" and "5.00" too.
+fn without_spare_zeros(text: Str) -> Text {
+  pointed = if text.contains(".") { "{text}" } else { "{text}." }
+  pointed.trim_chars("0")
+}
+
+test "a number that's accepted has the digits that were typed, and no more places than it keeps" {
+  for typed in spellings() {
+    places = (typed.cut('.').1 else "").size
+    for amount in [read_amount(typed), read_tip(typed, 100), read_tip("{typed}%", 100)] {
+      if amount is some(accepted) {
+        expect without_spare_zeros(accepted.text()) == without_spare_zeros(typed) and places <= 2
+      }
+    }
+
+    if read_rate(typed) is some(rate) {
+      expect without_spare_zeros(rate.text()) == without_spare_zeros(typed)
+    }
+  }
+}
+
+test "any amount can be typed, with or without its last zeros" (amount: Amount) {
+  expect read_amount(amount.text()) == amount
+  expect read_amount(amount.text().without_trailing_zeros()) == amount
+}
+
 test "a rate is above zero" {
   expect read_rate("0.0000391") == 0.0000391
   expect read_rate(each("", "0", "-1", "0.00000000001", "100000001")) is none
