@@ -21,7 +21,7 @@
 - Fixed amounts come off first, and the shares divide the rest. If nothing is left, those with shares pay nothing.
 - Leftover cents take turns down the rows, so editing one row can move a cent in a later one. Among those who have had none, the leftmost goes first. Two who take a cent on the same row rejoin the line in the order that they left it, which needn't be left to right.
 - There's no limit on friends or receipts. An amount, a tip and a converted total are each at most 9,999,999,999.99, and a row with a larger total isn't counted. Shares are whole numbers up to 999. A rate is at most 100 million, with up to 10 places.
-- Any three letters are a currency, and every currency has two decimal places. Numbers are typed with a decimal point and no commas.
+- Any three letters are a currency, and every currency has two decimal places. An amount or a rate is typed as digits and a decimal point. A third place in an amount is refused even if it's 0, since 1.250 may mean 1250.
 - A new row gives everyone one share, and takes the payer, currency and rate of the row above. A new friend is blank in the rows so far.
 - A tip that's typed as a percentage becomes an amount at once, and doesn't follow a later change to the bill.
 - A row in the home currency has a rate of 1. A row that changes currency takes the rate of the last row in that currency. A rate that's entered also goes to the rows in its currency that have none.

@@ -90,7 +90,7 @@ fn read_payer(trip: Trip, text: Str) -> Size {
 
 fn read_amount(text: Str) -> Amount {
   money.read_amount(text) else fail Refusal {
-    message: "Type an amount like 1250.50, without commas, from 0 to {money.max_amount}.",
+    message: "Type an amount like 1250.50: no commas, at most 2 places, 0 to {money.max_amount}.",
   }
 }
 

@@ -16,10 +16,21 @@ fn is_currency_code(text: Str) -> Bool {
   text.size == 3 and text.bytes.all(letter => letter is 'A'..='Z')
 }
 
-// A comma is refused, since "1,250" means different amounts in different countries.
-pub fn read_amount(text: Str) -> Amount? { Amount.of(try Money.read(text)) }
+// Whether there are only digits, and perhaps a point with at most this many of them after it.
+fn is_plain_number(text: Str, places: Size) -> Bool {
+  (whole, after_point) = text.cut('.')
+  fraction = after_point else ""
+  fraction.size <= places and (whole + fraction).bytes.all(byte => byte.is_digit())
+}
 
-pub fn read_rate(text: Str) -> Rate? { Rate.of(try Factor.read(text)) }
+// "1,250" and "1.250" are refused, since they mean different amounts in different countries.
+pub fn read_amount(text: Str) -> Amount? {
+  if is_plain_number(text, places: 2) { Amount.of(try Money.read(text)) } else { none }
+}
+
+pub fn read_rate(text: Str) -> Rate? {
+  if is_plain_number(text, places: 10) { Rate.of(try Factor.read(text)) } else { none }
+}
 
 pub fn read_currency(text: Str) -> Currency? { Currency.of(text.upper_ascii()) }
 
