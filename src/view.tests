@@ -141,6 +141,16 @@ test "an answer that's refused stays open, to be corrected or dropped" {
   expect screen.press(each("-5\r", "$5\r")).contains("Shares are whole numbers")
 }
 
+test "a word that's typed at a cell goes into that cell" {
+  var screen = Screen.new(trip_of(["Ann", "Alex"], ["Taxi | Ann | 30"]))
+  expect screen.press("Luxor\r" + "Alex\r" + "llmxn\r").contains("1!Luxor Alex 30.00 · MXN")
+}
+
+test "money that's typed at a friend's cell isn't taken for shares" {
+  var screen = Screen.new(taxi())
+  expect screen.press("{end}₹20\r").contains("Shares are whole numbers")
+}
+
 test "an empty answer keeps the payer and the currency" {
   var screen = Screen.new(taxi())
   _ = screen.press("l\r\rll\r\r")
