@@ -151,6 +151,22 @@ test "money that's typed at a friend's cell isn't taken for shares" {
   expect screen.press("{end}₹20\r").contains("Shares are whole numbers")
 }
 
+test "in every column, a character that the help gives no meaning there starts an answer" {
+  set_time_limit(120s)
+  column = each(0..7)
+  commands = if column < 6 { "hjklaxfcurpq?" } else { "hjklaxfcurpq?enX" }
+  var screen = Screen.new(taxi())
+  _ = screen.press(right.repeat(column))
+  for char in List.filled_by(94, offset => Char(u8(33 + offset))) + "é₹李".char_list() {
+    if commands.contains("{char}") { continue }
+    _ = screen.frame_after("{char}")
+    expect screen.app.prompt == prompt.Prompt { question: :cell, draft: "{char}" }
+    _ = screen.frame_after(escape)
+  }
+
+  expect screen.app.trip.value == taxi() and screen.app.cursor.column == column
+}
+
 test "an empty answer keeps the payer and the currency" {
   var screen = Screen.new(taxi())
   _ = screen.press("l\r\rll\r\r")
