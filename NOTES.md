@@ -18,6 +18,7 @@
 9. Typing into a cell changes no other cell, apart from the rates described below.
 
 ## Other rules
+- A character that isn't a command starts a new answer for the cursor's cell.
 - Fixed amounts come off first, and the shares divide the rest. If nothing is left, those with shares pay nothing.
 - Leftover cents take turns down the rows, so editing one row can move a cent in a later one. Among those who have had none, the leftmost goes first. Two who take a cent on the same row rejoin the line in the order that they left it, which needn't be left to right.
 - There's no limit on friends or receipts. An amount, a tip and a converted total are each at most 9,999,999,999.99, and a row with a larger total isn't counted. Shares are whole numbers up to 999. A rate is at most 100 million, with up to 10 places.

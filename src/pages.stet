@@ -41,7 +41,7 @@ pub fn show_repayments(app: App) {
 const help = """
   Anywhere in the grid
     arrows, h j k l   move, as do Tab, Home, End, Page Up and Page Down
-    Enter             edit the cell, or just start typing a number
+    Enter             edit the cell, or just type a number or a capital
     Backspace         clear an amount, a tip or a friend's cell
     a, x              add a receipt, or remove this one
     f, c              add friends, or change the home currency

@@ -115,6 +115,17 @@ fn command_lines(edit app: App) {
   if app.has_receipts() { cell_keys(edit app) }
   trip_keys(edit app)
   page_keys(edit app)
+  if app.has_receipts() { other_characters(edit app) }
+}
+
+// Any character that no command has taken starts an answer. If it were dropped, the rest of "$5"
+// would be taken for 5, and the rest of "Alex" for commands.
+fn other_characters(edit app: App) {
+  ui.on_event(event => {
+    :key(:char(char), :plain) = event else return false
+    if char != ' ' { prompt.edit_cell(edit app, "{char}") }
+    true
+  })
 }
 
 fn cell_hint(app: App) -> Str {
@@ -146,13 +157,6 @@ fn trip_keys(edit app: App) {
 fn cell_keys(edit app: App) {
   field = app.field()
   if ui.is_pressed(:enter) { prompt.edit_cell(edit app) }
-  if field is :amount | :tip | :rate | :friend(_) {
-    // A sign starts an answer too, so that "-5" and "$5" are refused and aren't taken for 5.
-    for char in "0123456789.,=-$€£¥".chars {
-      if ui.is_pressed(:char(char)) { prompt.edit_cell(edit app, "{char}") }
-    }
-  }
-
   if field is :amount | :tip | :friend(_) and is_either_pressed(:backspace, :delete) {
     attempt(edit app, current => current.enter(""))
   }
