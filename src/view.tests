@@ -244,6 +244,12 @@ test "undo returns to the cell that changed, and skips an edit that changed noth
   expect screen.press("u").contains("nothing to undo")
 }
 
+test "I'm told if the first letters of a word removed a row or undid my last change" {
+  (word, report) = each(("xavi\r", "Removed row 1"), ("usd\r", "Undone"), ("lux\r", "undid"))
+  var screen = Screen.new(lisbon())
+  expect screen.press("ll45\r{word}").contains(report)
+}
+
 test "a new change drops what could have been redone" {
   var screen = Screen.new(lisbon())
   expect screen.press("xul r").contains("nothing to redo")
