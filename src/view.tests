@@ -343,6 +343,27 @@ const strokes: List<Text> = [
 
 type Choices = List<u8> where it.size <= 60
 
+test "what a key took away stays on the screen, whatever else is typed" (choices: [u8; 8]) {
+  set_time_limit(120s)
+  (keys, report) = each(
+    ("x", "Removed row 1: Taxi"),
+    ("{end} X", "Removed Cat."),
+    ("l u", "Undone."),
+    ("l u ", "What you undid can't be redone now."),
+  )
+  var screen = Screen.new(taxi())
+  expect screen.press(keys).contains(report)
+
+  // Esc clears a report, and x, X, u and r make one of their own.
+  others = strokes.filter(
+    stroke => stroke != escape and not "xXur".bytes.any(key => stroke.bytes.has(key))
+  )
+  for choice in choices {
+    text = screen.press(others[choice % others.size])
+    expect text.contains(report) or screen.app.page is not :receipts
+  }
+}
+
 type Start = empty | taxi | lisbon
 
 test "any keys can be typed on any size of screen, which shows the trip, and then be undone" (
