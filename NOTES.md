@@ -30,5 +30,6 @@
 - Names have to differ by more than case. A friend can be removed only if they paid for nothing and all their cells are blank.
 - The grid and the footer cut a name to 12 columns, unless another name starts with what would be left.
 - Undo goes back as far as the start of this run.
+- The latest removal, undo or redo is reported below the grid until Esc is pressed. So is a change that drops what could have been redone.
 - A change is saved within about 200 ms, and at exit. While saving fails, a warning stays at the top of the screen. If it still fails at exit, the trip is printed as JSON and the exit code is 1.
 - A file that isn't a valid trip, or that someone else has changed since it was opened, is never overwritten.

@@ -1,4 +1,5 @@
 // The state of the interface, and what the user can do to it. It knows nothing about keys.
+import unicode
 import ./field { Field, all_fields, is_edit_of }
 import ./ledger { Account, Ledger, bystander_changes_nothing, is_ledger_of, names_change_nothing }
 import ./prompt { Prompt }
@@ -6,6 +7,9 @@ import ./receipt { Cell, Receipt }
 import ./repayments { Transfer, settles }
 import ./sheet { Scroll }
 import ./trip { Trip, changes_only }
+
+// A report cuts a title to this, so that it can't crowd out the grid.
+const max_title_width = 20
 
 pub table Page | title: Str {
   receipts     | "Receipts"
@@ -15,9 +19,6 @@ pub table Page | title: Str {
 
 // `column` is a position in `all_fields`. While there are no receipts, `row` is 0.
 pub data Cursor { row: Size = 0, column: Size = 0 }
-
-// A message about the last key.
-pub type Notice = done(Text) | refused(Text)
 
 // A trip to go back or forward to, and where the cursor was when the change was made.
 type Version { trip: Frozen<Trip>, cursor: Cursor }
@@ -29,7 +30,10 @@ pub type App {
   pub readonly cursor: Cursor = Cursor {},
   pub page: Page = :receipts,
   pub prompt: Prompt? = none,
-  pub notice: Notice? = none,
+  // Why the last key did nothing.
+  pub refusal: Text? = none,
+  // The latest removal, undo or redo. It outlasts later keys, since it may have been a slip.
+  pub report: Text? = none,
   pub grid_scroll: Scroll = Scroll {},
   pub footer_scroll: Scroll = Scroll {},
   past: List<Version> = [],
@@ -84,10 +88,16 @@ pub fn App.repayments(self) -> List<Transfer> {
 }
 
 // Every change to the trip goes through here. If `apply` fails, the trip stays as it was.
-pub fn App.change<E>(edit self, apply: fn(edit Trip) fails E) {
+// `removed` names what the change takes away, for the report.
+pub fn App.change<E>(edit self, apply: fn(edit Trip) fails E, removed: Str? = none) {
   var trip = @trip.value
   apply(edit trip)
   if trip == @trip.value { return }
+
+  var losses = List<Text>()
+  if removed is some(what) { losses.push("Removed {what}.") }
+  if not @future.is_empty() { losses.push("What you undid can't be redone now.") }
+  if not losses.is_empty() { @report = losses.join(" ") }
 
   @future.clear()
   @past.push(@switch_to(Version { trip: Frozen.of(trip), cursor: @cursor }))
@@ -107,9 +117,9 @@ pub fn App.undo(edit self) {
 
   if @past.pop() is some(version) {
     @future.push(@switch_to(version))
-    @notice = :done("Undone. Press r to redo.")
+    @report = "Undone. Press r to redo."
   } else {
-    @notice = :refused("There's nothing to undo.")
+    @refusal = "There's nothing to undo."
   }
 }
 
@@ -118,9 +128,9 @@ pub fn App.redo(edit self) {
 
   if @future.pop() is some(version) {
     @past.push(@switch_to(version))
-    @notice = :done("Redone.")
+    @report = "Redone."
   } else {
-    @notice = :refused("There's nothing to redo.")
+    @refusal = "There's nothing to redo."
   }
 }
 
@@ -193,8 +203,8 @@ pub fn App.remove_receipt(edit self) {
   claim @trip.receipts == (old @trip.receipts).without(old @cursor.row)
 
   row = @cursor.row
-  @notice = :done("Removed row {row + 1}: {@trip.receipts[row].title}")
-  @change(trip => trip.remove_receipt(row))
+  title = unicode.truncate(@trip.receipts[row].title, max_title_width)
+  @change(trip => trip.remove_receipt(row), removed: "row {row + 1}: {title}")
 }
 
 pub fn App.add_friend(edit self, name: Str) {
@@ -227,9 +237,8 @@ pub fn App.remove_friend(edit self, person: Size) {
 
   spec before = self
   name = @trip.friends[person]
-  @change(trip => trip.remove_friend(person))
+  @change(trip => trip.remove_friend(person), removed: name)
   proof bystander_changes_nothing(
     before.trip.value, before.ledger.value, person, @trip.value, @ledger.value,
   )
-  @notice = :done("Removed {name}.")
 }

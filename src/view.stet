@@ -14,7 +14,7 @@ const rows_per_page = 10
 // This runs several times for each key, so it changes the trip only inside a handler.
 pub fn show(edit app: App) {
   ui.intercept_keys(_ => {
-    app.notice = none
+    app.refusal = none
     false
   })
 
@@ -72,19 +72,19 @@ fn receipts_page(edit app: App) {
   ui.separator()
   footer.show(edit app)
   ui.separator()
+  if app.report is some(report) { ui.text(report, style: Style { color: :cyan }) }
   if app.prompt is none { command_lines(edit app) } else { prompt_lines(edit app) }
 }
 
 // Makes a change, or shows why it was refused.
 fn attempt(edit app: App, change: fn(edit App) fails Refusal) {
-  change(edit app) catch refusal { app.notice = :refused(refusal.message) }
+  change(edit app) catch refusal { app.refusal = refusal.message }
 }
 
-// Shows the notice, or else the hint.
+// Shows the refusal, or else the hint.
 fn message_line(app: App, hint: Str) {
-  match app.notice {
-    some(:done(message)) => ui.text(message, style: Style { color: :cyan })
-    some(:refused(message)) => ui.text(message, style: Style { color: :red, bold: true })
+  match app.refusal {
+    some(message) => ui.text(message, style: Style { color: :red, bold: true })
     none => ui.label(hint)
   }
 }
@@ -147,6 +147,7 @@ fn trip_keys(edit app: App) {
   if ui.is_pressed(:char('f'), help: "add friend") { prompt.ask(edit app, :new_friend) }
   if ui.is_pressed(:char('u'), help: "undo") { app.undo() }
   if ui.is_pressed(:char('r')) { app.redo() }
+  if app.report is not none and ui.is_pressed(:escape, help: "OK") { app.report = none }
   if ui.is_pressed(:char('c')) { prompt.ask(edit app, :home_currency) }
   if app.friend() is some(person) {
     if ui.is_pressed(:char('n')) { prompt.ask(edit app, :rename(person)) }

@@ -248,6 +248,7 @@ test "I'm told if the first letters of a word removed a row or undid my last cha
   (word, report) = each(("xavi\r", "Removed row 1"), ("usd\r", "Undone"), ("lux\r", "undid"))
   var screen = Screen.new(lisbon())
   expect screen.press("ll45\r{word}").contains(report)
+  expect not screen.press(escape.repeat(2)).contains(report)
 }
 
 test "a new change drops what could have been redone" {
@@ -358,9 +359,15 @@ test "what a key took away stays on the screen, whatever else is typed" (choices
   others = strokes.filter(
     stroke => stroke != escape and not "xXur".bytes.any(key => stroke.bytes.has(key))
   )
+  trip = screen.app.trip
+  var expected = report
   for choice in choices {
     text = screen.press(others[choice % others.size])
-    expect text.contains(report) or screen.app.page is not :receipts
+    if report == "Undone." and screen.app.trip != trip {
+      expected = "What you undid can't be redone now."
+    }
+
+    expect text.contains(expected) or screen.app.page is not :receipts
   }
 }
 
