@@ -15,6 +15,11 @@ test "a name can't be blank or taken, but its owner can respell it" {
   expect trip.friends == ["Ann", "Zoë"]
 }
 
+test "a name that only looks blank, or looks just like another, is refused" {
+  var trip = trip_of(["Ann", "Jo Lee"], 0)
+  expect trip.add_friend(each("Ann\u{200e}", "Jo\u{a0}Lee", "\u{200b}")) fails Refusal { .. }
+}
+
 test "a friend who's added later has no part in earlier receipts" {
   var trip = trip_of(["Ann"], 1)
   trip.add_friend("Ben")
