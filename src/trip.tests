@@ -20,6 +20,26 @@ test "a name that only looks blank, or looks just like another, is refused" {
   expect trip.add_friend(each("Ann\u{200e}", "Jo\u{a0}Lee", "\u{200b}")) fails Refusal { .. }
 }
 
+test "no invisible character or kind of space makes a name new" {
+  var trip = trip_of(["Ann", "Jo Lee"], 0)
+  for code in 0..0x10000 {
+    char = Char.of(u32(code)) else continue
+    if not char.is_space() and not unicode.is_default_ignorable(char) { continue }
+    for name in ["{char}", "{char}Jo Lee", "Jo {char}Lee", "Jo Lee {char}"] {
+      expect trip.add_friend(name) fails Refusal { .. }
+      expect trip.rename_friend(0, name) fails Refusal { .. }
+    }
+  }
+}
+
+test "a file whose names look alike still opens, so that one can be renamed" {
+  var trip = Trip.from_json(`{"home":"USD","friends":["Ann","Ann\u200e"],"receipts":[]}`)
+  expect trip.find_friend("Ann\u{200e}") == 1
+  expect trip.rename_friend(0, "Ann\u{200e}") fails Refusal { .. }
+  trip.rename_friend(1, "Ann B")
+  expect trip.friends == ["Ann", "Ann B"]
+}
+
 test "a friend who's added later has no part in earlier receipts" {
   var trip = trip_of(["Ann"], 1)
   trip.add_friend("Ben")
