@@ -27,7 +27,7 @@
 - A tip that's typed as a percentage becomes an amount at once, and doesn't follow a later change to the bill.
 - A row in the home currency has a rate of 1. A row that changes currency takes the rate of the last row in that currency. A rate that's entered also goes to the rows in its currency that have none.
 - Changing the home currency keeps each row's currency and clears the other rates.
-- Names have to differ by more than case. A friend can be removed only if they paid for nothing and all their cells are blank.
+- A name that's typed has to differ from the others by more than case, spacing and invisible characters. In a file, names only have to differ by more than case. A friend can be removed only if they paid for nothing and all their cells are blank.
 - The grid and the footer cut a name to 12 columns, unless another name starts with what would be left.
 - Undo goes back as far as the start of this run.
 - The latest removal, undo or redo is reported below the grid until Esc is pressed. So is a change that drops what could have been redone.

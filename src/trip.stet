@@ -39,12 +39,31 @@ pub fn Trip.find_friend(self, name: Str) -> Size? {
   @friends.find_where(friend => unicode.name_key(friend) == key)
 }
 
+// What a reader tells a name by, which leaves out case, spacing and invisible characters.
+fn looks_of(name: Str) -> Text {
+  visible =
+    unicode.split_where(unicode.name_key(name), char => unicode.is_default_ignorable(char)).join("")
+  unicode.words(visible).join(" ")
+}
+
+pub spec fn is_free_name(trip: Trip, name: Str, owner: Size?) -> Bool {
+  not looks_of(name).is_empty() and every person, friend in trip.friends {
+    some(person) == owner or looks_of(friend) != looks_of(name)
+  }
+}
+
 // `owner` is the friend who may already have this name.
 fn Trip.free_name(self, typed: Str, owner: Size?) -> Text {
+  claim succeeds == is_free_name(self, unicode.trim(typed), owner)
+  claim if succeeds { result == unicode.trim(typed) }
+
   name = unicode.trim(typed)
-  if name.is_empty() { fail Refusal { message: "A friend needs a name." } }
-  if @find_friend(name) is some(holder) and some(holder) != owner {
-    fail Refusal { message: "{@friends[holder]} is already on the trip." }
+  looks = looks_of(name)
+  if looks.is_empty() { fail Refusal { message: "A friend needs a name." } }
+  for person, friend in @friends {
+    if some(person) != owner and looks_of(friend) == looks {
+      fail Refusal { message: "{friend} is already on the trip." }
+    }
   }
 
   name
@@ -76,8 +95,7 @@ pub spec fn has_bystander(wider: Trip, gap: Int, trip: Trip) -> Bool {
 
 // The new friend's cells are blank in the receipts so far.
 pub fn Trip.add_friend(edit self, name: Str) {
-  claim fails
-    == (unicode.trim(name).is_empty() or (old self).find_friend(unicode.trim(name)) is not none)
+  claim succeeds == is_free_name(old self, unicode.trim(name), none)
   claim if fails { self == old self }
   claim if succeeds {
     has_bystander(self, old @friends.size, old self)
@@ -95,9 +113,7 @@ pub fn Trip.add_friend(edit self, name: Str) {
 pub fn Trip.rename_friend(edit self, person: Size, name: Str) {
   require person < @friends.size
 
-  claim fails
-    == (unicode.trim(name).is_empty()
-      or ((old self).find_friend(unicode.trim(name)) is some(holder) and holder != person))
+  claim succeeds == is_free_name(old self, unicode.trim(name), person)
   claim if fails { self == old self }
   claim @home == old @home and @receipts == old @receipts
   claim if succeeds {
