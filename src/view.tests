@@ -71,6 +71,22 @@ test "a small screen scrolls to the cursor" {
   expect screen.press("").contains("40 Coffee") and not screen.press("").contains("Payer")
 }
 
+test "a short screen shows the cell that I'm editing, and why my answer was refused" {
+  var screen = Screen.new(lisbon(), (80, each(14, 12, 10)))
+  text = screen.press("jll1,5\r")
+  expect text.contains("2 Apartment") and text.contains("Amount in EUR: 1,5\nType an amount")
+}
+
+test "a short screen shows a repayment" {
+  var screen = Screen.new(taxi(), (80, 7))
+  expect screen.press("p").contains("Ben pays Ann 10.00 USD")
+}
+
+test "a narrow screen shows the whole total" {
+  var screen = Screen.new(trip_of(["Ann"], ["Tea | Ann", "Boat | Ann | 123456.78"]), (50, 24))
+  expect screen.press("").contains("1 not counted 2 receipts, 123,456.78 USD")
+}
+
 test "a long name is cut short only if it can still be told from the others" {
   names = ["Christopher Adams", "Christopher Brown", "Maximiliana Wolf"]
   var screen = Screen.new(trip_of(names, ["Taxi | Christopher B | 30"]), (120, 24))
