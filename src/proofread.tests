@@ -152,10 +152,20 @@ fn check_header(line: Str, columns: Size, trip: Trip, ledger: Ledger) {
   left_out = ledger.outcomes.count(outcome => outcome is :left_out(_))
   warning: Text = if left_out == 0 { "" } else { "{left_out} not counted " }
   receipts = trip.receipts.size.with_noun("receipt", "receipts")
-  header = "Receipts Repayments Help {warning}{receipts}, {grouped(total)} {trip.home}"
+  figure = "{grouped(total)} {trip.home}"
+  headers = [
+    "Receipts Repayments Help {warning}{receipts}, {figure}",
+    "{warning}{receipts}, {figure}",
+    "{warning}{figure}",
+  ]
 
   // The gaps take up to six columns more than they do here.
-  expect line == header or (columns < header.size + 6 and line.contains("…"))
+  for header in headers {
+    if line == header { return }
+    expect columns < header.size + 6
+  }
+
+  expect line == figure
 }
 
 fn check_repayments(lines: [Text], app: App, ledger: Ledger) {
@@ -183,7 +193,30 @@ fn check_repayments(lines: [Text], app: App, ledger: Ledger) {
   expect squeezed(lines.join(" ")) == squeezed(expected.join(" ") + " escape back ? help q quit")
 }
 
-// The smallest screen that `check` can read. On a smaller one, parts of a page are cut off.
+// Even a small screen has to show the total, the cursor's cell, the prompt and any message.
+pub fn check_essentials(frame: Frame, app: App) {
+  trip = app.trip.value
+  ledger = Ledger.new(trip)
+  check_header(squeezed(frame.text().lines()[0]), frame.columns, trip, ledger)
+  text = frame.text().words().list().join("")
+  if app.page is :repayments and app.repayments().first() is some(first) {
+    expect text.contains("{first.payer.words().list().join("")}pays")
+  }
+
+  if app.page is not :receipts { return }
+  if app.has_receipts() {
+    (row, column) = (app.cursor.row, app.cursor.column)
+    entry = grid_row(trip, row, ledger.outcomes[row])[column]
+    expect reads_as(squeezed(ui.highlighted_text(frame)), [entry])
+  }
+
+  expect (frame.cursor is none) == (app.prompt is none)
+  for message in [app.refusal else "", app.report else ""] {
+    expect text.contains(message.words().list().join(""))
+  }
+}
+
+// The smallest screen that `check` can read. On a smaller one, parts of a page are left out.
 pub fn smallest_size(app: App) -> (Int, Int) {
   longest = app.trip.friends.map(name => tui.display_width(name)).max() else 0
   if app.page is :repayments {

@@ -39,6 +39,10 @@ fn Screen.selection_after(edit self, keys: Str) -> Text {
 // Compares the screen with the trip. If it's too small to read, a copy is drawn on one that isn't.
 fn Screen.proofread_after(edit self, keys: Str) {
   frame = @frame_after(keys)
+  if frame.columns >= 30 and frame.rows >= if frame.columns >= 80 { 9 } else { 13 } {
+    proofread.check_essentials(frame, @app)
+  }
+
   (columns, rows) = proofread.smallest_size(@app)
   if frame.columns >= columns and frame.rows >= rows { return proofread.check(frame, @app) }
 
@@ -427,4 +431,12 @@ test "the figures stay with their names and rows as the grid and the footer scro
 
   var screen = Screen.new(trip, (each(48, 61), 20))
   for key in ("lj".repeat(12) + "hk".repeat(12)).chars { screen.proofread_after("{key}") }
+}
+
+test "the smallest screens keep their essentials when the messages are at their longest" {
+  set_time_limit(120s)
+  var screen = Screen.new(lisbon(), each((80, 9), (80, 12), (80, 15), (30, 13), (30, 18), (50, 13)))
+  for keys in ["xux", "aTea\r{escape}", "p", "p{end}1.5\r", escape, "X"] {
+    screen.proofread_after(keys)
+  }
 }
