@@ -29,6 +29,7 @@
 - Changing the home currency keeps each row's currency and clears the other rates.
 - A name that's typed has to differ from the others by more than case, spacing and invisible characters. In a file, names only have to differ by more than case. A friend can be removed only if they paid for nothing and all their cells are blank.
 - The grid and the footer cut a name to 12 columns, unless another name starts with what would be left.
+- On a short screen the footer gives way to the cursor's row and the prompt: first its details, then its balances, and then the rest. A narrow header drops its other parts to keep the total whole.
 - Undo goes back as far as the start of this run.
 - The latest removal, undo or redo is reported below the grid until Esc is pressed. So is a change that drops what could have been redone.
 - A change is saved within about 200 ms, and at exit. While saving fails, a warning stays at the top of the screen. If it still fails at exit, the trip is printed as JSON and the exit code is 1.

@@ -9,16 +9,41 @@ import ./sheet { Column }
 
 const labels = ["This row", "Paid", "Used", "Balance", ""]
 
-pub fn show(edit app: App) {
-  if app.has_receipts() { summary(app) } else { ui.label(next_step(app)) }
-  ui.canvas(height: :fixed(labels.size + 1), (edit frame) => {
+// Positions in the table, whose line 0 has the names.
+const all_lines: List<Size> = [0, 1, 2, 3, 4, 5]
+const names_and_balances: List<Size> = [0, 4]
+
+// Takes at most `rows`. The table's details are the first to go, and then its balances.
+pub fn show(edit app: App, columns: Size, rows: Int) {
+  runs = summary(app)
+  room = rows - 1 - tui.wrap(runs, columns).size
+  if room < 0 { return }
+
+  ui.separator()
+  ui.styled_text(runs)
+  if room >= all_lines.size {
+    show_table(edit app, all_lines)
+  } else if room >= names_and_balances.size {
+    show_table(edit app, names_and_balances)
+  }
+}
+
+fn show_table(edit app: App, lines: [Size]) {
+  ui.canvas(height: :fixed(lines.size), (edit frame) => {
     if app.trip.friends.is_empty() { return }
     heading = Run { text: "In {app.trip.home}", style: Style { dim: true } }
     left = Column { cells: [heading] + labels.map(text => Run { text }), align: :left }
     balances = app.ledger.value.balances()
-    columns = List.filled_by(balances.size, person => friend_column(app, person, balances[person]))
-    sheet.draw(edit frame, left, columns, app.friend() else 0, edit app.footer_scroll)
+    columns = List.filled_by(
+      balances.size,
+      person => only(lines, friend_column(app, person, balances[person])),
+    )
+    sheet.draw(edit frame, only(lines, left), columns, app.friend() else 0, edit app.footer_scroll)
   })
+}
+
+fn only(lines: [Size], column: Column) -> Column {
+  Column { ..column, cells: lines.map(line => column.cells[line]) }
 }
 
 // Each cell ends in a space or a star, so that the digits line up.
@@ -59,14 +84,17 @@ fn next_step(app: App) -> Str {
   "Press a to add the first receipt."
 }
 
-fn summary(app: App) {
+fn summary(app: App) -> List<Run> {
+  if not app.has_receipts() { return [Run { text: next_step(app) }] }
   row = app.cursor.row
   receipt = app.trip.receipts[row].value
   match app.ledger.outcomes[row] {
-    :left_out(problem) => ui.text(
-      "Row {row + 1} isn't counted: {explain(problem, receipt)}.",
-      style: Style { color: :yellow },
-    )
+    :left_out(problem) => [
+      Run {
+        text: "Row {row + 1} isn't counted: {explain(problem, receipt)}.",
+        style: Style { color: :yellow },
+      },
+    ]
     :counted(_, split) => {
       var runs: List<Run> = [
         Run { text: "Row {row + 1}: {working(receipt, split, app.trip.home)}" },
@@ -75,7 +103,7 @@ fn summary(app: App) {
         runs.push(Run { text: "  * has a leftover cent", style: Style { dim: true } })
       }
 
-      ui.styled_text(runs)
+      runs
     }
   }
 }

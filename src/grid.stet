@@ -6,6 +6,7 @@ import ./field { Field, all_fields }
 import ./sheet { Column }
 
 const max_name_width = 12
+pub const min_rows = 2  // The headings, and the cursor's row.
 
 // A long name is cut short, unless what's left of it could be taken for another friend's.
 pub fn short_name(app: App, name: Str) -> Text {

@@ -5,7 +5,10 @@ import extra/tui { Style }
 import ./app { App }
 import ./money
 
-pub fn show_repayments(app: App) {
+// A shorter page needs its blank lines for the list.
+const min_spacious_height = 12
+
+pub fn show_repayments(app: App, height: Size) {
   ledger = app.ledger.value
   payments = app.repayments()
   rows = payments.map(payment => {
@@ -18,7 +21,8 @@ pub fn show_repayments(app: App) {
     row
   })
 
-  ui.column(height: :fill, gap: 1, padding: (2, 1), () => {
+  gap: Size = if height >= min_spacious_height { 1 } else { 0 }
+  ui.column(height: :fill, gap: gap, padding: (2, gap), () => {
     if ledger.left_out_count() > 0 {
       ui.text(
         "This leaves out {ledger.left_out_count().with_noun("receipt", "receipts")}, marked ! in the grid. Don't pay yet.",

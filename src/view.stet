@@ -1,6 +1,6 @@
 // How the screen is laid out, and what each key does.
 import extra/term_ui as ui
-import extra/tui { Key, Style }
+import extra/tui { Key, Run, Style }
 import ./app { App, Page }
 import ./footer
 import ./grid
@@ -18,11 +18,11 @@ pub fn show(edit app: App) {
     false
   })
 
-  header(app)
+  ui.with_size(height: :fixed(1), (columns, _) => header(app, columns))
   ui.separator()
   match app.page {
     :receipts => return receipts_page(edit app)
-    :repayments => pages.show_repayments(app)
+    :repayments => ui.with_size((_, rows) => pages.show_repayments(app, rows))
     :help => pages.show_help()
   }
 
@@ -30,26 +30,27 @@ pub fn show(edit app: App) {
   page_keys(edit app)
 }
 
-fn header(app: App) {
-  ui.row(gap: 2, () => {
-    for page in Page.all {
-      style = if page == app.page {
-        Style { color: :cyan, bold: true }
-      } else {
-        Style { dim: true }
-      }
+// On a narrow screen, the parts are left out one by one, so that the total is never cut.
+fn header(app: App, columns: Size) {
+  left_out = app.ledger.value.left_out_count()
+  warning: Text = if left_out > 0 { "{left_out} not counted  " } else { "" }
+  count = "{app.trip.receipts.size.with_noun("receipt", "receipts")}, "
+  total = "{money.show_cents(app.ledger.value.total())} {app.trip.home}"
+  tabs = Page.all.map(page => Run {
+    text: "{page.title}  ",
+    style: if page == app.page { Style { color: :cyan, bold: true } } else { Style { dim: true } },
+  })
 
-      ui.label(page.title, style: style)
+  spare = columns - warning.size - total.size
+  ui.row(() => {
+    if spare >= count.size + tabs.sum(tab => tab.text.size) {
+      for tab in tabs { ui.label(tab.text, style: tab.style) }
     }
 
     ui.spacer()
-    left_out = app.ledger.value.left_out_count()
-    if left_out > 0 {
-      ui.label("{left_out} not counted", style: Style { color: :yellow })
-    }
-
-    receipts = app.trip.receipts.size.with_noun("receipt", "receipts")
-    ui.label("{receipts}, {money.show_cents(app.ledger.value.total())} {app.trip.home}")
+    if spare >= 0 { ui.label(warning, style: Style { color: :yellow }) }
+    if spare >= count.size { ui.label(count) }
+    ui.label(total)
   })
 }
 
@@ -68,9 +69,12 @@ fn page_keys(edit app: App) {
 }
 
 fn receipts_page(edit app: App) {
-  grid.show(edit app)
-  ui.separator()
-  footer.show(edit app)
+  // The bottom lines get their room first, then the cursor's row, and then the footer.
+  ui.with_size((columns, rows) => {
+    grid.show(edit app)
+    footer.show(edit app, columns, rows - grid.min_rows)
+  })
+
   ui.separator()
   if app.report is some(report) { ui.text(report, style: Style { color: :cyan }) }
   if app.prompt is none { command_lines(edit app) } else { prompt_lines(edit app) }
