@@ -311,6 +311,12 @@ test "both pages warn of a receipt that isn't counted" {
   expect screen.press("p").contains("This leaves out 1 receipt")
 }
 
+test "repayments that are too wide for a line don't run together" {
+  names = ["Christopher Alexander Adams", "Christopher Alexander Brown", "Al"]
+  var screen = Screen.new(trip_of(names, ["Boat | Christopher Alexander A | 3000"]), (60, 24))
+  expect screen.press("p").contains("\n\nAl pays Christopher Alexander Adams 1,000.00 USD\n")
+}
+
 test "a long list of repayments scrolls" {
   names = List.filled_by(40, number => "P{number}")
   var screen = Screen.new(trip_of(names.map(name => name[..]), ["Bus | P0 | 40"]))
