@@ -317,6 +317,17 @@ test "repayments that are too wide for a line don't run together" {
   expect screen.press("p").contains("\n\nAl pays Christopher Alexander Adams 1,000.00 USD\n")
 }
 
+test "each repayment has a line to itself, or else a paragraph" (lengths: [u8; 3], width: u8) {
+  names = List.filled_by(3, person => "P{person}" + " de la".repeat(lengths[person] % 6))
+  trip = trip_of(names.map(name => name[..]), ["Boat | P0 | 3000"])
+  var screen = Screen.new(trip, (30 + width % 60, 30))
+  text = screen.press("p").cut_text("everyone:\n\n").1 else panic("there's no heading")
+  expected = names[1..].map(name => "{name} pays {names[0]} 1,000.00 USD")
+  lines = text.lines().map(line => "{line}")
+  paragraphs = text.split_text("\n\n").map(paragraph => paragraph.replace("\n", " "))
+  expect lines[..2] == expected or paragraphs[..2] == expected
+}
+
 test "a long list of repayments scrolls" {
   names = List.filled_by(40, number => "P{number}")
   var screen = Screen.new(trip_of(names.map(name => name[..]), ["Bus | P0 | 40"]))
