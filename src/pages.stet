@@ -5,10 +5,13 @@ import extra/tui { Style }
 import ./app { App }
 import ./money
 
+const margin = 2
+const scroll_bar_width = 1
+
 // A shorter page needs its blank lines for the list.
 const min_spacious_height = 12
 
-pub fn show_repayments(app: App, height: Size) {
+pub fn show_repayments(app: App, width: Size, height: Size) {
   ledger = app.ledger.value
   payments = app.repayments()
   rows = payments.map(payment => {
@@ -22,7 +25,7 @@ pub fn show_repayments(app: App, height: Size) {
   })
 
   gap: Size = if height >= min_spacious_height { 1 } else { 0 }
-  ui.column(height: :fill, gap: gap, padding: (2, gap), () => {
+  ui.column(height: :fill, gap: gap, padding: (margin, gap), () => {
     if ledger.left_out_count() > 0 {
       ui.text(
         "This leaves out {ledger.left_out_count().with_noun("receipt", "receipts")}, marked ! in the grid. Don't pay yet.",
@@ -35,11 +38,15 @@ pub fn show_repayments(app: App, height: Size) {
       "{payments.size.with_noun("payment squares", "payments square")} everyone:",
       style: Style { bold: true },
     )
-    ui.scroll(
-      "repayments",
-      () => ui.text(unicode.format_table(rows, [:left, :left, :left, :right]).trim_end()),
-    )
+    ui.scroll("repayments", () => ui.text(lay_out(rows, width - 2 * margin - scroll_bar_width)))
   })
+}
+
+// A table's rows would run together if they wrapped, so then each gets a paragraph instead.
+fn lay_out(rows: [List<Text>], width: Int) -> Text {
+  aligned = unicode.format_table(rows, [:left, :left, :left, :right])
+  if aligned.lines().all(line => tui.display_width(line) <= width) { return aligned.trim_end() }
+  rows.map(row => row.join(" ")).join("\n\n")
 }
 
 const help = """
@@ -63,5 +70,5 @@ const help = """
   """
 
 pub fn show_help() {
-  ui.column(padding: (2, 1), () => ui.scroll("help", () => ui.text(help)))
+  ui.column(padding: (margin, 1), () => ui.scroll("help", () => ui.text(help)))
 }

@@ -22,7 +22,7 @@ pub fn show(edit app: App) {
   ui.separator()
   match app.page {
     :receipts => return receipts_page(edit app)
-    :repayments => ui.with_size((_, rows) => pages.show_repayments(app, rows))
+    :repayments => ui.with_size((columns, rows) => pages.show_repayments(app, columns, rows))
     :help => pages.show_help()
   }
 
