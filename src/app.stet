@@ -6,7 +6,7 @@ import ./prompt { Prompt }
 import ./receipt { Cell, Receipt }
 import ./repayments { Transfer, settles }
 import ./sheet { Scroll }
-import ./trip { Trip, changes_only }
+import ./trip { Trip, changes_only, has_bystander, has_same_friends_and_home, is_free_name }
 
 // A report cuts a title to this, so that it can't crowd out the grid.
 const max_title_width = 20
@@ -195,11 +195,19 @@ pub fn App.toggle_everyone(edit self) {
 
 // Leaves the cursor on the new row's payer.
 pub fn App.add_receipt(edit self, title: Str) {
+  claim has_same_friends_and_home(old @trip.value, @trip.value)
+  claim @trip.receipts.size == old @trip.receipts.size + 1
+    and @trip.receipts[..old @trip.receipts.size] == old @trip.receipts
+
+  // The answers that follow go into the new row, and not an old one.
+  claim @cursor.row == old @trip.receipts.size
+
   @change(trip => trip.add_receipt(title))
   @move_to(@trip.receipts.size - 1, 1)
 }
 
 pub fn App.remove_receipt(edit self) {
+  claim has_same_friends_and_home(old @trip.value, @trip.value)
   claim @trip.receipts == (old @trip.receipts).without(old @cursor.row)
 
   row = @cursor.row
@@ -208,6 +216,13 @@ pub fn App.remove_receipt(edit self) {
 }
 
 pub fn App.add_friend(edit self, name: Str) {
+  claim succeeds == is_free_name(old @trip.value, unicode.trim(name), none)
+  claim if fails {
+    @trip == old @trip
+  } else {
+    has_bystander(@trip.value, old @trip.friends.size, old @trip.value)
+  }
+
   // The newcomer starts from nothing, and nobody else's figures move by a cent.
   claim if succeeds { @ledger.accounts == old @ledger.accounts + [Account {}] }
 
@@ -219,6 +234,17 @@ pub fn App.add_friend(edit self, name: Str) {
 }
 
 pub fn App.rename_friend(edit self, person: Size, name: Str) {
+  require person < @trip.friends.size
+
+  claim succeeds == is_free_name(old @trip.value, unicode.trim(name), person)
+  claim if fails {
+    @trip == old @trip
+  } else {
+    @trip.friends[person] == unicode.trim(name)
+      and @trip.friends.without(person) == (old @trip.friends).without(person)
+      and @trip.receipts == old @trip.receipts
+  }
+
   claim @ledger.accounts == old @ledger.accounts
 
   spec before = self
@@ -228,6 +254,12 @@ pub fn App.rename_friend(edit self, person: Size, name: Str) {
 
 pub fn App.remove_friend(edit self, person: Size) {
   require person < @trip.friends.size
+
+  claim succeeds == every receipt in old @trip.receipts {
+    receipt.payer != person and receipt.cells[person] is :blank
+  }
+
+  claim if fails { @trip == old @trip } else { has_bystander(old @trip.value, person, @trip.value) }
 
   // No debt leaves with them, and nobody else's figures move by a cent.
   claim if succeeds {

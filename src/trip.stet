@@ -236,6 +236,9 @@ pub fn Trip.set_currency(edit self, row: Size, currency: Currency) {
   claim @receipts[row].value
     == Receipt { ..(old @receipts)[row].value, currency, rate: @receipts[row].rate }
 
+  // Confirming a row's currency doesn't cost it its rate.
+  claim if currency == (old @receipts)[row].currency { self == old self }
+
   // A price for one currency is never taken for another's.
   claim currency == @home or @receipts[row].rate is none or any receipt in old @receipts {
     receipt.currency == currency and receipt.rate == @receipts[row].rate
