@@ -5,6 +5,10 @@
 - **Which cents must add up?** Those of the home currency, in which people repay each other. A receipt's amount and tip are converted together and rounded once, with half a cent going up.
 - **Who counts as "sharing" a leftover cent?** Only those whose exact portion has a fraction of a cent. So a fixed 12.50, with no tip and no conversion, never becomes 12.51.
 - **Are there refunds?** Not so far: an amount can't be negative.
+- **Should small letters be commands in a column of text?** They are, so `lunch` without Enter first moves right, undoes a change and starts the answer `nch`. The screen reports the undo. Letting every letter type there would mean other keys for the commands.
+- **Should quitting check that the file still has the trip?** It doesn't, so nothing is said if someone removes or replaces the file after the last save. A check would also bring back a file that was moved on purpose.
+- **Should a percentage tip follow a corrected amount?** It doesn't: 10% of 30.00 stays 3.00 when the amount becomes 300.00. Following it would mean saving the percentage.
+- **Should Up and Down finish an answer?** They do nothing while one is open, so `50`, Down, `60` types 5060. A spreadsheet would enter 50 and move.
 
 ## What must always hold
 1. A receipt's portions add up to its total, to the cent.
