@@ -1,10 +1,6 @@
 # Notes
 
 ## Open questions
-- **What if a receipt's cells don't account for its amount?** SPEC.md doesn't say. The program doesn't guess who owes the difference. It marks the row, leaves all of it out of the balances, and says so on both pages. The same goes for a row with no amount or no exchange rate.
-- **Which cents must add up?** Those of the home currency, in which people repay each other. A receipt's amount and tip are converted together and rounded once, with half a cent going up.
-- **Who counts as "sharing" a leftover cent?** Only those whose exact portion has a fraction of a cent. So a fixed 12.50, with no tip and no conversion, never becomes 12.51.
-- **Are there refunds?** Not so far: an amount can't be negative.
 - **Should small letters be commands in a column of text?** They are, so `lunch` without Enter first moves right, undoes a change and starts the answer `nch`. The screen reports the undo. Letting every letter type there would mean other keys for the commands.
 - **Should quitting check that the file still has the trip?** It doesn't, so nothing is said if someone removes or replaces the file after the last save. A check would also bring back a file that was moved on purpose.
 - **Should a percentage tip follow a corrected amount?** It doesn't: 10% of 30.00 stays 3.00 when the amount becomes 300.00. Following it would mean saving the percentage.
@@ -23,6 +19,10 @@
 
 ## Other rules
 - A character that isn't a command starts a new answer for the cursor's cell.
+- A row whose cells don't account for its amount is marked and left out of the balances, and both pages say so. The same goes for a row with no amount or no exchange rate.
+- The cents that add up are those of the home currency. A receipt's amount and tip are converted together and rounded once, with half a cent going up.
+- An exact portion takes no leftover cent. So a fixed 12.50, with no tip and no conversion, never becomes 12.51.
+- An amount can't be negative, so there are no refunds.
 - Fixed amounts come off first, and the shares divide the rest. If nothing is left, those with shares pay nothing.
 - Leftover cents take turns down the rows, so editing one row can move a cent in a later one. Among those who have had none, the leftmost goes first. Two who take a cent on the same row rejoin the line in the order that they left it, which needn't be left to right.
 - There's no limit on friends or receipts. An amount, a tip and a converted total are each at most 9,999,999,999.99, and a row with a larger total isn't counted. Shares are whole numbers up to 999. A rate is at most 100 million, with up to 10 places.
