@@ -15,6 +15,8 @@ pub fn trip_of(names: [Str], rows: [Str]) -> Trip {
   trip
 }
 
+pub fn dinner() -> Trip { trip_of(["Ann", "Ben", "Cat"], ["Dinner | Ann | 30"]) }
+
 pub fn lisbon() -> Trip {
   trip_of(
     ["Ann", "Ben", "Cat", "Dev", "Eve", "Fay"],

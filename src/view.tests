@@ -3,9 +3,10 @@ import ./model
 import ./money { Money }
 import ./proofread
 import ./receipt { Receipt }
-import ./samples { lisbon, trip_of }
+import ./samples { dinner, lisbon, trip_of }
 import ./trip { Trip }
 
+const up = "\x1b[A"
 const down = "\x1b[B"
 const right = "\x1b[C"
 const escape = "\x1b"
@@ -159,6 +160,20 @@ test "an answer that's refused stays open, to be corrected or dropped" {
   _ = screen.press(escape)
   expect screen.app.trip.value == taxi() and screen.app.prompt is none
   expect screen.press(each("-5\r", "$5\r")).contains("Shares are whole numbers")
+}
+
+test "Down between two amounts puts them in two rows" {
+  var screen = Screen.new(dinner())
+  text = screen.press("aTaxi\rBen\r20\r" + "kh50{down}60\r")
+  expect text.contains("1 Dinner Ann 50.00") and text.contains("2 Taxi Ben 60.00")
+  expect text.contains("Balance +13.33 +23.33 -36.66\n")
+}
+
+test "an arrow leaves a refused answer open, and stays on the cell at the grid's edge" {
+  var screen = Screen.new(dinner())
+  expect screen.press("ll5x{down}").contains("Amount in USD: 5x\nType an amount")
+  expect screen.app.trip.value == dinner()
+  expect screen.selection_after("{escape}45{up}") == "45.00" and screen.app.prompt is none
 }
 
 test "a word that's typed at a cell goes into that cell" {
