@@ -11,6 +11,7 @@ const down = "\x1b[B"
 const right = "\x1b[C"
 const escape = "\x1b"
 const backspace = "\x7f"
+const clear_line = "\x15"
 const end = "\x1b[F"
 const home = "\x1b[H"
 const shift_tab = "\x1b[Z"
@@ -174,6 +175,40 @@ test "an arrow leaves a refused answer open, and stays on the cell at the grid's
   expect screen.press("ll5x{down}").contains("Amount in USD: 5x\nType an amount")
   expect screen.app.trip.value == dinner()
   expect screen.selection_after("{escape}45{up}") == "45.00" and screen.app.prompt is none
+}
+
+test "in any cell, Up or Down enters an answer as Enter does, and then moves within the column" {
+  set_time_limit(120s)
+  (arrow, step) = each((up, -1), (down, 1))
+  (row, column) = (each(0, 1, 3), each(0, 1, 2, 3, 4, 5, 6, 11))
+
+  // Each column takes some of these, and refuses others. JPY has no rate yet.
+  for answer in ["", "2", "Ben", "EUR", "JPY", "1,5"] {
+    keys = down.repeat(row) + right.repeat(column) + "\r{clear_line}{answer}"
+    var by_enter = Screen.new(lisbon()), by_arrow = Screen.new(lisbon())
+    after_enter = by_enter.frame_after(keys + "\r").text()
+    after_arrow = by_arrow.frame_after(keys + arrow).text()
+    expect by_arrow.app.trip == by_enter.app.trip and by_arrow.app.prompt == by_enter.app.prompt
+    if by_enter.app.prompt is none {
+      expect by_arrow.app.cursor.row == (row + step).clamp(0, 3)
+      expect by_arrow.app.cursor.column == column
+    } else {
+      expect after_arrow == after_enter and by_arrow.app.cursor.row == row
+    }
+  }
+}
+
+test "Up or Down enters a new receipt's amount too" {
+  (arrow, cell) = each((up, "30.00"), (down, "20.00"))
+  var screen = Screen.new(dinner())
+  expect screen.selection_after("aTaxi\r\r20{arrow}") == cell and screen.app.prompt is none
+  expect screen.press("").contains("2 receipts, 50.00 USD")
+}
+
+test "Up and Down do nothing in the other questions" {
+  var screen = Screen.new(lisbon())
+  text = screen.press("j" + each("aTea", "aTea\rBen", "fGus", "{end}nFi", "ceur"))
+  expect screen.press(each(up, down)) == text
 }
 
 test "a word that's typed at a cell goes into that cell" {
@@ -362,6 +397,8 @@ const strokes: List<Text> = [
   "k",
   "l",
   "lll",
+  up,
+  down,
   end,
   "\r",
   "\t",
