@@ -4,7 +4,6 @@
 - **Should small letters be commands in a column of text?** They are, so `lunch` without Enter first moves right, undoes a change and starts the answer `nch`. The screen reports the undo. Letting every letter type there would mean other keys for the commands.
 - **Should quitting check that the file still has the trip?** It doesn't, so nothing is said if someone removes or replaces the file after the last save. A check would also bring back a file that was moved on purpose.
 - **Should a percentage tip follow a corrected amount?** It doesn't: 10% of 30.00 stays 3.00 when the amount becomes 300.00. Following it would mean saving the percentage.
-- **Should Up and Down finish an answer?** They do nothing while one is open, so `50`, Down, `60` types 5060. A spreadsheet would enter 50 and move.
 
 ## What must always hold
 1. A receipt's portions add up to its total, to the cent.
@@ -19,6 +18,7 @@
 
 ## Other rules
 - A character that isn't a command starts a new answer for the cursor's cell.
+- Up or Down enters a cell's answer, or a new receipt's amount, as Enter does, and then moves one row in the same column, stopping at the grid's edge. A refused answer stays open, and a currency that needs a rate asks for it on the same row. They do nothing in other questions, which include a new receipt's title and payer.
 - A row whose cells don't account for its amount is marked and left out of the balances, and both pages say so. The same goes for a row with no amount or no exchange rate.
 - The cents that add up are those of the home currency. A receipt's amount and tip are converted together and rounded once, with half a cent going up.
 - An exact portion takes no leftover cent. So a fixed 12.50, with no tip and no conversion, never becomes 12.51.

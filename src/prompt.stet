@@ -83,6 +83,13 @@ pub fn submit(edit app: App) {
   app.prompt = next.map(question => Prompt { question })
 }
 
+// Submits a cell's answer, and moves within its column unless another question follows.
+pub fn submit_and_move(edit app: App, rows: Int) {
+  start = app.cursor
+  submit(edit app)
+  if app.prompt is none { app.move_to(start.row + rows, start.column) }
+}
+
 // Returns the question that follows, if any.
 fn apply(edit app: App, question: Question, answer: Str) -> Question? {
   match question {

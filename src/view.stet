@@ -110,6 +110,16 @@ fn prompt_lines(edit app: App) {
     attempt(edit app, current => prompt.submit(edit current))
   }
 
+  if question is :cell | :new_amount {
+    if ui.is_pressed(:up) {
+      attempt(edit app, current => prompt.submit_and_move(edit current, -1))
+    }
+
+    if ui.is_pressed(:down) {
+      attempt(edit app, current => prompt.submit_and_move(edit current, 1))
+    }
+  }
+
   if ui.is_pressed(:escape) { app.prompt = none }
 }
 
