@@ -4,7 +4,7 @@ import extra/tui
 import server/scenarios {
   HostProcess, becomes_true, main_host, read_file, run_command, start_command, write_file,
 }
-import ./samples { lisbon }
+import ./samples { dinner, lisbon }
 import ./trip { Trip }
 
 fn with_lisbon(scene: fn()) {
@@ -29,6 +29,16 @@ fn open_lisbon() -> HostProcess {
   process
 }
 
+fn with_dinner(scene: fn()) {
+  scenarios.run(main, autostart: false, files: [("trip.json", dinner().to_json())], scene)
+}
+
+fn open_dinner() -> HostProcess {
+  process = start_command("", has_terminal: true)
+  press(process, "", "1 receipt")
+  process
+}
+
 fn saved_titles() -> List<Text> {
   text = read_file("lisbon.json") else panic("the file has gone")
   trip = Trip.from_json(text) catch e { panic("the file is damaged: {e}") }
@@ -41,6 +51,21 @@ test "a new trip is kept in trip.json, and is there the next time" with scenario
     first.type_text("eur\rAnn\rBen\r\raTaxi\rb\r30\rq")
     expect first.wait_for_exit(5s) == 0
     press(start_command("trip.json", has_terminal: true), "p", "Ann  pays  Ben  15.00 EUR")
+  })
+}
+
+test "a percentage tip follows the amount in a later run, and a tip in money doesn't"
+    with scenarios {
+  with_dinner(() => {
+    first = open_dinner()
+    first.type_text("lll10%\rq")
+    expect first.wait_for_exit(5s) == 0
+
+    second = open_dinner()
+    press(second, "ll300\r", "1 receipt, 330.00 USD")
+    words = screen(second).words().list().join(" ")
+    expect words.contains("Ann 300.00 10% USD") and words.contains("+220.00 -110.00 -110.00")
+    press(second, "3\rhh60\r", "1 receipt, 63.00 USD")
   })
 }
 

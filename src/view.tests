@@ -154,6 +154,28 @@ test "a row is filled in from left to right, and a new currency asks for its rat
   expect text.contains("Balance -44.00 +66.00 -22.00\n")
 }
 
+test "a percentage tip can come before the amount, and is rounded before it's converted" {
+  var screen = Screen.new(dinner())
+  expect screen.press("ll{backspace}l12.5%\r").contains("1!Dinner Ann · 12.5% USD")
+  text = screen.press("hh10.04\r" + "lEUR\r2\r")
+  expect text.contains("Row 1: (10.04 + 1.26 tip) EUR × 2 = 22.60 USD")
+  expect text.contains("This row 7.54* 7.53 7.53\n")
+}
+
+test "a percentage tip outlasts a cleared amount, and is edited as a percentage" {
+  var screen = Screen.new(dinner())
+  expect screen.press("lll10%\rhh{backspace}").contains("1!Dinner Ann · 10% USD")
+  expect screen.press("50\r").contains("Row 1: 50.00 + 5.00 tip = 55.00 USD")
+  expect screen.press("\r").contains("Tip in USD: 10%\n")
+}
+
+test "an amount that would take the tip past its limit is refused" {
+  var screen = Screen.new(dinner())
+  text = screen.press("lll200%\rhh9999999999.99\r")
+  expect text.contains("Amount in USD: 9999999999.99\nA tip of 200% would be over")
+  expect text.contains("1 Dinner Ann 30.00 200%") and text.contains("1 receipt, 90.00 USD")
+}
+
 test "an answer that's refused stays open, to be corrected or dropped" {
   var screen = Screen.new(taxi())
   expect screen.press("{end}1.5\r").contains("Cat: 1.5\nShares are whole numbers")
