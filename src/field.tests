@@ -1,3 +1,5 @@
+import ./ledger { Ledger }
+import ./money { Money }
 import ./samples
 
 // Returns what the cell holds after this is typed into it.
@@ -37,6 +39,49 @@ test "a point between thousands, or an e, isn't taken for another amount" {
 
 test "a percentage of an amount that's missing is refused" {
   expect samples.trip_of(["Ann"], ["Taxi | Ann | | 10%"]) fails Refusal { .. }
+}
+
+// A percentage is in hundredths. Only the small numbers often give a total that can be counted.
+type Number = small(u16) | any_size(Amount)
+type Step = amount(Number) | money_tip(Number) | percent_tip(Number) | reopen
+
+fn Number.units(self) -> Int {
+  match self {
+    :small(units) => units
+    :any_size(amount) => amount.units
+  }
+}
+
+test "in whatever order they're typed, a row's total is its latest amount and tip" (
+  steps: List<Step>,
+) {
+  limit = 999_999_999_999
+  var trip = samples.dinner(), row = (3000, 0, false)
+  for step in steps {
+    (field, number, wanted) = match step {
+      :amount(number) => (Field.amount, number, (number.units(), row.1, row.2))
+      :money_tip(number) => (Field.tip, number, (row.0, number.units(), false))
+      :percent_tip(number) => (Field.tip, number, (row.0, number.units(), true))
+      :reopen => {
+        trip = Trip.from_json(trip.to_json())
+        continue
+      }
+    }
+
+    (amount, tip, is_percent) = wanted
+    tip_cents = if is_percent { (i128(amount) * tip + 5000) / 10_000 } else { i128(tip) }
+    typed = Money.units(number.units()).text() + if step is :percent_tip(_) { "%" } else { "" }
+    if tip_cents > limit {
+      before = trip
+      expect field.enter(edit trip, 0, typed) fails Refusal { .. }
+      expect trip == before
+    } else {
+      field.enter(edit trip, 0, typed)
+      row = wanted
+      is_counted = amount > 0 and amount + tip_cents <= limit
+      expect Ledger.new(trip).total() == if is_counted { amount + tip_cents } else { 0 }
+    }
+  }
 }
 
 test "entering a cell's own text changes nothing" {

@@ -9,10 +9,11 @@ pub const names = ["Dev", "Ann", "Cat", "Ben"]
 type Cents = Int where 0 <= it <= 5000
 type Hundredths = Int where 1 <= it <= 300
 type Person = Size where it < 4
+type Tip = cents(Cents) | percent(Cents)  // A percentage is in hundredths.
 type Choice = absent | one_share | two_shares | fixed(Cents)
 
 // The amount is `shared` plus the fixed amounts, so that most rows can be split.
-pub type Row { payer: Person, shared: Cents, tip: Cents, rate: Hundredths, choices: [Choice; 4] }
+pub type Row { payer: Person, shared: Cents, tip: Tip, rate: Hundredths, choices: [Choice; 4] }
 
 fn Row.amount(self) -> Int {
   @shared + @choices.sum(choice => if choice is :fixed(cents) { Int(cents) } else { 0 })
@@ -26,7 +27,12 @@ fn Row.typed(self) -> Text {
     :two_shares => "2"
   })
 
-  "Meal|{names[@payer]}|{Money.units(@amount())}|{Money.units(@tip)}|EUR|{Money.units(@rate)}|{cells.join("|")}"
+  tip = match @tip {
+    :cents(cents) => "{Money.units(cents)}"
+    :percent(hundredths) => "{Money.units(hundredths)}%"
+  }
+
+  "Meal|{names[@payer]}|{Money.units(@amount())}|{tip}|EUR|{Money.units(@rate)}|{cells.join("|")}"
 }
 
 pub fn typed_trip(rows: [Row]) -> Trip {
@@ -50,7 +56,12 @@ pub fn balances(rows: [Row]) -> List<Int> {
       :two_shares => 2 * 840 * row.shared / shares
     })
 
-    total = ((row.amount() + row.tip) * row.rate + 50) / 100
+    tip = match row.tip {
+      :cents(cents) => Int(cents)
+      :percent(hundredths) => (row.amount() * hundredths + 5000) / 10_000
+    }
+
+    total = ((row.amount() + tip) * row.rate + 50) / 100
     net[row.payer] += total
     for person, part in had { net[person] -= total * part / had.sum() }
 
