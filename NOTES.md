@@ -3,7 +3,6 @@
 ## Open questions
 - **Should small letters be commands in a column of text?** They are, so `lunch` without Enter first moves right, undoes a change and starts the answer `nch`. The screen reports the undo. Letting every letter type there would mean other keys for the commands.
 - **Should quitting check that the file still has the trip?** It doesn't, so nothing is said if someone removes or replaces the file after the last save. A check would also bring back a file that was moved on purpose.
-- **Should a percentage tip follow a corrected amount?** It doesn't: 10% of 30.00 stays 3.00 when the amount becomes 300.00. Following it would mean saving the percentage.
 
 ## What must always hold
 1. A receipt's portions add up to its total, to the cent.
@@ -15,6 +14,8 @@
 7. What I've entered isn't lost or overwritten without my being told.
 8. Someone else being added, renamed or removed never changes my cells, what I paid for or my balance.
 9. Typing into a cell changes no other cell, apart from the rates described below.
+10. A percentage tip is that percentage of the amount that I see, to a cent of the row's currency, with half a cent going up, before any conversion.
+11. A file that an earlier version saved opens with the same balances and repayments.
 
 ## Other rules
 - A character that isn't a command starts a new answer for the cursor's cell.
@@ -28,7 +29,7 @@
 - There's no limit on friends or receipts. An amount, a tip and a converted total are each at most 9,999,999,999.99, and a row with a larger total isn't counted. Shares are whole numbers up to 999. A rate is at most 100 million, with up to 10 places.
 - Any three letters are a currency, and every currency has two decimal places. An amount or a rate is typed as digits and a decimal point. A third place in an amount is refused even if it's 0, since 1.250 may mean 1250.
 - A new row gives everyone one share, and takes the payer, currency and rate of the row above. A new friend is blank in the rows so far.
-- A tip that's typed as a percentage becomes an amount at once, and doesn't follow a later change to the bill.
+- A tip that's typed as a percentage, with up to two places, stays one, in its cell and in the file. It can come before the amount, and outlasts a cleared one. The footer gives its money once the row is counted. An amount or a percentage that would take the tip past its limit is refused. A tip that's typed as money stays that money, as does every tip in a file from before percentages were kept.
 - A row in the home currency has a rate of 1. A row that changes currency takes the rate of the last row in that currency. A rate that's entered also goes to the rows in its currency that have none.
 - Changing the home currency keeps each row's currency and clears the other rates.
 - A name that's typed has to differ from the others by more than case, spacing and invisible characters. In a file, names only have to differ by more than case. A friend can be removed only if they paid for nothing and all their cells are blank.

@@ -1,6 +1,6 @@
 // The grid's columns, and what it means to type something into each.
 import unicode
-import ./money { Amount, Currency }
+import ./money { Amount, Currency, Tip, no_tip }
 import ./receipt { Cell, Receipt, Shares, max_shares }
 import ./trip { Refusal, Trip, changes_only, spreads_rate }
 
@@ -20,7 +20,7 @@ pub fn Field.text_in(self, trip: Trip, row: Size) -> Text {
     :title => receipt.title
     :payer => trip.friends[receipt.payer]
     :amount => if receipt.amount == 0 { "" } else { receipt.amount.text() }
-    :tip => if receipt.tip == 0 { "" } else { receipt.tip.text() }
+    :tip => if receipt.tip == no_tip { "" } else { money.show_tip(receipt.tip) }
     :currency => receipt.currency
     :rate => if receipt.rate is some(rate) { money.show_rate(rate) } else { "" }
     :friend(person) => match receipt.cells[person] {
@@ -66,8 +66,8 @@ pub fn Field.enter(self, edit trip: Trip, row: Size, typed: Str) {
   match self {
     :title => receipt.title = text
     :payer => receipt.payer = read_payer(trip, text)
-    :amount => receipt.amount = if text.is_empty() { 0 } else { read_amount(text) }
-    :tip => receipt.tip = if text.is_empty() { 0 } else { read_tip(text, receipt.amount) }
+    :amount => receipt.amount = if text.is_empty() { 0 } else { read_bill(text, receipt.tip) }
+    :tip => receipt.tip = if text.is_empty() { no_tip } else { read_tip(text, receipt.amount) }
     :currency => return trip.set_currency(row, read_currency(text))
     :rate => return trip.set_rate(row, read_rate(text))
     :friend(person) => receipt.cells[person] = read_cell(text)
@@ -94,14 +94,17 @@ fn read_amount(text: Str) -> Amount {
   }
 }
 
-fn read_tip(text: Str, bill: Amount) -> Amount {
-  if bill == 0 and text.ends_with("%") {
-    fail Refusal { message: "Enter the receipt's amount before a percentage of it." }
+fn read_bill(text: Str, tip: Tip) -> Amount {
+  bill = read_amount(text)
+  if tip.fits(bill) { return bill }
+  fail Refusal {
+    message: "A tip of {money.show_tip(tip)} would be over {money.max_amount}. Change the tip first.",
   }
+}
 
-  money.read_tip(text, bill) else fail Refusal {
-    message: "Type a tip like 4.50 or 10%, that comes to at most {money.max_amount}.",
-  }
+fn read_tip(text: Str, bill: Amount) -> Tip {
+  if money.read_tip(text) is some(tip) and tip.fits(bill) { return tip }
+  fail Refusal { message: "Type a tip like 4.50 or 10%, that comes to at most {money.max_amount}." }
 }
 
 pub fn read_currency(text: Str) -> Currency {

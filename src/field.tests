@@ -24,7 +24,7 @@ test "a payer is a whole name, or the start of just one" {
 test "the numbers are checked as they come in" {
   expect entered(:amount, "7") == "7.00" and entered(:rate, "1.250") == "1.25"
   expect entered(:amount, "") == ""
-  expect entered(:tip, "15%") == "12.00" and entered(:tip, "") == ""
+  expect entered(:tip, "15%") == "15%" and entered(:tip, "") == ""
   expect entered(
     each(Field.amount, Field.tip, Field.rate, Field.currency),
     each("-1", "1,5", "99999999999"),
@@ -37,8 +37,17 @@ test "a point between thousands, or an e, isn't taken for another amount" {
   expect entered(:friend(1), "={typed}") fails Refusal { .. }
 }
 
-test "a percentage of an amount that's missing is refused" {
-  expect samples.trip_of(["Ann"], ["Taxi | Ann | | 10%"]) fails Refusal { .. }
+test "a percentage is kept even if the amount is missing, or it comes to nothing" {
+  (amount, tip) = each(("", "10%"), ("0.01", "0.5%"), ("30", "0%"), ("30", "100%"))
+  expect Field.tip.text_in(samples.trip_of(["Ann"], ["Taxi | Ann | {amount} | {tip}"]), 0) == tip
+}
+
+test "a tip can reach its limit but not pass it, whichever cell is typed last" {
+  var trip = samples.trip_of(["Ann"], ["Yacht | Ann | 9999999999.99 | 100%"])
+  expect Field.tip.enter(edit trip, 0, "100.01%") fails Refusal { .. }
+  Field.amount.enter(edit trip, 0, "3333333333.33")
+  Field.tip.enter(edit trip, 0, "300%")
+  expect Field.amount.enter(edit trip, 0, "3333333333.34") fails Refusal { .. }
 }
 
 // A percentage is in hundredths. Only the small numbers often give a total that can be counted.

@@ -3,7 +3,7 @@ import extra/term_ui as ui
 import extra/tui { Run, Style }
 import ./app { App }
 import ./grid
-import ./money { show_cents }
+import ./money { no_tip, show_cents }
 import ./receipt { Problem, Receipt, Split }
 import ./sheet { Column }
 
@@ -112,13 +112,13 @@ fn summary(app: App) -> List<Run> {
 fn working(receipt: Receipt, split: Split, home: Str) -> Text {
   total = "{show_cents(split.total)} {home}"
   amount = show_cents(receipt.amount.units)
-  with_tip = "{amount} + {show_cents(receipt.tip.units)} tip"
+  with_tip = "{amount} + {show_cents(receipt.tip_cents())} tip"
   if receipt.currency == home {
-    return if receipt.tip == 0 { total } else { "{with_tip} = {total}" }
+    return if receipt.tip == no_tip { total } else { "{with_tip} = {total}" }
   }
 
   rate = receipt.rate else panic("a receipt that was split has a rate")
-  paid = if receipt.tip == 0 { amount } else { "({with_tip})" }
+  paid = if receipt.tip == no_tip { amount } else { "({with_tip})" }
   "{paid} {receipt.currency} × {money.show_rate(rate)} = {total}"
 }
 

@@ -191,6 +191,7 @@ test "a file that isn't a valid trip is left alone" with scenarios {
     (`"Fay"`, `"ann"`),
     (`"USD"`, `"EUR"`),
     (`"tip"`, `"tips"`),
+    (`"percent": 10.00`, `"percent": 9999999999.99`),
     (`840.00`, `-840.00`),
     (`840.00`, `840.005`),
     (`1.09`, `0`),

@@ -1,4 +1,4 @@
-// Amounts, currencies and exchange rates: their ranges, and how they're read, shown and converted.
+// Amounts, tips, currencies and rates: their ranges, and how they're read, shown and converted.
 
 pub type Money = Decimal(2)
 pub type Factor = Decimal(10)
@@ -6,6 +6,11 @@ pub type Factor = Decimal(10)
 // The upper ends are far beyond any receipt. They keep the arithmetic from overflowing.
 pub const max_amount: Money = 9_999_999_999.99
 pub type Amount = Money where 0 <= it <= max_amount
+
+// A percentage has the same range and places as an amount.
+pub type Tip = money(Amount) | percent(Amount)
+
+pub const no_tip: Tip = :money(0)
 
 // What one unit of a receipt's currency costs in the home currency.
 pub type Rate = Factor where 0 < it <= 100_000_000
@@ -34,16 +39,43 @@ pub fn read_rate(text: Str) -> Rate? {
 
 pub fn read_currency(text: Str) -> Currency? { Currency.of(text.upper_ascii()) }
 
-// Reads an amount, or a percentage of the bill such as "12.5%".
-pub fn read_tip(text: Str, bill: Amount) -> Amount? {
-  digits = text.strip_suffix("%") else return read_amount(text)
-  percent = try read_amount(digits.trim())
-  Amount.of(try bill.mul_div(percent.units, 100 * 100, :half_up))
+// Reads an amount, or a percentage such as "12.5%".
+pub fn read_tip(text: Str) -> Tip? {
+  digits = text.strip_suffix("%") else return Tip.money(try read_amount(text))
+  Tip.percent(try read_amount(digits.trim()))
 }
 
 pub fn show_cents(cents: Int) -> Text { Money.units(cents).text().with_commas() }
 
 pub fn show_rate(rate: Rate) -> Text { rate.text().without_trailing_zeros() }
+
+pub fn show_tip(tip: Tip) -> Text {
+  match tip {
+    :money(amount) => amount.text()
+    :percent(percent) => "{percent.text().without_trailing_zeros()}%"
+  }
+}
+
+// Whether the tip comes to `cents`. A percentage is to the nearest cent, with half a cent going up.
+pub spec fn comes_to(tip: Tip, bill: Amount, cents: Int) -> Bool {
+  match tip {
+    :money(amount) => cents == amount.units
+    :percent(percent) =>
+      (2 * cents - 1) * 100 * 100 <= 2 * bill.units * percent.units < (2 * cents + 1) * 100 * 100
+  }
+}
+
+// The result may be more than an amount can be.
+pub fn Tip.cents_on(self, bill: Amount) -> i128 {
+  claim comes_to(self, bill, result)
+
+  match self {
+    :money(amount) => amount.units
+    :percent(percent) => (i128(bill.units) * percent.units + 5_000) / 10_000
+  }
+}
+
+pub fn Tip.fits(self, bill: Amount) -> Bool { @cents_on(bill) <= max_amount.units }
 
 const rate_scale = 10_000_000_000
 

@@ -23,10 +23,16 @@ fn without_spare_zeros(text: Str) -> Text {
   pointed.trim_chars("0")
 }
 
+// What a typed tip comes to, if it can be read and is within the limit.
+fn tip_on(typed: Str, bill: Amount) -> Amount? {
+  tip = try read_tip(typed)
+  if tip.fits(bill) { Amount(Money.units(Int(tip.cents_on(bill)))) } else { none }
+}
+
 test "a number that's accepted has the digits that were typed, and no more places than it keeps" {
   for typed in spellings() {
     places = (typed.cut('.').1 else "").size
-    for amount in [read_amount(typed), read_tip(typed, 100), read_tip("{typed}%", 100)] {
+    for amount in [read_amount(typed), tip_on(typed, 100), tip_on("{typed}%", 100)] {
       if amount is some(accepted) {
         expect without_spare_zeros(accepted.text()) == without_spare_zeros(typed) and places <= 2
       }
@@ -54,11 +60,13 @@ test "a currency is three letters, in either case" {
 }
 
 test "a tip is an amount or a percentage" {
-  expect read_tip("4", 80.00) == 4.00
-  expect read_tip("12.5%", 80.00) == 10.00
-  expect read_tip("10 %", 0.05) == 0.01
-  expect read_tip(each("%", "-5%", "101%"), max_amount) is none
+  expect tip_on("4", 80.00) == 4.00
+  expect tip_on("12.5%", 80.00) == 10.00
+  expect tip_on("10 %", 0.05) == 0.01
+  expect tip_on(each("%", "-5%", "101%"), max_amount) is none
 }
+
+test "a tip that's shown reads back" (tip: Tip) { expect read_tip(show_tip(tip)) == tip }
 
 test "amounts and rates are shown as people write them" {
   expect show_cents(-123456) == "-1,234.56" and show_cents(5) == "0.05"

@@ -16,6 +16,13 @@ fn plain(cents: Int) -> Text { "{cents / 100}.{(cents % 100).zero_pad(2)}" }
 
 fn grouped(cents: Int) -> Text { "{(cents / 100).with_commas()}.{(cents % 100).zero_pad(2)}" }
 
+fn tip_text(receipt: Receipt) -> Text {
+  match receipt.tip {
+    :money(amount) => if amount == 0 { "·" } else { plain(amount.units) }
+    :percent(percent) => "{plain(percent.units).without_trailing_zeros()}%"
+  }
+}
+
 fn rate_text(receipt: Receipt) -> Text {
   rate = receipt.rate else return "·"
   rate.text().without_trailing_zeros()
@@ -62,7 +69,7 @@ fn grid_row(trip: Trip, row: Size, outcome: Outcome) -> List<Entry> {
     :words("{row + 1}{if outcome is :left_out(_) { "!" } else { " " }}{receipt.title}"),
     :words(trip.friends[receipt.payer]),
     :figure(if receipt.amount == 0 { "·" } else { plain(receipt.amount.units) }),
-    :figure(if receipt.tip == 0 { "·" } else { plain(receipt.tip.units) }),
+    :figure(tip_text(receipt)),
     :figure(receipt.currency),
     :figure(rate_text(receipt)),
   ]
@@ -134,9 +141,10 @@ fn check_summary(summary: Str, trip: Trip, row: Size, outcome: Outcome) {
 
   receipt = trip.receipts[row].value
   var sum = grouped(receipt.amount.units)
-  if receipt.tip > 0 { sum = "{sum} + {grouped(receipt.tip.units)} tip" }
+  has_tip = tip_text(receipt) != "·"
+  if has_tip { sum = "{sum} + {grouped(receipt.tip_cents())} tip" }
   if receipt.currency != trip.home {
-    if receipt.tip > 0 { sum = "({sum})" }
+    if has_tip { sum = "({sum})" }
     sum.add(" {receipt.currency} × {rate_text(receipt)}")
   }
 

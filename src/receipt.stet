@@ -1,5 +1,6 @@
 // One row of the grid, and how its total is split.
-import ./money { Amount, Currency, Rate }
+import json { Json }
+import ./money { Amount, Currency, Rate, Tip, no_tip }
 import ./rota { Portion, Rota, Weight }
 
 pub const max_shares = 999
@@ -12,11 +13,33 @@ pub data Receipt {
   title: Text,
   payer: Size,     // A position among the friends, as in `cells`.
   amount: Amount,  // Before the tip.
-  tip: Amount = 0,
+  tip: Tip = no_tip,
   currency: Currency,
   rate: Rate?,  // None until someone enters it.
   cells: List<Cell>,
+} where tip.fits(amount), "has a tip that's too large"
+
+pub Receipt is Json {
+  version = 2
+
+  fn upgrade(take old: ReceiptV1) -> Receipt {
+    ReceiptV1 { title, payer, amount, tip, currency, rate, cells } = take old
+    Receipt { title, payer, amount, tip: :money(tip), currency, rate, cells }
+  }
 }
+
+// A receipt in a file that was saved when every tip was money.
+data ReceiptV1 {
+  title: Text,
+  payer: Size,
+  amount: Amount,
+  tip: Amount = 0,
+  currency: Currency,
+  rate: Rate?,
+  cells: List<Cell>,
+}
+
+pub ReceiptV1 is Json
 
 // Why a receipt can't be split yet. A difference is in cents of the receipt's currency.
 pub type Problem =
@@ -29,6 +52,13 @@ pub type Problem =
 
 // In cents of the home currency, with the tip.
 pub data Split { total: Size, portions: List<Portion> }
+
+// In the receipt's own currency.
+pub fn Receipt.tip_cents(self) -> Size {
+  claim money.comes_to(@tip, @amount, result) and result <= money.max_amount.units
+
+  Size(@tip.cents_on(@amount))
+}
 
 fn Cell.share_count(self) -> Size {
   if self is :shares(count) { count } else { 0 }
@@ -99,13 +129,13 @@ fn Receipt.weights(self) -> List<Weight> {
 pub spec fn is_complete(receipt: Receipt) -> Bool {
   is_accounted_for(receipt)
     and receipt.rate is some(rate)
-    and money.can_convert(receipt.amount.units + receipt.tip.units, rate)
+    and money.can_convert(receipt.amount.units + receipt.tip_cents(), rate)
 }
 
 // The total is the amount and the tip at the receipt's rate, and the portions add up to it.
 pub spec fn adds_up(receipt: Receipt, split: Split) -> Bool {
   receipt.rate is some(rate)
-    and money.is_converted(receipt.amount.units + receipt.tip.units, rate, split.total)
+    and money.is_converted(receipt.amount.units + receipt.tip_cents(), rate, split.total)
     and split.portions.sum(portion => portion.cents) == split.total
 }
 
@@ -179,6 +209,6 @@ pub fn Receipt.split(self, edit turns: Rota) -> Split {
 
   weights = @weights()
   rate = @rate else fail Problem.no_rate
-  total = money.convert(@amount.units + @tip.units, rate) else fail Problem.too_large
+  total = money.convert(@amount.units + @tip_cents(), rate) else fail Problem.too_large
   Split { total, portions: turns.divide(total, weights) }
 }

@@ -1,5 +1,5 @@
 fn bill(amount: Amount, cells: [Cell], tip: Amount = 0, rate: Rate? = 1) -> Receipt {
-  Receipt { title: "Dinner", payer: 0, amount, tip, currency: "EUR", rate, cells }
+  Receipt { title: "Dinner", payer: 0, amount, tip: :money(tip), currency: "EUR", rate, cells }
 }
 
 fn cents(receipt: Receipt) -> List<Size> {

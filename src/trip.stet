@@ -1,7 +1,7 @@
 // Everything that's been entered: the friends, their receipts and the currency that they settle in.
 import json { Json }
 import unicode
-import ./money { Currency, Rate }
+import ./money { Currency, Rate, no_tip }
 import ./receipt { Cell, Receipt }
 
 pub type Names = List<Text> where are_distinct_names(it), "can't have a blank or repeated name"
@@ -192,7 +192,7 @@ pub fn Trip.add_receipt(edit self, title: Str) {
   claim @receipts.last() is some(added)
     and added.title == title
     and added.amount == 0
-    and added.tip == 0
+    and added.tip == :money(0)
     and added.cells.all(cell => cell is :shares(1))
     and if (old @receipts).last() is some(above) {
       added.payer == above.payer and added.currency == above.currency and added.rate == above.rate
@@ -202,7 +202,7 @@ pub fn Trip.add_receipt(edit self, title: Str) {
 
   cells = List.filled(@friends.size, Cell.shares(1))
   receipt = if @receipts.last() is some(above) {
-    Receipt { ..above.value, title, amount: 0, tip: 0, cells }
+    Receipt { ..above.value, title, amount: 0, tip: no_tip, cells }
   } else {
     Receipt { title, payer: 0, amount: 0, currency: @home, rate: 1, cells }
   }

@@ -57,7 +57,7 @@ test "six friends fit in 80 columns" {
   var screen = Screen.new(lisbon())
   text = screen.press("")
   expect text.contains("Receipt Payer Amount Tip Cur Rate Ann Ben Cat Dev Eve Fay\n")
-  expect text.contains("3 Fish dinner Cat 186.40 18.64 EUR 1.08 1 =45.00 1 1 · 1\n")
+  expect text.contains("3 Fish dinner Cat 186.40 10% EUR 1.08 1 =45.00 1 1 · 1\n")
 }
 
 test "the cursor moves by arrows and letters, and stops at the edges" {
@@ -150,7 +150,7 @@ test "a row is filled in from left to right, and a new currency asks for its rat
   expect screen.press("\r home\r" + "\rb\r" + "50\t" + "10%\r" + "\reur\r")
     .contains("1 EUR in USD:")
   text = screen.press("2\r" + "=20\r" + "2\r")
-  expect text.contains("1 Taxi home Ben 50.00 5.00 EUR 2 =20.00 2 1\n")
+  expect text.contains("1 Taxi home Ben 50.00 10% EUR 2 =20.00 2 1\n")
   expect text.contains("Balance -44.00 +66.00 -22.00\n")
 }
 
