@@ -309,6 +309,17 @@ test "a new home currency leaves rows uncounted until they have rates" {
   expect screen.press("lllll.9\r").contains("30.00 USD × 0.9 = 27.00 EUR")
 }
 
+test "a word that starts with c doesn't clear the rates, and a change that I confirm is reported" {
+  var screen = Screen.new(dinner())
+  _ = screen.press("llllEUR\r1.1\r{home}")
+  expect screen.press("cafe\r\r").contains("1 receipt, 33.00 USD") and screen.app.prompt is none
+  expect screen.press("ceur\r").contains("Change USD to EUR:\nThe rates will be cleared.")
+  text = screen.press("yes\r")
+  expect text.contains("1 receipt, 30.00 EUR")
+  expect text.contains("Changed the home currency from USD to EUR, and cleared the rates.")
+  expect screen.press("u").contains("1 receipt, 33.00 USD")
+}
+
 test "every kind of change is undone and redone" {
   var screen = Screen.new(lisbon())
   _ = screen.press(
