@@ -320,6 +320,50 @@ test "a word that starts with c doesn't clear the rates, and a change that I con
   expect screen.press("u").contains("1 receipt, 33.00 USD")
 }
 
+test "only yes confirms a new home currency, and any other answer closes the question" {
+  var screen = Screen.new(lisbon())
+  _ = screen.press("ceur\r")
+  expect screen.app.trip.value == lisbon()
+  answer = each("yes\r", "YES\r", "yEs\t", "\r", "y\r", "yess\r", "no\r", "eur\r", "yes" + escape)
+  _ = screen.press(answer)
+  expect screen.app.prompt is none and screen.app.refusal is none
+  if answer is "yes\r" | "YES\r" | "yEs\t" {
+    expect screen.app.trip.home == "EUR"
+  } else {
+    expect screen.app.trip.value == lisbon() and screen.app.report is none
+  }
+}
+
+test "there's no second question if the home currency stays, or there are no receipts" {
+  (trip, typed, currency) =
+    each((lisbon(), "", "USD"), (lisbon(), "usd", "USD"), (trip_of(["Ann"], []), "eur", "EUR"))
+  var screen = Screen.new(trip)
+  _ = screen.press("c{typed}\r")
+  expect screen.app.trip.home == currency and screen.app.trip.receipts == trip.receipts
+  expect screen.app.prompt is none and screen.app.report is none
+}
+
+test "whatever words I type, the rates are only cleared by a second answer of yes" (
+  choices: [u8; 8],
+  start: u8,
+) {
+  set_time_limit(120s)
+  words = ["cafe", "cabs", "cash", "cyes", "Cafe", "tea", "eur", "yes", "Yes", "y", "c", ""]
+  var screen = Screen.new(lisbon())
+  _ = screen.press(right.repeat(start % 7))
+  for choice in choices {
+    _ = screen.frame_after(words[choice % words.size])
+    before = screen.app
+    text = screen.press(["\r", "\t", down][choice / words.size % 3])
+    if screen.app.trip.home == before.trip.home { continue }
+
+    asked = before.prompt else panic("the home currency changed without a question")
+    expect asked.question is not :home_currency and asked.draft.lower_ascii() == "yes"
+    expect text.contains("from {before.trip.home} to {screen.app.trip.home}, and cleared the rates")
+    expect not screen.press("u").contains("nothing to undo") and screen.app.trip == before.trip
+  }
+}
+
 test "every kind of change is undone and redone" {
   var screen = Screen.new(lisbon())
   _ = screen.press(
