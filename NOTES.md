@@ -1,7 +1,6 @@
 # Notes
 
 ## Open questions
-- **Should small letters be commands in a column of text?** They are, so `lunch` without Enter first moves right, undoes a change and starts the answer `nch`. The screen reports the undo. Letting every letter type there would mean other keys for the commands.
 - **Should quitting check that the file still has the trip?** It doesn't, so nothing is said if someone removes or replaces the file after the last save. A check would also bring back a file that was moved on purpose.
 
 ## What must always hold
@@ -18,7 +17,7 @@
 11. A file that an earlier version saved opens with the same balances and repayments.
 
 ## Other rules
-- A character that isn't a command starts a new answer for the cursor's cell.
+- A character that isn't a command starts a new answer for the cursor's cell. Small letters are commands even in a column of text, so `lunch` without Enter first moves right, undoes a change and starts the answer `nch`.
 - Up or Down enters a cell's answer, or a new receipt's amount, as Enter does, and then moves one row in the same column, stopping at the grid's edge. A refused answer stays open, and a currency that needs a rate asks for it on the same row. They do nothing in other questions, which include a new receipt's title and payer.
 - A row whose cells don't account for its amount is marked and left out of the balances, and both pages say so. The same goes for a row with no amount or no exchange rate.
 - The cents that add up are those of the home currency. A receipt's amount and tip are converted together and rounded once, with half a cent going up.
@@ -31,11 +30,11 @@
 - A new row gives everyone one share, and takes the payer, currency and rate of the row above. A new friend is blank in the rows so far.
 - A tip that's typed as a percentage, with up to two places, stays one, in its cell and in the file. It can come before the amount, and outlasts a cleared one. The footer gives its money once the row is counted. An amount or a percentage that would take the tip past its limit is refused. A tip that's typed as money stays that money, as does every tip in a file from before percentages were kept.
 - A row in the home currency has a rate of 1. A row that changes currency takes the rate of the last row in that currency. A rate that's entered also goes to the rows in its currency that have none.
-- Changing the home currency keeps each row's currency and clears the other rates.
+- Changing the home currency keeps each row's currency and clears the other rates. If there are receipts, a second question names both currencies and says so. Only `yes`, in any case, goes ahead, and any other answer or Esc closes it.
 - A name that's typed has to differ from the others by more than case, spacing and invisible characters. In a file, names only have to differ by more than case. A friend can be removed only if they paid for nothing and all their cells are blank.
 - The grid and the footer cut a name to 12 columns, unless another name starts with what would be left.
 - On a short screen the footer gives way to the cursor's row and the prompt: first its details, then its balances, and then the rest. A narrow header drops its other parts to keep the total whole.
 - Undo goes back as far as the start of this run.
-- The latest removal, undo or redo is reported below the grid until Esc is pressed. So is a change that drops what could have been redone.
+- The latest removal, undo, redo or confirmed change of home currency is reported below the grid until Esc is pressed. So is a change that drops what could have been redone.
 - A change is saved within about 200 ms, and at exit. While saving fails, a warning stays at the top of the screen. If it still fails at exit, the trip is printed as JSON and the exit code is 1.
 - A file that isn't a valid trip, or that someone else has changed since it was opened, is never overwritten.

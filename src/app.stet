@@ -2,6 +2,7 @@
 import unicode
 import ./field { Field, all_fields, is_edit_of }
 import ./ledger { Account, Ledger, bystander_changes_nothing, is_ledger_of, names_change_nothing }
+import ./money { Currency }
 import ./prompt { Prompt }
 import ./receipt { Cell, Receipt }
 import ./repayments { Transfer, settles }
@@ -32,7 +33,7 @@ pub type App {
   pub prompt: Prompt? = none,
   // Why the last key did nothing.
   pub refusal: Text? = none,
-  // The latest removal, undo or redo. It outlasts later keys, since it may have been a slip.
+  // The latest loss, undo or redo. It outlasts later keys, since it may have been a slip.
   pub report: Text? = none,
   pub grid_scroll: Scroll = Scroll {},
   pub footer_scroll: Scroll = Scroll {},
@@ -88,14 +89,14 @@ pub fn App.repayments(self) -> List<Transfer> {
 }
 
 // Every change to the trip goes through here. If `apply` fails, the trip stays as it was.
-// `removed` names what the change takes away, for the report.
-pub fn App.change<E>(edit self, apply: fn(edit Trip) fails E, removed: Str? = none) {
+// `loss` says what the change takes away, for the report.
+pub fn App.change<E>(edit self, apply: fn(edit Trip) fails E, loss: Str? = none) {
   var trip = @trip.value
   apply(edit trip)
   if trip == @trip.value { return }
 
   var losses = List<Text>()
-  if removed is some(what) { losses.push("Removed {what}.") }
+  if loss is some(sentence) { losses.push(sentence) }
   if not @future.is_empty() { losses.push("What you undid can't be redone now.") }
   if not losses.is_empty() { @report = losses.join(" ") }
 
@@ -212,7 +213,12 @@ pub fn App.remove_receipt(edit self) {
 
   row = @cursor.row
   title = unicode.truncate(@trip.receipts[row].title, max_title_width)
-  @change(trip => trip.remove_receipt(row), removed: "row {row + 1}: {title}")
+  @change(trip => trip.remove_receipt(row), loss: "Removed row {row + 1}: {title}.")
+}
+
+pub fn App.set_home(edit self, home: Currency) {
+  loss = "Changed the home currency from {@trip.home} to {home}, and cleared the rates."
+  @change(trip => trip.set_home(home), loss: if @has_receipts() { loss } else { none })
 }
 
 pub fn App.add_friend(edit self, name: Str) {
@@ -269,7 +275,7 @@ pub fn App.remove_friend(edit self, person: Size) {
 
   spec before = self
   name = @trip.friends[person]
-  @change(trip => trip.remove_friend(person), removed: name)
+  @change(trip => trip.remove_friend(person), loss: "Removed {name}.")
   proof bystander_changes_nothing(
     before.trip.value, before.ledger.value, person, @trip.value, @ledger.value,
   )

@@ -2,6 +2,7 @@
 import unicode
 import ./app { App }
 import ./field
+import ./money { Currency }
 
 pub type Question =
   | cell  // The one at the cursor, which stays there until the prompt closes.
@@ -11,6 +12,7 @@ pub type Question =
   | new_friend
   | rename(Size)
   | home_currency
+  | confirm_home(Currency)
 
 pub data Prompt { question: Question, draft: Text = "" }
 
@@ -38,6 +40,10 @@ pub fn wording(app: App, question: Question) -> Wording {
         "Three letters, like EUR. You'll repay each other in this."
       },
       default: app.trip.home,
+    }
+    :confirm_home(home) => Wording {
+      label: "Change {app.trip.home} to {home}",
+      hint: "The rates will be cleared. Type yes to go ahead.",
     }
   }
 }
@@ -92,6 +98,17 @@ pub fn submit_and_move(edit app: App, rows: Int) {
 
 // Returns the question that follows, if any.
 fn apply(edit app: App, question: Question, answer: Str) -> Question? {
+  // Once there are receipts, the home currency changes only on a yes to a question that names it.
+  claim if (old app).has_receipts() and app.trip.home != old app.trip.home {
+    question == :confirm_home(app.trip.home) and answer.lower_ascii() == "yes"
+  }
+
+  // The first answer costs me no rate, and nor does a second that isn't yes.
+  claim if question is :home_currency { app.trip.receipts == old app.trip.receipts }
+  claim if question is :confirm_home(home) {
+    if answer.lower_ascii() == "yes" { app.trip.home == home } else { app.trip == old app.trip }
+  }
+
   match question {
     :cell => {
       app.enter(answer)
@@ -115,9 +132,11 @@ fn apply(edit app: App, question: Question, answer: Str) -> Question? {
     :rename(person) => app.rename_friend(person, answer)
     :home_currency => {
       home = field.read_currency(answer)
-      app.change(trip => trip.set_home(home))
+      if app.has_receipts() and home != app.trip.home { return :confirm_home(home) }
+      app.set_home(home)
       if app.trip.friends.is_empty() { return :new_friend }
     }
+    :confirm_home(home) => if answer.lower_ascii() == "yes" { app.set_home(home) }
   }
 
   none

@@ -229,7 +229,7 @@ test "Up or Down enters a new receipt's amount too" {
 
 test "Up and Down do nothing in the other questions" {
   var screen = Screen.new(lisbon())
-  text = screen.press("j" + each("aTea", "aTea\rBen", "fGus", "{end}nFi", "ceur"))
+  text = screen.press("j" + each("aTea", "aTea\rBen", "fGus", "{end}nFi", "ceur", "ceur\ryes"))
   expect screen.press(each(up, down)) == text
 }
 
@@ -305,7 +305,7 @@ test "removing the last row moves the cursor up" {
 
 test "a new home currency leaves rows uncounted until they have rates" {
   var screen = Screen.new(taxi())
-  expect screen.press("ceur\r").contains("it needs a rate for USD")
+  expect screen.press("ceur\ryes\r").contains("it needs a rate for USD")
   expect screen.press("lllll.9\r").contains("30.00 USD × 0.9 = 27.00 EUR")
 }
 
@@ -367,7 +367,7 @@ test "whatever words I type, the rates are only cleared by a second answer of ye
 test "every kind of change is undone and redone" {
   var screen = Screen.new(lisbon())
   _ = screen.press(
-    each("x", "ll5\r", "l ", "{end}e", "fGus\r\r", "{end}nFi\r", "ceur\r", "aTea\r{escape}")
+    each("x", "ll5\r", "l ", "{end}e", "fGus\r\r", "{end}nFi\r", "ceur\ryes\r", "aTea\r{escape}")
   )
   changed = screen.app.trip.value
   expect changed != lisbon()
@@ -501,6 +501,7 @@ const strokes: List<Text> = [
   "李",
   "5\r",
   "\rjpy\r",
+  "ceur\ryes\r",
   "fGus\r\r",
   "aTea\r\r1\r",
   "aHotel\rb\r1234.57\r",
@@ -515,6 +516,7 @@ test "what a key took away stays on the screen, whatever else is typed" (choices
   (keys, report) = each(
     ("x", "Removed row 1: Taxi"),
     ("{end} X", "Removed Cat."),
+    ("cgbp\ryes\r", "Changed the home currency from USD to GBP"),
     ("l u", "Undone."),
     ("l u ", "What you undid can't be redone now."),
   )
@@ -585,4 +587,6 @@ test "the smallest screens keep their essentials when the messages are at their 
   for keys in ["xux", "aTea\r{escape}", "p", "p{end}1.5\r", escape, "X"] {
     screen.proofread_after(keys)
   }
+
+  for keys in ["uceur\r", "yes\r", "1.5\r"] { screen.proofread_after(keys) }
 }
