@@ -2,7 +2,8 @@
 import tasks
 import extra/tui
 import server/scenarios {
-  HostProcess, becomes_true, main_host, read_file, run_command, start_command, write_file,
+  HostProcess, becomes_true, main_host, read_file, remove_file, run_command, start_command,
+  write_file,
 }
 import ./samples { dinner, lisbon }
 import ./trip { Trip }
@@ -129,6 +130,49 @@ test "of two copies that edit at once, one saves and the other says that it can'
     expect loser.wait_for_exit(5s) == 1 and saved_titles().has("Tea") == has_first_won
     expect loser.terminal_output()
       .contains(if has_first_won { `"title": "Bus"` } else { `"title": "Tea"` })
+  })
+}
+
+fn saved_amount() -> Text {
+  text = read_file("trip.json") else panic("the file has gone")
+  trip = Trip.from_json(text) catch e { panic("the file is damaged: {e}") }
+  trip.receipts[0].amount.text()
+}
+
+fn open_dinner_and_save_40() -> HostProcess {
+  process = open_dinner()
+  process.type_text("ll40\r")
+  expect becomes_true(5s, () => saved_amount() == "40.00")
+  process
+}
+
+test "if the file is replaced after my last save, quitting prints my trip and says why"
+    with scenarios {
+  with_dinner(() => {
+    process = open_dinner_and_save_40()
+    write_file("trip.json", lisbon().to_json())
+    process.type_text("q")
+    expect process.wait_for_exit(5s) == 1 and read_file("trip.json") == lisbon().to_json()
+    expect process.terminal_output().contains(`"amount": 40.00`)
+    expect process.terminal_output().contains("the file has been changed by someone else")
+  })
+}
+
+test "if the file is removed after my last save, quitting writes it again" with scenarios {
+  with_dinner(() => {
+    process = open_dinner_and_save_40()
+    remove_file("trip.json")
+    process.type_text("q")
+    expect process.wait_for_exit(5s) == 0 and saved_amount() == "40.00"
+  })
+}
+
+test "a file that's removed while I only look stays removed" with scenarios {
+  with_dinner(() => {
+    process = open_dinner()
+    remove_file("trip.json")
+    process.type_text("q")
+    expect process.wait_for_exit(5s) == 0 and read_file("trip.json") is none
   })
 }
 
