@@ -176,6 +176,109 @@ test "a file that's removed while I only look stays removed" with scenarios {
   })
 }
 
+type Event = look | change | undo | wait | remove | replace(Other)
+type Other = nothing | junk | another_trip
+type Stop = quit | control_c | terminate
+
+test "whatever happens to the file, a trip that I changed ends up in it or on the screen"
+    with scenarios {
+  set_time_limit(120s)
+  edits: List<List<Event>> = [[:look], [:change], [:change, :wait, :undo]]
+  mishaps: List<Event> = [
+    :look,
+    :remove,
+    :replace(:nothing),
+    :replace(:junk),
+    :replace(:another_trip),
+  ]
+  events = each(edits) + [each(Event.look, Event.wait), each(mishaps)] + each(edits)
+  stop = each(Stop.all)
+  with_dinner(() => {
+    process = open_dinner()
+    var amounts: List<Int> = [30]
+    var has_changed = false, is_removed = false, theirs: Text? = none
+    for index, event in events {
+      match event {
+        :look => process.type_text("pp\r\r\x1b[H")
+        :change => {
+          process.type_text("ll{40 + index}\r\x1b[H")
+          amounts.push(40 + index)
+          has_changed = true
+        }
+        :undo => {
+          process.type_text("u\x1b[H")
+          if amounts.size > 1 { _ = amounts.pop() }
+        }
+        :wait => _ = tasks.sleep(1s)
+        :remove => {
+          remove_file("trip.json")
+          (theirs, is_removed) = (none, true)
+        }
+        :replace(other) => {
+          text: Text = match other {
+            :nothing => ""
+            :junk => "shopping list"
+            :another_trip => lisbon().to_json()
+          }
+
+          write_file("trip.json", text)
+          theirs = text
+        }
+      }
+    }
+
+    press(process, "?", "Anywhere in the grid")
+    match stop {
+      :quit => process.type_text("q")
+      :control_c => process.type_text("\x03")
+      :terminate => process.signal(:term)
+    }
+
+    is_lost = has_changed and theirs is not none
+    expect process.wait_for_exit(5s) == match stop {
+      :terminate => 143
+      _ if is_lost => 1
+      :quit => 0
+      :control_c => 130
+    }
+
+    mine = dinner().to_json().replace("30.00", "{amounts[amounts.size - 1]}.00")
+    own: Text? = if is_removed and not has_changed { none } else { mine }
+    expect read_file("trip.json") == (theirs else own)
+    output = process.terminal_output().replace("\r\n", "\n")
+    expect output.contains(mine) == is_lost and output.contains("trip: ") == is_lost
+  })
+}
+
+test "quitting needs no room on the disk if the file still has my trip" with scenarios {
+  with_dinner(() => {
+    process = open_dinner_and_save_40()
+    _ = tasks.sleep(1s)
+    main_host().edit_disk(disk => disk.free_bytes = 0)
+    changes = main_host().edit_disk(disk => disk.changes_tried)
+    process.type_text("q")
+    expect process.wait_for_exit(5s) == 0
+    expect main_host().edit_disk(disk => disk.changes_tried) == changes
+  })
+}
+
+test "quitting prints my trip if the file can't be read, or can't be written again" with scenarios {
+  is_removed = each(false, true)
+  with_dinner(() => {
+    process = open_dinner_and_save_40()
+    _ = tasks.sleep(1s)
+    if is_removed {
+      remove_file("trip.json")
+      main_host().edit_disk(disk => disk.free_bytes = 0)
+    } else {
+      main_host().edit_disk(disk => disk.denied.push("trip.json"))
+    }
+
+    process.type_text("q")
+    expect process.wait_for_exit(5s) == 1 and process.terminal_output().contains(`"amount": 40.00`)
+  })
+}
+
 test "a full disk is reported until there's room again" with scenarios {
   with_lisbon(() => {
     process = open_lisbon()
