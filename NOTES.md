@@ -1,7 +1,7 @@
 # Notes
 
 ## Open questions
-- **Should quitting check that the file still has the trip?** It doesn't, so nothing is said if someone removes or replaces the file after the last save. A check would also bring back a file that was moved on purpose.
+None.
 
 ## What must always hold
 1. A receipt's portions add up to its total, to the cent.
@@ -36,5 +36,6 @@
 - On a short screen the footer gives way to the cursor's row and the prompt: first its details, then its balances, and then the rest. A narrow header drops its other parts to keep the total whole.
 - Undo goes back as far as the start of this run.
 - The latest removal, undo, redo or confirmed change of home currency is reported below the grid until Esc is pressed. So is a change that drops what could have been redone.
-- A change is saved within about 200 ms, and at exit. While saving fails, a warning stays at the top of the screen. If it still fails at exit, the trip is printed as JSON and the exit code is 1.
+- A change is saved within about 200 ms, and at exit. While saving fails, a warning stays at the top of the screen. If it still fails at exit, the trip is printed as JSON and the exit code is 1, unless a signal stopped the program, which then ends by that signal.
+- If this run has changed the trip, even by a change that was undone, the file is checked at exit. A missing one is written again. One that can't be read, or holds anything but the bytes that were saved, is left alone, and that counts as a failed save. A run that changed nothing writes nothing and says nothing.
 - A file that isn't a valid trip, or that someone else has changed since it was opened, is never overwritten.

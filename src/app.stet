@@ -50,6 +50,11 @@ pub type App {
       .is_prefix_of(trips(@past, @trip) + @future.last_items(1).map(version => version.trip))
   }
 
+  // A change is never forgotten, and only looking doesn't count as one.
+  claim every pub method {
+    (@past.size + @future.size > 0) == (old @past.size + old @future.size > 0 or @trip != old @trip)
+  }
+
 // The trips that undo can go back to, oldest first, and then the current one.
 spec fn trips(past: [Version], current: Frozen<Trip>) -> [Frozen<Trip>] {
   past.map(version => version.trip) + [current]
@@ -81,6 +86,9 @@ pub fn App.move_by(edit self, rows: Int, columns: Int) {
 }
 
 pub fn App.has_receipts(self) -> Bool { not @trip.receipts.is_empty() }
+
+// Whether this run has changed the trip, even if that's been undone since.
+pub fn App.has_changed(self) -> Bool { not @past.is_empty() or not @future.is_empty() }
 
 pub fn App.repayments(self) -> List<Transfer> {
   claim settles(result, @trip.friends, @ledger.value.balances())

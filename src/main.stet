@@ -68,8 +68,10 @@ fn main() -> u8 {
     io.report(1, "trip: can't use the terminal: {e}")
   }
 
-  // The work is saved however the screen ended.
-  state.file.save(state.app.trip) catch e {
+  if not state.app.has_changed() { return code }
+
+  // The work is saved however the screen ended, and whatever has become of the file.
+  state.file.make_sure_of(state.app.trip) catch e {
     Console.print(state.app.trip.value.to_json())
     return io.report(1, "trip: can't save the trip, so it's printed above: {e}")
   }

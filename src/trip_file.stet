@@ -17,11 +17,15 @@ pub ChangedElsewhere is Shown {
   fn text(self) -> LogLine { "the file has been changed by someone else" }
 }
 
+fn read_if_there(path: Path) -> List<u8>? {
+  bytes = io.read(path) catch io.Error { reason: :missing, .. } { return none }
+  bytes
+}
+
 // If the file is missing, this starts a new trip, and the file is made by the first change.
 pub fn TripFile.open(path: Path) -> TripFile {
-  bytes = io.read(path) catch io.Error { reason: :missing, .. } {
-    return TripFile { path, saved: Frozen.of(Trip.new("USD")), contents: none }
-  }
+  bytes = read_if_there(path)
+    else return TripFile { path, saved: Frozen.of(Trip.new("USD")), contents: none }
 
   TripFile { path, saved: Frozen.of(Trip.from_json(bytes)), contents: Frozen.of(bytes) }
 }
@@ -29,8 +33,6 @@ pub fn TripFile.open(path: Path) -> TripFile {
 pub fn TripFile.holds(self, trip: Frozen<Trip>) -> Bool { @unconfirmed is none and @saved == trip }
 
 pub fn TripFile.save(edit self, trip: Frozen<Trip>) {
-  if @holds(trip) { return }
-
   bytes = Frozen.of(trip.value.to_json().into_bytes())
   path = copy @path
   io.update(path, wait: 1s, current => {
@@ -49,4 +51,13 @@ pub fn TripFile.save(edit self, trip: Frozen<Trip>) {
   @saved = trip
   @contents = bytes
   @unconfirmed = none
+}
+
+// Saves the trip unless the file is seen to have it, since `holds` only knows of the last save.
+pub fn TripFile.make_sure_of(edit self, trip: Frozen<Trip>) {
+  if @holds(trip) and read_if_there(@path) is some(found) and @contents == Frozen.of(found) {
+    return
+  }
+
+  @save(trip)
 }
