@@ -259,6 +259,17 @@ test "in every column, a character that the help gives no meaning there starts a
   expect screen.app.trip.value == taxi() and screen.app.cursor.column == column
 }
 
+fn paste(text: Str) -> Text { "\x1b[200~{text}\x1b[201~" }
+
+test "a paste starts an answer, which waits for Enter and runs no command" {
+  var screen = Screen.new(dinner())
+  text = screen.press("ll" + paste("42.50"))
+  expect text.contains("1 receipt, 30.00 USD") and text.contains("Amount in USD: 42.50\n")
+  expect screen.press("\r").contains("1 receipt, 42.50 USD")
+  _ = screen.press(home + paste("xmas lunch") + "\r")
+  expect screen.app.trip.value == trip_of(["Ann", "Ben", "Cat"], ["xmas lunch | Ann | 42.50"])
+}
+
 test "an empty answer keeps the payer and the currency" {
   var screen = Screen.new(taxi())
   _ = screen.press("l\r\rll\r\r")
