@@ -270,6 +270,52 @@ test "a paste starts an answer, which waits for Enter and runs no command" {
   expect screen.app.trip.value == trip_of(["Ann", "Ben", "Cat"], ["xmas lunch | Ann | 42.50"])
 }
 
+// The keys that follow show that the cursor is in the same place, too.
+fn check_paste(column: Size, text: Str) {
+  var on_cell = Screen.new(dinner()), in_question = Screen.new(dinner())
+  _ = on_cell.frame_after(right.repeat(column))
+  _ = in_question.frame_after(right.repeat(column) + "\r" + clear_line)
+  on_cell.session.send_event(:paste(text))
+  in_question.session.send_event(:paste(text))
+  for keys in ["", "5", "\r"] {
+    expect on_cell.press(keys) == in_question.press(keys)
+    expect on_cell.app.prompt == in_question.app.prompt and on_cell.app.trip == in_question.app.trip
+    expect keys == "\r" or on_cell.app.trip.value == dinner()
+  }
+}
+
+test "in every column, a paste is just as if it went into the cell's empty question" {
+  check_paste(
+    each(0..7),
+    each(
+      "",
+      " ",
+      "42.5\r\n",
+      "xuq",
+      "1\r\n2\n3\r\r",
+      "\n7",
+      "a\tb",
+      "\x1b[Bx\x03\x7f",
+      "é李\u{2028}",
+    ),
+  )
+}
+
+test "any text that's pasted onto a cell is as if it went into the question" (
+  column: u8,
+  text: Text,
+  codes: List<u8>,
+) {
+  check_paste(column % 7, text + codes.map(code => "{Char(code)}").join(""))
+}
+
+test "a paste does nothing where there's no cell" {
+  (trip, keys) = each((trip_of(["Ann"], []), ""), (dinner(), "p"), (dinner(), "?"))
+  var screen = Screen.new(trip)
+  text = screen.press(keys)
+  expect screen.press(paste("ax")) == text and screen.app.prompt is none
+}
+
 test "an empty answer keeps the payer and the currency" {
   var screen = Screen.new(taxi())
   _ = screen.press("l\r\rll\r\r")
@@ -510,6 +556,7 @@ const strokes: List<Text> = [
   "9999999999",
   "eur",
   "李",
+  "\x1b[200~1.5\n\x1b[201~",
   "5\r",
   "\rjpy\r",
   "ceur\ryes\r",
