@@ -18,6 +18,7 @@ None.
 
 ## Other rules
 - A character that isn't a command starts a new answer for the cursor's cell. Small letters are commands even in a column of text, so `lunch` without Enter first moves right, undoes a change and starts the answer `nch`.
+- Text that's pasted onto a cell starts its answer, as if pasted into the empty question, so line breaks become spaces and those at the end are dropped. It waits for Enter, and none of it runs as commands.
 - Up or Down enters a cell's answer, or a new receipt's amount, as Enter does, and then moves one row in the same column, stopping at the grid's edge. A refused answer stays open, and a currency that needs a rate asks for it on the same row. They do nothing in other questions, which include a new receipt's title and payer.
 - A row whose cells don't account for its amount is marked and left out of the balances, and both pages say so. The same goes for a row with no amount or no exchange rate.
 - The cents that add up are those of the home currency. A receipt's amount and tip are converted together and rounded once, with half a cent going up.

@@ -129,17 +129,28 @@ fn command_lines(edit app: App) {
   if app.has_receipts() { cell_keys(edit app) }
   trip_keys(edit app)
   page_keys(edit app)
-  if app.has_receipts() { other_characters(edit app) }
+  if app.has_receipts() { other_text(edit app) }
 }
 
-// Any character that no command has taken starts an answer. If it were dropped, the rest of "$5"
-// would be taken for 5, and the rest of "Alex" for commands.
-fn other_characters(edit app: App) {
+// A paste starts an answer, and so does any character that no command has taken. If that were
+// dropped, the rest of "$5" would be taken for 5, and the rest of "Alex" for commands.
+fn other_text(edit app: App) {
   ui.on_event(event => {
-    :key(:char(char), :plain) = event else return false
-    if char != ' ' { prompt.edit_cell(edit app, "{char}") }
+    match event {
+      :key(:char(char), :plain) => if char != ' ' { prompt.edit_cell(edit app, "{char}") }
+      :paste(_) => prompt.edit_cell(edit app, pasted_line(event))
+      else => return false
+    }
+
     true
   })
+}
+
+// What an empty `ui.text_input` would hold after this paste.
+fn pasted_line(paste: tui.Event) -> Text {
+  var editor = tui.Editor.new([])
+  _ = editor.handle_event(paste)
+  editor.text().trim_end_chars("\n").replace("\n", " ")
 }
 
 fn cell_hint(app: App) -> Str {

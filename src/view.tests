@@ -295,6 +295,7 @@ test "in every column, a paste is just as if it went into the cell's empty quest
       "1\r\n2\n3\r\r",
       "\n7",
       "a\tb",
+      "a\r\x01\nb\n\x01",
       "\x1b[Bx\x03\x7f",
       "é李\u{2028}",
     ),
