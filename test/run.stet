@@ -68,6 +68,14 @@ fn main() {
   ])
   play([("p", "Cat  pays  Ann  24.20 USD")])
 
+  // A paste and an arrow correct the amount, and the tip that was saved follows it.
+  play([("ll\x1b[200~900\n\x1b[201~", "Amount in EUR: 900"), ("\x1b[B", "1,089.00 USD")])
+
   io.save("trip.json", huge_trip())
   play([("x", "4,999 receipts, 49,989,999,999,950.01 USD"), ("p", "15 payments square everyone")])
+  play([
+    ("ll50\x1b[B60\x1b[Al10%\r", "Row 1: 50.00 + 5.00 tip = 55.00 USD"),
+    ("ceur\ryes\r", "4999 not counted"),
+    ("u", "4,999 receipts, 49,970,000,000,065.03 USD"),
+  ])
 }
