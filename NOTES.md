@@ -40,3 +40,4 @@ None.
 - A change is saved within about 200 ms, and at exit. While saving fails, a warning stays at the top of the screen. If it still fails at exit, the trip is printed as JSON and the exit code is 1, unless a signal stopped the program, which then ends by that signal.
 - If this run has changed the trip, even by a change that was undone, the file is checked at exit. A missing one is written again. One that can't be read, or holds anything but the bytes that were saved, is left alone, and that counts as a failed save. A run that changed nothing writes nothing and says nothing.
 - A file that isn't a valid trip, or that someone else has changed since it was opened, is never overwritten.
+- A file from before percentage tips were kept is rewritten in the new form when a change is saved. The older program then refuses it, and leaves it alone.
