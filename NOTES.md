@@ -8,13 +8,14 @@ None.
 2. I never pay toward a row where my cell is blank.
 3. I pay for what I had, and for that same part of the tip, to within a cent.
 4. Leftover cents take turns: I don't get one while someone else who could take it has waited longer.
-5. My balance is what I paid less my portions, and all the balances add up to zero.
-6. The repayments square everyone, and there are fewer of them than there are people.
+5. My balance is what I paid, less my portions, plus what I sent, less what I received. Nobody else's payment moves it by a cent, and all the balances add up to zero.
+6. Whatever is still to pay squares everyone, in fewer payments than there are people who aren't square.
 7. What I've entered isn't lost or overwritten without my being told.
-8. Someone else being added, renamed or removed never changes my cells, what I paid for or my balance.
-9. Typing into a cell changes no other cell, apart from the rates described below.
+8. Someone else being added, renamed or removed never changes my cells, what I paid for, my payments or my balance.
+9. Typing into a cell changes no other cell and no payment, apart from the rates described below.
 10. A percentage tip is that percentage of the amount that I see, to a cent of the row's currency, with half a cent going up, before any conversion.
-11. A file that an earlier version saved opens with the same balances and repayments.
+11. A file that an earlier version saved opens with the same balances and repayments, and no payments.
+12. Paying a listed repayment, in whole or in part, never changes any other line.
 
 ## Other rules
 - A character that isn't a command starts a new answer for the cursor's cell. Small letters are commands even in a column of text, so `lunch` without Enter first moves right, undoes a change and starts the answer `nch`.
@@ -30,14 +31,24 @@ None.
 - Any three letters are a currency, and every currency has two decimal places. An amount or a rate is typed as digits and a decimal point. A third place in an amount is refused even if it's 0, since 1.250 may mean 1250.
 - A new row gives everyone one share, and takes the payer, currency and rate of the row above. A new friend is blank in the rows so far.
 - A tip that's typed as a percentage, with up to two places, stays one, in its cell and in the file. It can come before the amount, and outlasts a cleared one. The footer gives its money once the row is counted. An amount or a percentage that would take the tip past its limit is refused. A tip that's typed as money stays that money, as does every tip in a file from before percentages were kept.
-- A row in the home currency has a rate of 1. A row that changes currency takes the rate of the last row in that currency. A rate that's entered also goes to the rows in its currency that have none.
-- Changing the home currency keeps each row's currency and clears the other rates. If there are receipts, a second question names both currencies and says so. Only `yes`, in any case, goes ahead, and any other answer or Esc closes it.
-- A name that's typed has to differ from the others by more than case, spacing and invisible characters. In a file, names only have to differ by more than case. A friend can be removed only if they paid for nothing and all their cells are blank.
+- A row in the home currency has a rate of 1. A row that changes currency takes the rate of the last row in that currency. A rate that's entered on a row also goes to the rows and the payments in its currency that have none.
+- Changing the home currency keeps each row's and each payment's currency, and clears the other rates. If there are receipts or payments, a second question names both currencies and says so. Only `yes`, in any case, goes ahead, and any other answer or Esc closes it.
+- A name that's typed has to differ from the others by more than case, spacing and invisible characters. In a file, names only have to differ by more than case. A friend can be removed only if they paid for nothing, all their cells are blank, and they sent and received no payment.
 - The grid and the footer cut a name to 12 columns, unless another name starts with what would be left.
 - On a short screen the footer gives way to the cursor's row and the prompt: first its details, then its balances, and then the rest. A narrow header drops its other parts to keep the total whole.
 - Undo goes back as far as the start of this run.
-- The latest removal, undo, redo or confirmed change of home currency is reported below the grid until Esc is pressed. So is a change that drops what could have been redone.
+- The latest removal, undo, redo, confirmed change of home currency, or payment that was recorded or corrected is reported below the grid and the repayments. So is a change that drops what could have been redone. Esc in the grid clears the report, and on the repayments page it goes back to the grid.
 - A change is saved within about 200 ms, and at exit. While saving fails, a warning stays at the top of the screen. If it still fails at exit, the trip is printed as JSON and the exit code is 1, unless a signal stopped the program, which then ends by that signal.
 - If this run has changed the trip, even by a change that was undone, the file is checked at exit. A missing one is written again. One that can't be read, or holds anything but the bytes that were saved, is left alone, and that counts as a failed save. A run that changed nothing writes nothing and says nothing.
 - A file that isn't a valid trip, or that someone else has changed since it was opened, is never overwritten.
-- A file from before percentage tips were kept is rewritten in the new form when a change is saved. The older program then refuses it, and leaves it alone.
+- A file from an earlier version is rewritten in the new form when a change is saved. The older program then refuses it, and leaves it alone.
+
+## Rules for payments
+- The repayments page lists what's still to pay, and below it the payments made, oldest first. One cursor moves through both, and Home and End go to the ends. It goes to a payment that `a` has recorded, and stays on one that's corrected.
+- A payment is above zero, at most a receipt's largest amount, and between two different friends. It may exceed what's owed. A line that's over that limit has to be paid in parts.
+- A payment is converted once, to the nearest cent, with half a cent going up. It isn't spending, so the total, Paid, Used, the portions and the turns for leftover cents ignore it. Once there are payments, the footer's Repaid is what each friend sent less what they received.
+- A payment that has no rate, or is over a receipt's limit once converted, is marked `!` and isn't counted, and both pages say so.
+- A new payment is in the home currency unless another is typed. A foreign one is offered the rate of the last receipt in that currency, and needs a rate typed if there's none. A payment's rate goes nowhere else.
+- In a correction, an empty answer keeps its value, even a rate that's missing. A changed currency gets its rate as a new payment does, and never keeps the old one's. Esc at any question changes nothing.
+- Recording, correcting or removing a payment is one step for undo and redo. A correction that changes nothing isn't a step, and isn't reported.
+- A payment from a line's payer to its receiver, worth no more than that line, shrinks or clears just that line, even if a shorter list is then possible. That list is saved with the trip, and is shown whenever it squares everyone. Otherwise, and in a trip with no payments, the list is worked out from the balances alone. So any change that moves a balance, even correcting or removing a payment, may give a new list, and no other change does.
