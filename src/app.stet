@@ -7,7 +7,9 @@ import ./prompt { Prompt }
 import ./receipt { Cell, Receipt }
 import ./repayments { Transfer, settles }
 import ./sheet { Scroll }
-import ./trip { Trip, changes_only, has_bystander, has_same_friends_and_home, is_free_name }
+import ./trip {
+  Trip, changes_only, changes_only_receipts, has_bystander, has_no_part, is_free_name,
+}
 
 // A report cuts a title to this, so that it can't crowd out the grid.
 const max_title_width = 20
@@ -204,7 +206,7 @@ pub fn App.toggle_everyone(edit self) {
 
 // Leaves the cursor on the new row's payer.
 pub fn App.add_receipt(edit self, title: Str) {
-  claim has_same_friends_and_home(old @trip.value, @trip.value)
+  claim changes_only_receipts(old @trip.value, @trip.value)
   claim @trip.receipts.size == old @trip.receipts.size + 1
     and @trip.receipts[..old @trip.receipts.size] == old @trip.receipts
 
@@ -216,7 +218,7 @@ pub fn App.add_receipt(edit self, title: Str) {
 }
 
 pub fn App.remove_receipt(edit self) {
-  claim has_same_friends_and_home(old @trip.value, @trip.value)
+  claim changes_only_receipts(old @trip.value, @trip.value)
   claim @trip.receipts == (old @trip.receipts).without(old @cursor.row)
 
   row = @cursor.row
@@ -257,6 +259,7 @@ pub fn App.rename_friend(edit self, person: Size, name: Str) {
     @trip.friends[person] == unicode.trim(name)
       and @trip.friends.without(person) == (old @trip.friends).without(person)
       and @trip.receipts == old @trip.receipts
+      and @trip.payments == old @trip.payments
   }
 
   claim @ledger.accounts == old @ledger.accounts
@@ -269,10 +272,7 @@ pub fn App.rename_friend(edit self, person: Size, name: Str) {
 pub fn App.remove_friend(edit self, person: Size) {
   require person < @trip.friends.size
 
-  claim succeeds == every receipt in old @trip.receipts {
-    receipt.payer != person and receipt.cells[person] is :blank
-  }
-
+  claim succeeds == has_no_part(old @trip.value, person)
   claim if fails { @trip == old @trip } else { has_bystander(old @trip.value, person, @trip.value) }
 
   // No debt leaves with them, and nobody else's figures move by a cent.

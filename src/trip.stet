@@ -1,7 +1,9 @@
-// Everything that's been entered: the friends, their receipts and the currency that they settle in.
+// Everything that's been entered: the friends, their receipts, what they've paid each other back,
+// and the currency that they settle in.
 import json { Json }
 import unicode
 import ./money { Currency, Rate, no_tip }
+import ./payment { Payment }
 import ./receipt { Cell, Receipt }
 
 pub type Names = List<Text> where are_distinct_names(it), "can't have a blank or repeated name"
@@ -11,16 +13,19 @@ fn are_distinct_names(names: [Text]) -> Bool {
   keys.size == names.size and not keys.has("")
 }
 
-// Receipts are frozen so that the versions kept for undo share those that haven't changed.
+// Receipts and payments are frozen so that the versions kept for undo share the unchanged ones.
 pub type Trip {
   pub readonly home: Currency,
   pub readonly friends: Names,
   pub readonly receipts: List<Frozen<Receipt>>,
+  pub readonly payments: List<Frozen<Payment>> = [],  // Oldest first.
 }
   claim every receipt in @receipts {
     receipt.cells.size == @friends.size and receipt.payer < @friends.size
   }
   claim every receipt in @receipts { receipt.currency != @home or receipt.rate == 1 }
+  claim every payment in @payments { payment.from < @friends.size and payment.to < @friends.size }
+  claim every payment in @payments { payment.currency != @home or payment.rate == 1 }
 
 Trip is Json { is_saved = true }
 
@@ -82,14 +87,28 @@ pub spec fn has_extra_blank(wider: Receipt, gap: Int, receipt: Receipt) -> Bool 
     and wider == Receipt { ..receipt, payer: wider.payer, cells: wider.cells }
 }
 
-// `wider` is the same trip with one more friend, at `gap`, who has no part in any receipt.
+// `wider` is the same payment between the same two friends, once a new one has been put in at
+// `gap`.
+pub spec fn is_moved_past(gap: Int, payment: Payment, wider: Payment) -> Bool {
+  wider.from == moved_past(gap, payment.from)
+    and wider.to == moved_past(gap, payment.to)
+    and (wider.amount, wider.currency, wider.rate)
+      == (payment.amount, payment.currency, payment.rate)
+}
+
+// `wider` is the same trip with one more friend, at `gap`, who has no part in any receipt or
+// payment.
 pub spec fn has_bystander(wider: Trip, gap: Int, trip: Trip) -> Bool {
   0 <= gap < wider.friends.size
     and wider.friends.without(gap) == trip.friends
     and wider.home == trip.home
     and wider.receipts.size == trip.receipts.size
-    and every row, receipt in trip.receipts {
+    and (every row, receipt in trip.receipts {
       has_extra_blank(wider.receipts[row].value, gap, receipt.value)
+    })
+    and wider.payments.size == trip.payments.size
+    and every index, payment in trip.payments {
+      is_moved_past(gap, payment.value, wider.payments[index].value)
     }
 }
 
@@ -115,7 +134,7 @@ pub fn Trip.rename_friend(edit self, person: Size, name: Str) {
 
   claim succeeds == is_free_name(old self, unicode.trim(name), person)
   claim if fails { self == old self }
-  claim @home == old @home and @receipts == old @receipts
+  claim @home == old @home and @receipts == old @receipts and @payments == old @payments
   claim if succeeds {
     @friends[person] == unicode.trim(name)
       and @friends.without(person) == (old @friends).without(person)
@@ -125,18 +144,28 @@ pub fn Trip.rename_friend(edit self, person: Size, name: Str) {
   @friends[person] = @free_name(name, person)
 }
 
-// This refuses anyone who has a part in a receipt, since that would change what the others owe.
+pub spec fn has_no_part(trip: Trip, person: Int) -> Bool {
+  (every receipt in trip.receipts {
+    receipt.payer != person and receipt.cells.get(person) is some(:blank)
+  }) and every payment in trip.payments { payment.from != person and payment.to != person }
+}
+
+// This refuses anyone with a part in a receipt or a payment, since the others' balances would move.
 pub fn Trip.remove_friend(edit self, person: Size) {
   require person < @friends.size
 
-  claim succeeds == every receipt in old @receipts {
-    receipt.payer != person and receipt.cells[person] is :blank
-  }
-
+  claim succeeds == has_no_part(old self, person)
   claim if fails { self == old self }
   claim if succeeds { has_bystander(old self, person, self) }
 
   name = @friends[person]
+  for payment in @payments {
+    if payment.from == person or payment.to == person {
+      verb = if payment.from == person { "sent" } else { "received" }
+      fail Refusal { message: "{name} {verb} a payment. Remove it on the repayments page first." }
+    }
+  }
+
   for row, receipt in @receipts {
     if receipt.payer == person {
       fail Refusal { message: "{name} paid for row {row + 1}. Change its payer first." }
@@ -149,11 +178,21 @@ pub fn Trip.remove_friend(edit self, person: Size) {
 
   @friends.remove(person)
   @receipts = @receipts.map(receipt => Frozen.of(without_person(receipt.value, person)))
+  @payments = @payments.map(payment => Frozen.of(Payment {
+    ..payment.value,
+    from: closed_up(person, payment.from),
+    to: closed_up(person, payment.to),
+  }))
+}
+
+// Where a friend's column is once the one at `gap` has been removed.
+fn closed_up(gap: Size, person: Size) -> Size {
+  if person > gap { person - 1 } else { person }
 }
 
 fn without_person(take receipt: Receipt, person: Size) -> Receipt {
   receipt.cells.remove(person)
-  if receipt.payer > person { receipt.payer -= 1 }
+  receipt.payer = closed_up(person, receipt.payer)
   receipt
 }
 
@@ -161,17 +200,32 @@ pub spec fn has_same_friends_and_home(before: Trip, after: Trip) -> Bool {
   after.friends == before.friends and after.home == before.home
 }
 
+pub spec fn changes_only_receipts(before: Trip, after: Trip) -> Bool {
+  has_same_friends_and_home(before, after) and after.payments == before.payments
+}
+
+pub spec fn changes_only_payments(before: Trip, after: Trip) -> Bool {
+  has_same_friends_and_home(before, after) and after.receipts == before.receipts
+}
+
 // Nothing differs but this row.
 pub spec fn changes_only(row: Int, before: Trip, after: Trip) -> Bool {
-  has_same_friends_and_home(before, after)
+  changes_only_receipts(before, after)
     and after.receipts.size == before.receipts.size
     and every other, receipt in before.receipts { other == row or after.receipts[other] == receipt }
 }
 
-// This row gets the rate, as do those in its currency that had none. Nothing else differs.
+// This row gets the rate, as do the rows and payments in its currency that had none. Nothing else
+// differs.
 pub spec fn spreads_rate(row: Int, rate: Rate?, before: Trip, after: Trip) -> Bool {
   has_same_friends_and_home(before, after)
     and 0 <= row < before.receipts.size == after.receipts.size
+    and after.payments.size == before.payments.size
+    and (every index, payment in before.payments {
+      is_missing = payment.rate is none and payment.currency == before.receipts[row].currency
+      after.payments[index].value
+        == if is_missing { Payment { ..payment.value, rate } } else { payment.value }
+    })
     and every other, receipt in before.receipts {
       is_missing = receipt.rate is none and receipt.currency == before.receipts[row].currency
       after.receipts[other].value
@@ -187,7 +241,7 @@ pub spec fn spreads_rate(row: Int, rate: Rate?, before: Trip, after: Trip) -> Bo
 pub fn Trip.add_receipt(edit self, title: Str) {
   require not @friends.is_empty()
 
-  claim has_same_friends_and_home(old self, self) and @receipts.size == old @receipts.size + 1
+  claim changes_only_receipts(old self, self) and @receipts.size == old @receipts.size + 1
   claim @receipts[..old @receipts.size] == old @receipts
   claim @receipts.last() is some(added)
     and added.title == title
@@ -223,7 +277,7 @@ pub fn Trip.replace_receipt(edit self, row: Size, take receipt: Receipt) {
 pub fn Trip.remove_receipt(edit self, row: Size) {
   require row < @receipts.size
 
-  claim has_same_friends_and_home(old self, self) and @receipts == (old @receipts).without(row)
+  claim changes_only_receipts(old self, self) and @receipts == (old @receipts).without(row)
 
   @receipts.remove(row)
 }
@@ -254,7 +308,7 @@ fn Trip.latest_rate(self, currency: Currency) -> Rate? {
   (try @receipts.last_where(receipt => receipt.currency == currency)).rate
 }
 
-// Other receipts in the same currency get this rate too, if they have none yet.
+// Other receipts and payments in the same currency get this rate too, if they have none yet.
 pub fn Trip.set_rate(edit self, row: Size, rate: Rate) {
   require row < @receipts.size
 
@@ -272,6 +326,11 @@ pub fn Trip.set_rate(edit self, row: Size, rate: Rate) {
       @replace_receipt(other, Receipt { ..receipt, rate })
     }
   }
+
+  @payments = @payments.map(payment => {
+    is_missing = payment.currency == currency and payment.rate is none
+    if is_missing { Frozen.of(Payment { ..payment.value, rate }) } else { payment }
+  })
 }
 
 // The rates were prices in the old home currency, so they have to be entered again.
@@ -281,10 +340,15 @@ pub fn Trip.set_home(edit self, home: Currency) {
     receipt.value == Receipt { ..(old @receipts)[row].value, rate: receipt.rate }
   }
 
+  claim @payments.size == old @payments.size and every index, payment in @payments {
+    payment.value == Payment { ..(old @payments)[index].value, rate: payment.rate }
+  }
+
   claim if home == old @home {
     self == old self
   } else {
-    every receipt in @receipts { receipt.currency == home or receipt.rate is none }
+    (every receipt in @receipts { receipt.currency == home or receipt.rate is none })
+      and every payment in @payments { payment.currency == home or payment.rate is none }
   }
 
   if home == @home { return }
@@ -293,4 +357,40 @@ pub fn Trip.set_home(edit self, home: Currency) {
     rate: Rate? = if receipt.currency == home { 1 } else { none }
     Frozen.of(Receipt { ..receipt.value, rate })
   })
+
+  @payments = @payments.map(payment => {
+    rate: Rate? = if payment.currency == home { 1 } else { none }
+    Frozen.of(Payment { ..payment.value, rate })
+  })
+}
+
+fn Trip.can_hold(self, payment: Payment) -> Bool {
+  payment.from < @friends.size
+    and payment.to < @friends.size
+    and (payment.currency != @home or payment.rate == 1)
+}
+
+pub fn Trip.add_payment(edit self, take payment: Payment) {
+  require @can_hold(payment)
+
+  claim changes_only_payments(old self, self) and @payments == old @payments + [Frozen.of(payment)]
+
+  @payments.push(Frozen.of(payment))
+}
+
+pub fn Trip.replace_payment(edit self, index: Size, take payment: Payment) {
+  require index < @payments.size and @can_hold(payment)
+
+  claim changes_only_payments(old self, self)
+  claim @payments == (old @payments).with_item_at(index, Frozen.of(payment))
+
+  @payments[index] = Frozen.of(payment)
+}
+
+pub fn Trip.remove_payment(edit self, index: Size) {
+  require index < @payments.size
+
+  claim changes_only_payments(old self, self) and @payments == (old @payments).without(index)
+
+  @payments.remove(index)
 }

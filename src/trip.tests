@@ -104,3 +104,70 @@ test "a new home currency needs new rates" {
   trip.set_home("EUR")
   expect trip.rates() == [1, none]
 }
+
+fn Trip.payment_rates(self) -> List<Rate?> { @payments.map(payment => payment.rate) }
+
+fn paid_in(currency: Currency, rate: Rate?) -> Payment {
+  Payment { from: 1, to: 0, amount: 20, currency, rate }
+}
+
+test "payments are kept in order, corrected and removed, and are saved" {
+  var trip = trip_of(["Ann", "Ben"], 1)
+  for rate in [Rate(1.1), Rate(1.2), Rate(1.3)] { trip.add_payment(paid_in("EUR", rate)) }
+  trip.replace_payment(2, paid_in("JPY", none))
+  trip.remove_payment(0)
+  expect trip.payment_rates() == [1.2, none] and Trip.from_json(trip.to_json()) == trip
+}
+
+test "a friend who sent or received a payment can't go, and a payment follows its friends" {
+  var trip = trip_of(["Ann", "Ben", "Cat", "Dan"], 0)
+  trip.add_payment(Payment { ..paid_in("USD", 1), from: 3, to: 1 })
+  expect trip.remove_friend(3) fails Refusal {
+    message: "Dan sent a payment. Remove it on the repayments page first.",
+  }
+
+  expect trip.remove_friend(1) fails Refusal {
+    message: "Ben received a payment. Remove it on the repayments page first.",
+  }
+
+  trip.remove_friend(each(0, 2))
+  expect trip.friends[trip.payments[0].from] == "Dan" and trip.friends[trip.payments[0].to] == "Ben"
+}
+
+test "a receipt's rate goes to the payments that lack it, and a payment's goes nowhere" {
+  var trip = trip_of(["Ann", "Ben"], 1)
+  trip.add_payment(paid_in("EUR", none))
+  trip.add_payment(paid_in("JPY", none))
+  trip.add_payment(paid_in("EUR", 1.5))
+  trip.set_currency(0, "EUR")
+  trip.replace_payment(2, paid_in("EUR", 1.3))
+  expect trip.rates() == [none] and trip.payment_rates() == [none, none, 1.3]
+  trip.set_rate(0, 1.1)
+  trip.set_rate(0, 1.2)
+  expect trip.payment_rates() == [1.1, none, 1.3]
+}
+
+test "a new home currency treats a payment's rate as it does a receipt's" {
+  var trip = trip_of(["Ann", "Ben"], 0)
+  for payment in [paid_in("USD", 1), paid_in("EUR", 1.1), paid_in("JPY", 0.01)] {
+    trip.add_payment(payment)
+  }
+
+  trip.set_home("USD")
+  expect trip.payment_rates() == [1, 1.1, 0.01]
+  trip.set_home("EUR")
+  expect trip.payment_rates() == [none, 1, none]
+}
+
+test "a file with a payment that couldn't have been entered is refused" {
+  var trip = trip_of(["Ann", "Ben"], 0)
+  trip.add_payment(paid_in("EUR", 1.1))
+  (good, bad) = each(
+    (`"from": 1`, `"from": 0`),
+    (`"from": 1`, `"from": 2`),
+    (`"to": 0`, `"to": 2`),
+    (`20.00`, `0`),
+    (`"EUR"`, `"USD"`),
+  )
+  expect Trip.from_json(trip.to_json().replace(good, bad)) fails json.Error { .. }
+}

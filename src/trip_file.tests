@@ -50,7 +50,7 @@ const first_version = `{"home": "USD", "friends": ["Ann", "Ben", "Cat"], "receip
 test "a file from the first version has the same figures, and its tips stay money" {
   io.save("trip.json", first_version)
   var trip = copy TripFile.open("trip.json").saved.value
-  expect Ledger.new(trip).balances() == [6666, -8679, 2013]
+  expect Ledger.new(trip).balances() == [6666, -8679, 2013] and trip.payments.is_empty()
   expect App.new(trip).repayments().map(it => "{it.payer} {it.receiver} {it.cents}")
     == ["Ben Ann 6666", "Ben Cat 2013"]
 
