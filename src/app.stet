@@ -89,6 +89,8 @@ pub fn App.move_by(edit self, rows: Int, columns: Int) {
 
 pub fn App.has_receipts(self) -> Bool { not @trip.receipts.is_empty() }
 
+pub fn App.has_payments(self) -> Bool { not @trip.payments.is_empty() }
+
 // Whether this run has changed the trip, even if that's been undone since.
 pub fn App.has_changed(self) -> Bool { not @past.is_empty() or not @future.is_empty() }
 

@@ -7,11 +7,12 @@ import ./money { no_tip, show_cents }
 import ./receipt { Problem, Receipt, Split }
 import ./sheet { Column }
 
-const labels = ["This row", "Paid", "Used", "Balance", ""]
+const labels = ["This row", "Paid", "Used", "Repaid", "Balance", ""]
 
 // Positions in the table, whose line 0 has the names.
-const all_lines: List<Size> = [0, 1, 2, 3, 4, 5]
-const names_and_balances: List<Size> = [0, 4]
+const all_lines: List<Size> = [0, 1, 2, 3, 4, 5, 6]
+const all_but_repaid: List<Size> = [0, 1, 2, 3, 5, 6]
+const names_and_balances: List<Size> = [0, 5]
 
 // Takes at most `rows`. The table's details are the first to go, and then its balances.
 pub fn show(edit app: App, columns: Size, rows: Int) {
@@ -21,8 +22,9 @@ pub fn show(edit app: App, columns: Size, rows: Int) {
 
   ui.separator()
   ui.styled_text(runs)
-  if room >= all_lines.size {
-    show_table(edit app, all_lines)
+  details = if app.has_payments() { all_lines } else { all_but_repaid }
+  if room >= details.size {
+    show_table(edit app, details)
   } else if room >= names_and_balances.size {
     show_table(edit app, names_and_balances)
   }
@@ -49,7 +51,7 @@ fn only(lines: [Size], column: Column) -> Column {
 // Each cell ends in a space or a star, so that the digits line up.
 fn friend_column(app: App, person: Size, balance: Int) -> Column {
   account = app.ledger.accounts[person]
-  (sign, word, color) = standing(balance)
+  (word, color) = standing(balance)
   Column {
     cells: [
       Run {
@@ -59,16 +61,21 @@ fn friend_column(app: App, person: Size, balance: Int) -> Column {
       Run { text: portion_text(app, person) },
       Run { text: "{show_cents(account.paid)} " },
       Run { text: "{show_cents(account.used)} " },
-      Run { text: "{sign}{show_cents(balance.abs())} ", style: Style { color, bold: true } },
+      Run { text: "{signed(account.repaid)} " },
+      Run { text: "{signed(balance)} ", style: Style { color, bold: true } },
       Run { text: "{word} ", style: Style { color } },
     ],
   }
 }
 
-fn standing(balance: Int) -> (Str, Str, tui.Color) {
-  if balance > 0 { return ("+", "ahead", :green) }
-  if balance < 0 { return ("-", "behind", :red) }
-  ("", "square", :usual)
+fn signed(cents: Int) -> Text {
+  if cents > 0 { "+{show_cents(cents)}" } else { show_cents(cents) }
+}
+
+fn standing(balance: Int) -> (Str, tui.Color) {
+  if balance > 0 { return ("ahead", :green) }
+  if balance < 0 { return ("behind", :red) }
+  ("square", :usual)
 }
 
 fn portion_text(app: App, person: Size) -> Text {

@@ -1,6 +1,7 @@
 // Everything that's worked out from a trip: each receipt's portions, and each friend's balance.
 part proofs/bystanders, proofs/turns
 
+import ./payment { repaid_by }
 import ./receipt {
   Problem, Receipt, Split, adds_up, had, parts, is_complete, is_proportional, marks_leftovers,
   rounding, spares_blanks,
@@ -10,12 +11,14 @@ import ./trip { Trip, has_bystander, has_extra_blank, moved_past }
 
 pub type Outcome = counted(payer: Size, split: Split) | left_out(Problem)
 
-// In cents of the home currency. `used` is the sum of a friend's portions.
-pub data Account { paid: Int = 0, used: Int = 0 }
+// In cents of the home currency. `used` is the sum of a friend's portions, and `repaid` is the
+// payments that they sent less those that they received.
+pub data Account { paid: Int = 0, used: Int = 0, repaid: Int = 0 }
 
 // There's an outcome for each receipt, and an account for each friend.
 pub type Ledger { pub readonly outcomes: List<Outcome>, pub readonly accounts: List<Account> }
   claim @accounts.sum(account => account.paid - account.used) == 0
+  claim @accounts.sum(account => account.repaid) == 0
 
 spec fn is_outcome_of(receipt: Receipt, outcome: Outcome) -> Bool {
   match outcome {
@@ -83,6 +86,7 @@ pub spec fn is_ledger_of(trip: Trip, ledger: Ledger) -> Bool {
     and every person, account in ledger.accounts {
       account.paid == ledger.outcomes.sum(outcome => paid_by(person, outcome))
         and account.used == ledger.outcomes.sum(outcome => used_by(person, outcome))
+        and account.repaid == trip.payments.sum(payment => repaid_by(person, payment.value))
     }
 }
 
@@ -91,7 +95,8 @@ pub fn Ledger.new(trip: Trip) -> Ledger {
   claim is_ledger_of(trip, result)
 
   var turns = Rota.new(trip.friends.size)
-  var outcomes = List<Outcome>(), accounts = List.filled(trip.friends.size, Account {})
+  repaid = repaid_totals(trip)
+  var outcomes = List<Outcome>(), accounts = repaid.map(cents => Account { repaid: cents })
   for row, receipt in trip.receipts {
     invariant outcomes.size == row and accounts.size == trip.friends.size
 
@@ -128,6 +133,22 @@ pub fn Ledger.new(trip: Trip) -> Ledger {
   Ledger { outcomes, accounts }
 }
 
+fn repaid_totals(trip: Trip) -> List<Int> {
+  claim result.size == trip.friends.size and result.sum() == 0
+  claim every person, cents in result {
+    cents == trip.payments.sum(payment => repaid_by(person, payment.value))
+  }
+
+  var totals = List.filled(trip.friends.size, 0)
+  for payment in trip.payments {
+    cents = payment.value.worth() else continue
+    totals[payment.from] += cents
+    totals[payment.to] -= cents
+  }
+
+  totals
+}
+
 fn post(edit accounts: List<Account>, payer: Size, split: Split) {
   require payer < accounts.size and split.portions.size == accounts.size
 
@@ -148,9 +169,11 @@ fn post(edit accounts: List<Account>, payer: Size, split: Split) {
 // A friend is ahead if their balance is above zero, and behind if it's below.
 pub fn Ledger.balances(self) -> List<Int> {
   claim result.size == @accounts.size and result.sum() == 0
-  claim every person, account in @accounts { result[person] == account.paid - account.used }
+  claim every person, account in @accounts {
+    result[person] == account.paid - account.used + account.repaid
+  }
 
-  @accounts.map(account => account.paid - account.used)
+  @accounts.map(account => account.paid - account.used + account.repaid)
 }
 
 pub fn Ledger.total(self) -> Int { @accounts.sum(account => account.paid) }
@@ -167,7 +190,7 @@ pub proof fn alike_pay_alike(trip: Trip, ledger: Ledger, left: Size, right: Size
   alike_alternate(trip, ledger.outcomes, ledger.outcomes.size, left, right)
 }
 
-// A friend who has no part in any receipt owes nothing, and moves nobody else's cent.
+// A friend who has no part in any receipt or payment owes nothing, and moves nobody else's cent.
 pub proof fn bystander_changes_nothing(
   wider: Trip,
   wide_ledger: Ledger,
@@ -187,6 +210,7 @@ pub proof fn bystander_changes_nothing(
 pub proof fn names_change_nothing(renamed: Trip, after: Ledger, trip: Trip, before: Ledger) {
   require is_ledger_of(renamed, after) and is_ledger_of(trip, before)
   require renamed.friends.size == trip.friends.size and renamed.receipts == trip.receipts
+  require renamed.payments == trip.payments
 
   claim after.accounts == before.accounts
 

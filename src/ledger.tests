@@ -1,6 +1,7 @@
 import ./model
 import ./money { Amount }
 import ./receipt { Cell }
+import ./samples { dollars, hotel, with_payments }
 
 fn trip_of(rows: [(Size, Amount, [Cell; 3])]) -> Trip {
   var trip = Trip.new("USD")
@@ -48,4 +49,22 @@ test "a trip with nobody on it has no balances" {
 
 test "typed rows give the same balances as a plain model" (rows: List<model.Row>) {
   expect Ledger.new(model.typed_trip(rows)).balances() == model.balances(rows)
+}
+
+test "a payment raises its sender's balance and lowers its receiver's, even past what's owed" {
+  ledger = Ledger.new(with_payments(hotel(), [dollars(2, 1, 100)]))
+  expect ledger.balances() == [10000, -4000, 3000, -9000] and ledger.total() == 16000
+  expect ledger.accounts[2] == Account { used: 7000, repaid: 10000 }
+}
+
+test "payments move the balances as in a plain model, and aren't spending" (
+  rows: List<model.Row>,
+  handovers: List<model.Handover>,
+) {
+  trip = model.typed_trip(rows)
+  before = Ledger.new(trip)
+  after = Ledger.new(with_payments(trip, handovers.map(handover => handover.payment())))
+  expect after.balances() == model.balances_after(rows, handovers)
+  expect after.outcomes == before.outcomes and after.total() == before.total()
+  expect after.accounts.map(account => Account { ..account, repaid: 0 }) == before.accounts
 }

@@ -1,5 +1,6 @@
 // Generated trips of four friends, and a plain model of their balances.
 import ./money { Money }
+import ./payment { Payment }
 import ./samples
 import ./trip { Trip }
 
@@ -72,6 +73,31 @@ pub fn balances(rows: [Row]) -> List<Int> {
         queue.push(person)
       }
     }
+  }
+
+  net
+}
+
+type Others = Size where 1 <= it <= 3
+type Sum = Int where 1 <= it <= 5000
+
+// A payment in euros, to the friend who's `ahead` columns further on.
+pub type Handover { from: Person, ahead: Others, cents: Sum, rate: Hundredths? }
+
+fn Handover.to(self) -> Size { (@from + @ahead) % 4 }
+
+pub fn Handover.payment(self) -> Payment {
+  rate = if @rate is some(hundredths) { money.read_rate("{Money.units(hundredths)}") } else { none }
+  Payment { from: @from, to: @to(), amount: Money.units(@cents), currency: "EUR", rate }
+}
+
+pub fn balances_after(rows: [Row], handovers: [Handover]) -> List<Int> {
+  var net = balances(rows)
+  for handover in handovers {
+    rate = handover.rate else continue
+    worth = (handover.cents * rate + 50) / 100
+    net[handover.from] += worth
+    net[handover.to()] -= worth
   }
 
   net

@@ -22,3 +22,9 @@ pub fn Payment.worth(self) -> Size? {
 
   money.convert(@amount.units, try @rate)
 }
+
+// What this friend sent in the payment, less what they received.
+pub spec fn repaid_by(person: Int, payment: Payment) -> Int {
+  cents = payment.worth() else return 0
+  (if payment.from == person { cents } else { 0 }) - (if payment.to == person { cents } else { 0 })
+}

@@ -16,6 +16,10 @@ fn plain(cents: Int) -> Text { "{cents / 100}.{(cents % 100).zero_pad(2)}" }
 
 fn grouped(cents: Int) -> Text { "{(cents / 100).with_commas()}.{(cents % 100).zero_pad(2)}" }
 
+fn signed(cents: Int) -> Text {
+  (if cents > 0 { "+" } else if cents < 0 { "-" } else { "" }) + grouped(cents.abs())
+}
+
 fn tip_text(receipt: Receipt) -> Text {
   match receipt.tip {
     :money(amount) => if amount == 0 { "·" } else { plain(amount.units) }
@@ -110,26 +114,22 @@ fn check_balances(lines: [Text], app: App, ledger: Ledger) {
     return
   }
 
-  labels: List<Text> = ["In {trip.home}", "This row", "Paid", "Used", "Balance", ""]
+  labels: List<Text> = ["In {trip.home}", "This row", "Paid", "Used", "Repaid", "Balance", ""]
   var rows = labels.map(label => List.filled(1, Entry.words(label)))
   for person, account in ledger.accounts {
     (paid, used) = (account.paid, account.used)
-    (sign, word) = if paid > used {
-      ("+", "ahead")
-    } else if paid < used {
-      ("-", "behind")
-    } else {
-      ("", "square")
-    }
-
+    balance = paid - used + account.repaid
+    word = if balance > 0 { "ahead" } else if balance < 0 { "behind" } else { "square" }
     rows[0].push(:words(trip.friends[person]))
     rows[1].push(:figure(portion_text(trip, ledger, app.cursor.row, person)))
     rows[2].push(:figure(grouped(paid)))
     rows[3].push(:figure(grouped(used)))
-    rows[4].push(:figure("{sign}{grouped((paid - used).abs())}"))
-    rows[5].push(:figure(word))
+    rows[4].push(:figure(signed(account.repaid)))
+    rows[5].push(:figure(signed(balance)))
+    rows[6].push(:figure(word))
   }
 
+  if trip.payments.is_empty() { rows.remove(4) }
   expect shows_table(lines, rows, app.footer_scroll.hidden, max(app.cursor.column - 6, 0))
 }
 
@@ -230,7 +230,7 @@ pub fn smallest_size(app: App) -> (Int, Int) {
   if app.page is :repayments {
     (40 + 2 * longest, 12 + app.trip.friends.size)
   } else {
-    (45 + longest, 20)
+    (45 + longest, if app.has_payments() { 21 } else { 20 })
   }
 }
 
@@ -251,9 +251,10 @@ pub fn check(frame: Frame, app: App) {
     :receipts => {
       check_grid(sections[1], squeezed(ui.highlighted_text(frame)), app, ledger)
       footer = sections[2]
-      check_balances(footer[footer.size - 6..], app, ledger)
+      table_start = footer.size - if trip.payments.is_empty() { 6 } else { 7 }
+      check_balances(footer[table_start..], app, ledger)
       if ledger.outcomes.get(app.cursor.row) is some(outcome) {
-        check_summary(footer[..footer.size - 6].join(" "), trip, app.cursor.row, outcome)
+        check_summary(footer[..table_start].join(" "), trip, app.cursor.row, outcome)
       }
     }
     :repayments => check_repayments(sections[1], app, ledger)

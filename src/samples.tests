@@ -1,5 +1,7 @@
 // Trips that several modules' tests share.
 import ./field { all_fields }
+import ./money { Amount }
+import ./payment { Payment }
 import ./trip { Trip }
 
 // Each row has what's typed into its cells, with a bar between them.
@@ -27,4 +29,24 @@ pub fn lisbon() -> Trip {
       "Surf lesson  | Eve | 100    |     | EUR | 1.09 |   | 1   |   | 1 | 1 |  ",
     ],
   )
+}
+
+// Cat owes Ann 10.00 and Ben 60.00, and Dan owes Ann 90.00. Two payments can't square them.
+pub fn hotel() -> Trip {
+  trip_of(
+    ["Ann", "Ben", "Cat", "Dan"],
+    [
+      "Hotel | Ann | 100 | | USD | 1 | | | =70 | =30",
+      "Taxi  | Ben | 60  | | USD | 1 | | |     | 1",
+    ],
+  )
+}
+
+pub fn dollars(from: Size, to: Size, amount: Amount) -> Payment {
+  Payment { from, to, amount, currency: "USD", rate: 1 }
+}
+
+pub fn with_payments(take trip: Trip, payments: [Payment]) -> Trip {
+  for payment in payments { trip.add_payment(payment) }
+  trip
 }

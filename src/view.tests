@@ -3,7 +3,7 @@ import ./model
 import ./money { Money }
 import ./proofread
 import ./receipt { Receipt }
-import ./samples { dinner, lisbon, trip_of }
+import ./samples { dinner, dollars, hotel, lisbon, trip_of, with_payments }
 import ./trip { Trip }
 
 const up = "\x1b[A"
@@ -128,6 +128,18 @@ test "the footer shows the cursor's row, and who is ahead or behind" {
     Balance +6.66 +986.67 -993.33 0.00
     ahead ahead behind square
     """)
+}
+
+test "the footer gains a line for what's been repaid" {
+  var screen = Screen.new(with_payments(hotel(), [dollars(2, 1, 60)]))
+  expect screen.press("").contains("""
+    Paid 100.00 60.00 0.00 0.00
+    Used 0.00 0.00 70.00 90.00
+    Repaid 0.00 -60.00 +60.00 0.00
+    Balance +100.00 0.00 -10.00 -90.00
+    ahead square behind behind
+    """)
+  screen.proofread_after("")
 }
 
 test "the footer says why a row isn't counted" {
