@@ -51,4 +51,4 @@ None.
 - A new payment is in the home currency unless another is typed. A foreign one is offered the rate of the last receipt in that currency, and needs a rate typed if there's none. A payment's rate goes nowhere else.
 - In a correction, an empty answer keeps its value, even a rate that's missing. A changed currency gets its rate as a new payment does, and never keeps the old one's. Esc at any question changes nothing.
 - Recording, correcting or removing a payment is one step for undo and redo. A correction that changes nothing isn't a step, and isn't reported.
-- A payment from a line's payer to its receiver, worth no more than that line, shrinks or clears just that line, even if a shorter list is then possible. That list is saved with the trip, and is shown whenever it squares everyone. Otherwise, and in a trip with no payments, the list is worked out from the balances alone. So any change that moves a balance, even correcting or removing a payment, may give a new list, and no other change does.
+- A payment from a line's payer to its receiver, worth no more than that line, shrinks or clears just that line, even if a shorter list is then possible. That list is saved with the trip, and is shown whenever it squares everyone. Otherwise, and in a trip with no payments, the list is worked out from the balances alone. So any change that moves a balance, even correcting or removing a payment, may give a new list. Retitling a row, or adding, renaming or removing a friend, leaves it alone.

@@ -3,15 +3,16 @@ import unicode
 import ./field { Field, all_fields, is_edit_of }
 import ./ledger { Account, Ledger, bystander_changes_nothing, is_ledger_of, names_change_nothing }
 import ./money { Currency }
+import ./payment { Payment }
 import ./prompt { Prompt }
 import ./receipt { Cell, Receipt }
-import ./repayments { Transfer, settles }
+import ./repayments { Repayment, Transfer, is_list_for, settles }
 import ./sheet { Scroll }
 import ./trip {
   Trip, changes_only, changes_only_receipts, has_bystander, has_no_part, is_free_name,
 }
 
-// A report cuts a title to this, so that it can't crowd out the grid.
+// A report cuts a title or a name to this, so that it can't crowd out the grid.
 const max_title_width = 20
 
 pub table Page | title: Str {
@@ -94,23 +95,32 @@ pub fn App.has_payments(self) -> Bool { not @trip.payments.is_empty() }
 // Whether this run has changed the trip, even if that's been undone since.
 pub fn App.has_changed(self) -> Bool { not @past.is_empty() or not @future.is_empty() }
 
+// In the order that they're kept, and not as they're shown.
+fn App.still_to_pay(self) -> List<Repayment> {
+  claim is_list_for(@ledger.value.balances(), result)
+
+  balances = @ledger.value.balances()
+  if not @has_payments() { return repayments.plan(balances) }
+  repayments.keep_or_plan(@trip.kept_list, balances)
+}
+
 pub fn App.repayments(self) -> List<Transfer> {
   claim settles(result, @trip.friends, @ledger.value.balances())
 
-  repayments.by_name(@trip.friends, @ledger.value.balances())
+  repayments.by_name(@still_to_pay(), @trip.friends, @ledger.value.balances())
 }
 
 // Every change to the trip goes through here. If `apply` fails, the trip stays as it was.
-// `loss` says what the change takes away, for the report.
-pub fn App.change<E>(edit self, apply: fn(edit Trip) fails E, loss: Str? = none) {
+// `report` says what the change did, if the user should be told.
+pub fn App.change<E>(edit self, apply: fn(edit Trip) fails E, report: Str? = none) {
   var trip = @trip.value
   apply(edit trip)
   if trip == @trip.value { return }
 
-  var losses = List<Text>()
-  if loss is some(sentence) { losses.push(sentence) }
-  if not @future.is_empty() { losses.push("What you undid can't be redone now.") }
-  if not losses.is_empty() { @report = losses.join(" ") }
+  var sentences = List<Text>()
+  if report is some(sentence) { sentences.push(sentence) }
+  if not @future.is_empty() { sentences.push("What you undid can't be redone now.") }
+  if not sentences.is_empty() { @report = sentences.join(" ") }
 
   @future.clear()
   @past.push(@switch_to(Version { trip: Frozen.of(trip), cursor: @cursor }))
@@ -225,12 +235,12 @@ pub fn App.remove_receipt(edit self) {
 
   row = @cursor.row
   title = unicode.truncate(@trip.receipts[row].title, max_title_width)
-  @change(trip => trip.remove_receipt(row), loss: "Removed row {row + 1}: {title}.")
+  @change(trip => trip.remove_receipt(row), report: "Removed row {row + 1}: {title}.")
 }
 
 pub fn App.set_home(edit self, home: Currency) {
-  loss = "Changed the home currency from {@trip.home} to {home}, and cleared the rates."
-  @change(trip => trip.set_home(home), loss: if @has_receipts() { loss } else { none })
+  report = "Changed the home currency from {@trip.home} to {home}, and cleared the rates."
+  @change(trip => trip.set_home(home), report: if @has_receipts() { report } else { none })
 }
 
 pub fn App.add_friend(edit self, name: Str) {
@@ -285,8 +295,28 @@ pub fn App.remove_friend(edit self, person: Size) {
 
   spec before = self
   name = @trip.friends[person]
-  @change(trip => trip.remove_friend(person), loss: "Removed {name}.")
+  @change(trip => trip.remove_friend(person), report: "Removed {name}.")
   proof bystander_changes_nothing(
     before.trip.value, before.ledger.value, person, @trip.value, @ledger.value,
   )
+}
+
+fn App.describe(self, payment: Payment) -> Text {
+  sender = unicode.truncate(@trip.friends[payment.from], max_title_width)
+  receiver = unicode.truncate(@trip.friends[payment.to], max_title_width)
+  "{sender} paid {receiver} {money.show_cents(payment.amount.units)} {payment.currency}"
+}
+
+pub fn App.record_payment(edit self, payment: Payment) {
+  kept_list = repayments.after_payment(@still_to_pay(), payment)
+  @change(trip => trip.add_payment(payment, kept_list), report: "Recorded: {@describe(payment)}.")
+}
+
+pub fn App.correct_payment(edit self, index: Size, payment: Payment) {
+  @change(trip => trip.replace_payment(index, payment), report: "Corrected: {@describe(payment)}.")
+}
+
+pub fn App.remove_payment(edit self, index: Size) {
+  report = "Removed: {@describe(@trip.payments[index].value)}."
+  @change(trip => trip.remove_payment(index), report: report)
 }

@@ -1,13 +1,47 @@
-// The payments that square everyone.
+// The payments that would square everyone, and how that list shrinks as they're made.
+import json { Json }
 import ./circles
+import ./payment { Payment }
 import ./trip { Names }
 
 // `from` and `to` are positions among the friends.
 pub data Repayment { from: Size, to: Size, cents: Int }
 
+pub Repayment is Json
+
+pub fn Repayment.involves(self, person: Int) -> Bool { @from == person or @to == person }
+
 spec fn effect_on(person: Int, payment: Repayment) -> Int {
   (if payment.from == person { payment.cents } else { 0 })
     - (if payment.to == person { payment.cents } else { 0 })
+}
+
+// Those who are behind pay those who are ahead, and everyone ends up square.
+spec fn squares(lines: [Repayment], balances: [Int]) -> Bool {
+  (every person, balance in balances { balance + lines.sum(line => effect_on(person, line)) == 0 })
+    and every line in lines {
+      line.from < balances.size
+        and line.to < balances.size
+        and line.cents > 0
+        and balances[line.from] < 0
+        and balances[line.to] > 0
+    }
+}
+
+spec fn is_last_line_of(person: Int, index: Int, lines: [Repayment]) -> Bool {
+  every later, line in lines { later <= index or not line.involves(person) }
+}
+
+// Each line is the last for one of its two people. That makes the lines fewer than the people in
+// them, and unlike that count, it stays true whichever lines are paid off.
+spec fn has_no_loop(lines: [Repayment]) -> Bool {
+  every index, line in lines {
+    is_last_line_of(line.from, index, lines) or is_last_line_of(line.to, index, lines)
+  }
+}
+
+pub spec fn is_list_for(balances: [Int], lines: [Repayment]) -> Bool {
+  squares(lines, balances) and has_no_loop(lines)
 }
 
 // In one circle after another, whoever owes most pays whoever is owed most. The circles only choose
@@ -16,6 +50,7 @@ pub fn plan(balances: [Int]) -> List<Repayment> {
   proved require balances.sum() == 0
 
   claim terminates
+  claim has_no_loop(result)
   claim every person, balance in balances {
     balance + result.sum(payment => effect_on(person, payment)) == 0
   }
@@ -63,7 +98,52 @@ pub fn plan(balances: [Int]) -> List<Repayment> {
     payments.push(Repayment { from, to, cents })
   }
 
-  payments.sorted_by(payment => (payment.from, payment.to))
+  payments
+}
+
+// A list that was kept may be out of date, or come from a file that was edited by hand.
+fn still_holds(lines: [Repayment], balances: [Int]) -> Bool {
+  claim result == is_list_for(balances, lines)
+
+  var left = balances.map(balance => i128(balance))
+  for line in lines {
+    if line.from >= balances.size or line.to >= balances.size or line.cents <= 0 { return false }
+    if balances[line.from] >= 0 or balances[line.to] <= 0 { return false }
+    left[line.from] += line.cents
+    left[line.to] -= line.cents
+    if left[line.from] != 0 and left[line.to] != 0 { return false }
+  }
+
+  left.all(balance => balance == 0)
+}
+
+// The list that was kept stands for as long as it squares everyone, even if a shorter one would.
+pub fn keep_or_plan(kept: [Repayment], balances: [Int]) -> List<Repayment> {
+  proved require balances.sum() == 0
+
+  claim is_list_for(balances, result)
+  claim if is_list_for(balances, kept) { result == kept }
+
+  if still_holds(kept, balances) { copy kept } else { plan(balances) }
+}
+
+// Takes the payment off its line. If no line has room for it, they're left as they were.
+pub fn after_payment(take lines: List<Repayment>, payment: Payment) -> List<Repayment> {
+  cents = payment.worth() else return lines
+  index =
+    lines.find_where(line => line.from == payment.from and line.to == payment.to) else return lines
+
+  if cents == lines[index].cents {
+    lines.remove(index)
+  } else if cents < lines[index].cents {
+    lines[index].cents -= cents
+  }
+
+  lines
+}
+
+pub fn in_column_order(lines: [Repayment]) -> List<Repayment> {
+  lines.sorted_by(line => (line.from, line.to))
 }
 
 // A repayment as it's shown.
@@ -89,14 +169,11 @@ pub spec fn settles(transfers: [Transfer], names: [Text], balances: [Int]) -> Bo
     }
 }
 
-pub fn by_name(names: Names, balances: [Int]) -> List<Transfer> {
-  proved require balances.sum() == 0 and balances.size == names.size
+pub fn by_name(lines: [Repayment], names: Names, balances: [Int]) -> List<Transfer> {
+  proved require is_list_for(balances, lines) and balances.size == names.size
 
   claim settles(result, names, balances)
 
-  plan(balances).map(payment => Transfer {
-    payer: names[payment.from],
-    receiver: names[payment.to],
-    cents: payment.cents,
-  })
+  in_column_order(lines)
+    .map(line => Transfer { payer: names[line.from], receiver: names[line.to], cents: line.cents })
 }

@@ -1,6 +1,6 @@
 fn planned(balances: [Int]) -> List<(Size, Size, Int)> {
   if balances.sum() != 0 { panic("a test's balances have to add up to zero") }
-  plan(balances).map(payment => (payment.from, payment.to, payment.cents))
+  in_column_order(plan(balances)).map(payment => (payment.from, payment.to, payment.cents))
 }
 
 test "friends who are square pay nothing" {

@@ -5,6 +5,7 @@ import unicode
 import ./money { Currency, Rate, no_tip }
 import ./payment { Payment }
 import ./receipt { Cell, Receipt }
+import ./repayments { Repayment }
 
 pub type Names = List<Text> where are_distinct_names(it), "can't have a blank or repeated name"
 
@@ -19,6 +20,8 @@ pub type Trip {
   pub readonly friends: Names,
   pub readonly receipts: List<Frozen<Receipt>>,
   pub readonly payments: List<Frozen<Payment>> = [],  // Oldest first.
+  // What was still to pay when the latest payment was recorded. Other changes may have outdated it.
+  pub readonly kept_list: List<Repayment> = [],
 }
   claim every receipt in @receipts {
     receipt.cells.size == @friends.size and receipt.payer < @friends.size
@@ -135,6 +138,7 @@ pub fn Trip.rename_friend(edit self, person: Size, name: Str) {
   claim succeeds == is_free_name(old self, unicode.trim(name), person)
   claim if fails { self == old self }
   claim @home == old @home and @receipts == old @receipts and @payments == old @payments
+  claim @kept_list == old @kept_list
   claim if succeeds {
     @friends[person] == unicode.trim(name)
       and @friends.without(person) == (old @friends).without(person)
@@ -183,6 +187,12 @@ pub fn Trip.remove_friend(edit self, person: Size) {
     from: closed_up(person, payment.from),
     to: closed_up(person, payment.to),
   }))
+
+  // They're square, so a list that has them is out of date.
+  if @kept_list.any(line => line.involves(person)) { @kept_list.clear() }
+  for edit line in @kept_list {
+    (line.from, line.to) = (closed_up(person, line.from), closed_up(person, line.to))
+  }
 }
 
 // Where a friend's column is once the one at `gap` has been removed.
@@ -201,7 +211,9 @@ pub spec fn has_same_friends_and_home(before: Trip, after: Trip) -> Bool {
 }
 
 pub spec fn changes_only_receipts(before: Trip, after: Trip) -> Bool {
-  has_same_friends_and_home(before, after) and after.payments == before.payments
+  has_same_friends_and_home(before, after)
+    and after.payments == before.payments
+    and after.kept_list == before.kept_list
 }
 
 pub spec fn changes_only_payments(before: Trip, after: Trip) -> Bool {
@@ -370,12 +382,14 @@ fn Trip.can_hold(self, payment: Payment) -> Bool {
     and (payment.currency != @home or payment.rate == 1)
 }
 
-pub fn Trip.add_payment(edit self, take payment: Payment) {
+pub fn Trip.add_payment(edit self, take payment: Payment, take kept_list: List<Repayment> = []) {
   require @can_hold(payment)
 
   claim changes_only_payments(old self, self) and @payments == old @payments + [Frozen.of(payment)]
+  claim @kept_list == kept_list
 
   @payments.push(Frozen.of(payment))
+  @kept_list = kept_list
 }
 
 pub fn Trip.replace_payment(edit self, index: Size, take payment: Payment) {
