@@ -21,8 +21,12 @@ pub table Page | title: Str {
   help         | "Help"
 }
 
+// On the repayments page: a position among the lines still to pay, or among the payments made.
+pub type Entry = line(Size) | payment(Size)
+
 // `column` is a position in `all_fields`. While there are no receipts, `row` is 0.
-pub data Cursor { row: Size = 0, column: Size = 0 }
+// `entry` may have gone, since the list isn't worked out while the grid is being edited.
+pub data Cursor { row: Size = 0, column: Size = 0, entry: Entry = :line(0) }
 
 // A trip to go back or forward to, and where the cursor was when the change was made.
 type Version { trip: Frozen<Trip>, cursor: Cursor }
@@ -40,6 +44,8 @@ pub type App {
   pub report: Text? = none,
   pub grid_scroll: Scroll = Scroll {},
   pub footer_scroll: Scroll = Scroll {},
+  // The first entry in view on the repayments page.
+  pub top_entry: Size = 0,
   past: List<Version> = [],
   future: List<Version> = [],
 }
@@ -79,6 +85,7 @@ pub fn App.friend(self) -> Size? {
 // The cursor stops at the grid's edges.
 pub fn App.move_to(edit self, row: Int, column: Int) {
   @cursor = Cursor {
+    ..@cursor,
     row: max(min(row, @trip.receipts.size - 1), 0),
     column: max(min(column, all_fields(@trip.value).size - 1), 0),
   }
@@ -87,6 +94,22 @@ pub fn App.move_to(edit self, row: Int, column: Int) {
 pub fn App.move_by(edit self, rows: Int, columns: Int) {
   @move_to(@cursor.row + rows, @cursor.column + columns)
 }
+
+// How far down the repayments page the cursor is, if it lists this many lines still to pay.
+pub fn App.entry_position(self, line_count: Size) -> Size {
+  match @cursor.entry {
+    :line(index) => max(min(index, line_count - 1), 0)
+    :payment(index) => max(line_count + min(index, @trip.payments.size - 1), 0)
+  }
+}
+
+// The entry at this position, or at the nearer end. It's none if the page has no entries.
+pub fn App.entry_near(self, position: Int, line_count: Size) -> Entry? {
+  nearest = try Size.of(min(max(position, 0), line_count + @trip.payments.size - 1))
+  if nearest < line_count { Entry.line(nearest) } else { Entry.payment(nearest - line_count) }
+}
+
+pub fn App.move_to_entry(edit self, entry: Entry) { @cursor.entry = entry }
 
 pub fn App.has_receipts(self) -> Bool { not @trip.receipts.is_empty() }
 
@@ -131,6 +154,7 @@ fn App.switch_to(edit self, version: Version) -> Version {
   back = Version { trip: @trip, cursor: version.cursor }
   @ledger = Frozen.of(Ledger.new(version.trip.value))
   @trip = version.trip
+  @move_to_entry(version.cursor.entry)
   @move_to(version.cursor.row, version.cursor.column)  // That row or column may have gone.
   back
 }

@@ -4,6 +4,8 @@ import extra/term_ui as ui
 import extra/tui { Frame }
 import ./app { App }
 import ./ledger { Ledger, Outcome }
+import ./money { Rate }
+import ./payment { Payment }
 import ./receipt { Receipt }
 import ./trip { Trip }
 
@@ -27,9 +29,9 @@ fn tip_text(receipt: Receipt) -> Text {
   }
 }
 
-fn rate_text(receipt: Receipt) -> Text {
-  rate = receipt.rate else return "·"
-  rate.text().without_trailing_zeros()
+fn rate_text(rate: Rate?) -> Text {
+  known = rate else return "·"
+  known.text().without_trailing_zeros()
 }
 
 // Returns what follows this entry, if the line starts with it.
@@ -75,7 +77,7 @@ fn grid_row(trip: Trip, row: Size, outcome: Outcome) -> List<Entry> {
     :figure(if receipt.amount == 0 { "·" } else { plain(receipt.amount.units) }),
     :figure(tip_text(receipt)),
     :figure(receipt.currency),
-    :figure(rate_text(receipt)),
+    :figure(rate_text(receipt.rate)),
   ]
   entries + receipt.cells.map(cell => Entry.figure(match cell {
     :blank => "·"
@@ -145,7 +147,7 @@ fn check_summary(summary: Str, trip: Trip, row: Size, outcome: Outcome) {
   if has_tip { sum = "{sum} + {grouped(receipt.tip_cents())} tip" }
   if receipt.currency != trip.home {
     if has_tip { sum = "({sum})" }
-    sum.add(" {receipt.currency} × {rate_text(receipt)}")
+    sum.add(" {receipt.currency} × {rate_text(receipt.rate)}")
   }
 
   working: Text = if sum == grouped(split.total) { "" } else { "{sum} = " }
@@ -158,9 +160,21 @@ fn check_header(line: Str, columns: Size, trip: Trip, ledger: Ledger) {
   total =
     ledger.outcomes.sum(outcome => if outcome is :counted(_, split) { Int(split.total) } else { 0 })
   left_out = ledger.outcomes.count(outcome => outcome is :left_out(_))
-  warning: Text = if left_out == 0 { "" } else { "{left_out} not counted " }
   receipts = trip.receipts.size.with_noun("receipt", "receipts")
   figure = "{grouped(total)} {trip.home}"
+  unpaid = trip.payments.count(payment => payment.value.worth() is none)
+  var warning: Text = if left_out + unpaid == 0 { "" } else { "{left_out + unpaid} not counted " }
+  if unpaid > 0 {
+    start: Text = if left_out == 0 {
+      ""
+    } else {
+      "{left_out.with_noun("receipt", "receipts")} and "
+    }
+
+    named = "{start}{unpaid.with_noun("payment", "payments")} not counted "
+    if named.size + figure.size < columns { warning = named }
+  }
+
   headers = [
     "Receipts Repayments Help {warning}{receipts}, {figure}",
     "{warning}{receipts}, {figure}",
@@ -176,14 +190,49 @@ fn check_header(line: Str, columns: Size, trip: Trip, ledger: Ledger) {
   expect line == figure
 }
 
-fn check_repayments(lines: [Text], app: App, ledger: Ledger) {
-  // A new App works the list out from the trip alone.
-  transfers = App.new(app.trip.value).repayments()
-  var expected = List<Text>()
+fn payment_text(trip: Trip, payment: Payment) -> Text {
+  (sender, receiver) = (trip.friends[payment.from], trip.friends[payment.to])
+  paid = "{sender} paid {receiver} {grouped(payment.amount.units)} {payment.currency}"
+  if payment.currency == trip.home { return paid }
+  if payment.rate is none { return "{paid} needs a rate" }
+  cents = payment.worth() else return "{paid} × {rate_text(payment.rate)} is over the limit"
+  "{paid} × {rate_text(payment.rate)} = {grouped(cents)} {trip.home}"
+}
+
+// The lines still to pay, and then the payments. A new App works the list out from the trip alone.
+fn entry_texts(trip: Trip) -> List<Text> {
+  App.new(trip)
+      .repayments()
+      .map(line => "{line.payer} pays {line.receiver} {grouped(line.cents)} {trip.home}")
+    + trip.payments.map(payment => payment_text(trip, payment.value))
+}
+
+fn selected_entry(app: App) -> Text {
+  texts = entry_texts(app.trip.value)
+  if texts.is_empty() {
+    ""
+  } else {
+    texts[app.entry_position(texts.size - app.trip.payments.size)]
+  }
+}
+
+fn check_repayments(lines: [Text], selection: Str, app: App, ledger: Ledger) {
+  trip = app.trip.value
+  texts = entry_texts(trip)
+  transfers = texts[..texts.size - trip.payments.size]
+  var expected = List<Text>(), marked = List<Text>()
   left_out = ledger.outcomes.count(outcome => outcome is :left_out(_))
+  unpaid = trip.payments.count(payment => payment.value.worth() is none)
   if left_out > 0 {
-    expected.push("This leaves out {left_out.with_noun("receipt", "receipts")},")
-    expected.push("marked ! in the grid. Don't pay yet.")
+    marked.push("{left_out.with_noun("receipt", "receipts")}, marked ! in the grid")
+  }
+
+  if unpaid > 0 {
+    marked.push("{unpaid.with_noun("payment", "payments")}, marked ! below")
+  }
+
+  if not marked.is_empty() {
+    expected.push("This leaves out {marked.join(", and ")}. Don't pay yet.")
   }
 
   expected.push(match transfers.size {
@@ -192,12 +241,17 @@ fn check_repayments(lines: [Text], app: App, ledger: Ledger) {
     else => "{transfers.size} payments square everyone:"
   })
 
-  for transfer in transfers {
-    expected.push(
-      "{transfer.payer} pays {transfer.receiver} {grouped(transfer.cents)} {app.trip.home}"
-    )
+  expected.extend(transfers)
+  for index, payment in trip.payments {
+    if index == 0 {
+      expected.push("{trip.payments.size.with_noun("payment", "payments")} made:")
+    }
+
+    if payment.value.worth() is none { expected.push("!") }
+    expected.push(texts[transfers.size + index])
   }
 
+  expect selection == squeezed(selected_entry(app))
   expect squeezed(lines.join(" ")) == squeezed(expected.join(" ") + " escape back ? help q quit")
 }
 
@@ -207,8 +261,10 @@ pub fn check_essentials(frame: Frame, app: App) {
   ledger = Ledger.new(trip)
   check_header(squeezed(frame.text().lines()[0]), frame.columns, trip, ledger)
   text = frame.text().words().list().join("")
-  if app.page is :repayments and app.repayments().first() is some(first) {
-    expect text.contains("{first.payer.words().list().join("")}pays")
+  if app.page is :repayments {
+    // If there's no room for all of the cursor's entry, it has at least its payer and the verb.
+    (shown, whole) = (squeezed(ui.highlighted_text(frame)), squeezed(selected_entry(app)))
+    expect whole.starts_with(shown) and (shown == whole or shown.contains(" pa"))
   }
 
   if app.page is not :receipts { return }
@@ -228,7 +284,7 @@ pub fn check_essentials(frame: Frame, app: App) {
 pub fn smallest_size(app: App) -> (Int, Int) {
   longest = app.trip.friends.map(name => tui.display_width(name)).max() else 0
   if app.page is :repayments {
-    (40 + 2 * longest, 12 + app.trip.friends.size)
+    (40 + 2 * longest, 16 + app.trip.friends.size + 3 * app.trip.payments.size)
   } else {
     (45 + longest, if app.has_payments() { 21 } else { 20 })
   }
@@ -257,7 +313,7 @@ pub fn check(frame: Frame, app: App) {
         check_summary(footer[..table_start].join(" "), trip, app.cursor.row, outcome)
       }
     }
-    :repayments => check_repayments(sections[1], app, ledger)
+    :repayments => check_repayments(sections[1], squeezed(ui.highlighted_text(frame)), app, ledger)
     :help => {}
   }
 }

@@ -376,6 +376,10 @@ pub fn Trip.set_home(edit self, home: Currency) {
   })
 }
 
+pub fn Trip.uncounted_payments(self) -> Size {
+  @payments.count(payment => payment.value.worth() is none)
+}
+
 fn Trip.can_hold(self, payment: Payment) -> Bool {
   payment.from < @friends.size
     and payment.to < @friends.size

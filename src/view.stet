@@ -4,9 +4,10 @@ import extra/tui { Key, Run, Style }
 import ./app { App, Page }
 import ./footer
 import ./grid
+import ./help
 import ./money
-import ./pages
 import ./prompt
+import ./repayment_lists
 import ./trip { Refusal }
 
 const rows_per_page = 10
@@ -22,8 +23,8 @@ pub fn show(edit app: App) {
   ui.separator()
   match app.page {
     :receipts => return receipts_page(edit app)
-    :repayments => ui.with_size((columns, rows) => pages.show_repayments(app, columns, rows))
-    :help => pages.show_help()
+    :repayments => repayments_page(edit app)
+    :help => help.show()
   }
 
   if ui.is_pressed(:escape, help: "back") { app.page = :receipts }
@@ -32,8 +33,6 @@ pub fn show(edit app: App) {
 
 // On a narrow screen, the parts are left out one by one, so that the total is never cut.
 fn header(app: App, columns: Size) {
-  left_out = app.ledger.value.left_out_count()
-  warning: Text = if left_out > 0 { "{left_out} not counted  " } else { "" }
   count = "{app.trip.receipts.size.with_noun("receipt", "receipts")}, "
   total = "{money.show_cents(app.ledger.value.total())} {app.trip.home}"
   tabs = Page.all.map(page => Run {
@@ -41,6 +40,7 @@ fn header(app: App, columns: Size) {
     style: if page == app.page { Style { color: :cyan, bold: true } } else { Style { dim: true } },
   })
 
+  warning = uncounted_warning(app, columns - total.size)
   spare = columns - warning.size - total.size
   ui.row(() => {
     if spare >= count.size + tabs.sum(tab => tab.text.size) {
@@ -52,6 +52,19 @@ fn header(app: App, columns: Size) {
     if spare >= count.size { ui.label(count) }
     ui.label(total)
   })
+}
+
+// The grid has no mark for a payment, so the warning says what it counts, if there's room.
+fn uncounted_warning(app: App, room: Int) -> Text {
+  (receipts, payments) = (app.ledger.value.left_out_count(), app.trip.value.uncounted_payments())
+  if receipts + payments == 0 { return "" }
+
+  var named = "{payments.with_noun("payment", "payments")} not counted  "
+  if receipts > 0 {
+    named = "{receipts.with_noun("receipt", "receipts")} and {named}"
+  }
+
+  if payments > 0 and named.size <= room { named } else { "{receipts + payments} not counted  " }
 }
 
 // A page's own key goes back to the grid.
@@ -78,6 +91,26 @@ fn receipts_page(edit app: App) {
   ui.separator()
   if app.report is some(report) { ui.text(report, style: Style { color: :cyan }) }
   if app.prompt is none { command_lines(edit app) } else { prompt_lines(edit app) }
+}
+
+fn repayments_page(edit app: App) {
+  lines = app.repayments()
+  repayment_lists.show(edit app, lines)
+  entry_movement_keys(edit app, lines.size)
+}
+
+fn entry_movement_keys(edit app: App, line_count: Size) {
+  var position: Int? = none
+  current = app.entry_position(line_count)
+  if is_either_pressed(:down, :char('j')) { position = current + 1 }
+  if is_either_pressed(:up, :char('k')) { position = current - 1 }
+  if ui.is_pressed(:page_up) { position = current - rows_per_page }
+  if ui.is_pressed(:page_down) { position = current + rows_per_page }
+  if ui.is_pressed(:home) { position = 0 }
+  if ui.is_pressed(:end) { position = Int.max_value() }
+  if position is some(wanted) and app.entry_near(wanted, line_count) is some(entry) {
+    app.move_to_entry(entry)
+  }
 }
 
 // Makes a change, or shows why it was refused.

@@ -1,6 +1,7 @@
 // A Session runs the view with no terminal.
 import ./model
 import ./money { Money }
+import ./payment { Payment }
 import ./proofread
 import ./receipt { Receipt }
 import ./samples { dinner, dollars, hotel, lisbon, trip_of, with_payments }
@@ -530,6 +531,68 @@ test "a long list of repayments scrolls" {
   var screen = Screen.new(trip_of(names.map(name => name[..]), ["Bus | P0 | 40"]))
   expect not screen.press("p").contains("P39 pays")
     and screen.press(end).contains("P39 pays P0 1.00 USD")
+}
+
+fn abroad(amount: money.Amount, rate: money.Rate?) -> Payment {
+  Payment { from: 3, to: 0, amount, currency: "EUR", rate }
+}
+
+test "payments are listed below what's still to pay, and a foreign one shows its working" {
+  var screen = Screen.new(with_payments(hotel(), [dollars(2, 1, 60), abroad(20.05, 1.1)]))
+  expect screen.press("p").contains("""
+    2 payments square everyone:
+
+    Cat pays Ann 10.00 USD
+    Dan pays Ann 67.94 USD
+
+    2 payments made:
+
+    Cat paid Ben 60.00 USD
+    Dan paid Ann 20.05 EUR × 1.1 = 22.06 USD
+    """)
+  screen.proofread_after("")
+}
+
+test "a payment that isn't counted is marked, and both pages say so" {
+  (payment, line) = each(
+    (abroad(20, none), "! Dan paid Ann 20.00 EUR needs a rate"),
+    (abroad(9_000_000_000, 2), "! Dan paid Ann 9,000,000,000.00 EUR × 2 is over the limit"),
+  )
+  var screen = Screen.new(with_payments(hotel(), [payment]))
+  expect screen.press("").contains("1 payment not counted 2 receipts, 160.00 USD")
+  expect screen.press("").contains("Balance +100.00 +60.00 -70.00 -90.00")
+  expect screen.press("p").contains("This leaves out 1 payment, marked ! below. Don't pay yet.")
+  expect screen.press("").contains(line)
+  expect screen.press("paTea\r{escape}").contains("1 receipt and 1 payment not counted")
+  screen.proofread_after("p")
+}
+
+test "a cursor moves through both lists, and stops at the ends" {
+  var screen = Screen.new(with_payments(hotel(), [dollars(2, 1, 60), dollars(3, 0, 5)]))
+  for (keys, entry) in [
+    ("pk", "Cat pays Ann 10.00 USD"),
+    (down, "Dan pays Ann 85.00 USD"),
+    ("j", "Cat paid Ben 60.00 USD"),
+    ("jj", "Dan paid Ann 5.00 USD"),
+    (up + "pp", "Cat paid Ben 60.00 USD"),
+    (page_up, "Cat pays Ann 10.00 USD"),
+    (page_down, "Dan paid Ann 5.00 USD"),
+    (home, "Cat pays Ann 10.00 USD"),
+    (end, "Dan paid Ann 5.00 USD"),
+  ] {
+    expect screen.selection_after(keys).words().list().join(" ") == entry
+  }
+}
+
+test "the cursor stays in view in long lists, and arrows point to what's hidden" {
+  set_time_limit(120s)
+  payments = List.filled_by(30, number => abroad(Money.units(1 + number), 1.5))
+  var screen = Screen.new(with_payments(hotel(), payments), each((80, 24), (80, 9), (30, 13)))
+  expect screen.press("p").contains("↓") and not screen.press("").contains("↑")
+  for key in "j".repeat(32).chars { screen.proofread_after("{key}") }
+  expect screen.press("").contains("↑") and not screen.press("").contains("↓")
+  for key in "k".repeat(32).chars { screen.proofread_after("{key}") }
+  expect screen.selection_after("").starts_with("Cat  pays  Ann")
 }
 
 test "the help fits the screen, and the grid's keys do nothing there" {
