@@ -119,7 +119,7 @@ pub fn App.has_payments(self) -> Bool { not @trip.payments.is_empty() }
 pub fn App.has_changed(self) -> Bool { not @past.is_empty() or not @future.is_empty() }
 
 // In the order that they're kept, and not as they're shown.
-fn App.still_to_pay(self) -> List<Repayment> {
+pub fn App.still_to_pay(self) -> List<Repayment> {
   claim is_list_for(@ledger.value.balances(), result)
 
   balances = @ledger.value.balances()

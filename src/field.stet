@@ -94,6 +94,12 @@ fn read_amount(text: Str) -> Amount {
   }
 }
 
+pub fn read_amount_paid(text: Str) -> Amount {
+  amount = read_amount(text)
+  if amount == 0 { fail Refusal { message: "A payment has to be more than 0." } }
+  amount
+}
+
 fn read_bill(text: Str, tip: Tip) -> Amount {
   bill = read_amount(text)
   if tip.fits(bill) { return bill }

@@ -2,7 +2,9 @@
 import unicode
 import ./app { App }
 import ./field
-import ./money { Currency }
+import ./money { Currency, Money }
+import ./payment { Payment }
+import ./repayments { Repayment }
 
 pub type Question =
   | cell  // The one at the cursor, which stays there until the prompt closes.
@@ -13,6 +15,7 @@ pub type Question =
   | rename(Size)
   | home_currency
   | confirm_home(Currency)
+  | pay_line(Repayment)
 
 pub data Prompt { question: Question, draft: Text = "" }
 
@@ -44,6 +47,11 @@ pub fn wording(app: App, question: Question) -> Wording {
     :confirm_home(home) => Wording {
       label: "Change {app.trip.home} to {home}",
       hint: "The rates will be cleared. Type yes to go ahead.",
+    }
+    :pay_line(line) => Wording {
+      label: "Amount paid in {app.trip.home}",
+      hint: "An empty answer means all of it.",
+      default: Money.units(line.cents).text(),
     }
   }
 }
@@ -78,6 +86,11 @@ pub fn edit_cell(edit app: App, start: Str? = none) {
   has_default = not cell_wording(app).default.is_empty()
   current = if has_default { "" } else { app.field().text_in(app.trip.value, app.cursor.row) }
   app.prompt = Prompt { question: :cell, draft: start else current }
+}
+
+// Asks how much was paid of the line at this position on the repayments page.
+pub fn pay_line(edit app: App, index: Size) {
+  ask(edit app, :pay_line(repayments.in_column_order(app.still_to_pay())[index]))
 }
 
 // After a Refusal, the prompt stays open so that the answer can be corrected.
@@ -137,6 +150,16 @@ fn apply(edit app: App, question: Question, answer: Str) -> Question? {
       if app.trip.friends.is_empty() { return :new_friend }
     }
     :confirm_home(home) => if answer.lower_ascii() == "yes" { app.set_home(home) }
+    :pay_line(line) => {
+      amount = field.read_amount_paid(answer)
+      app.record_payment(Payment {
+        from: line.from,
+        to: line.to,
+        amount,
+        currency: app.trip.home,
+        rate: 1,
+      })
+    }
   }
 
   none

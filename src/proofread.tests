@@ -252,7 +252,7 @@ fn check_repayments(lines: [Text], selection: Str, app: App, ledger: Ledger) {
   }
 
   expect selection == squeezed(selected_entry(app))
-  expect squeezed(lines.join(" ")) == squeezed(expected.join(" ") + " escape back ? help q quit")
+  expect squeezed(lines.join(" ")) == squeezed(expected.join(" "))
 }
 
 // Even a small screen has to show the total, the cursor's cell, the prompt and any message.
@@ -267,8 +267,8 @@ pub fn check_essentials(frame: Frame, app: App) {
     expect whole.starts_with(shown) and (shown == whole or shown.contains(" pa"))
   }
 
-  if app.page is not :receipts { return }
-  if app.has_receipts() {
+  if app.page is :help { return }
+  if app.page is :receipts and app.has_receipts() {
     (row, column) = (app.cursor.row, app.cursor.column)
     entry = grid_row(trip, row, ledger.outcomes[row])[column]
     expect reads_as(squeezed(ui.highlighted_text(frame)), [entry])
@@ -284,7 +284,7 @@ pub fn check_essentials(frame: Frame, app: App) {
 pub fn smallest_size(app: App) -> (Int, Int) {
   longest = app.trip.friends.map(name => tui.display_width(name)).max() else 0
   if app.page is :repayments {
-    (40 + 2 * longest, 16 + app.trip.friends.size + 3 * app.trip.payments.size)
+    (40 + 2 * longest, 22 + app.trip.friends.size + 3 * app.trip.payments.size)
   } else {
     (45 + longest, if app.has_payments() { 21 } else { 20 })
   }

@@ -1,7 +1,7 @@
 // How the screen is laid out, and what each key does.
 import extra/term_ui as ui
 import extra/tui { Key, Run, Style }
-import ./app { App, Page }
+import ./app { App, Entry, Page }
 import ./footer
 import ./grid
 import ./help
@@ -22,13 +22,13 @@ pub fn show(edit app: App) {
   ui.with_size(height: :fixed(1), (columns, _) => header(app, columns))
   ui.separator()
   match app.page {
-    :receipts => return receipts_page(edit app)
+    :receipts => receipts_page(edit app)
     :repayments => repayments_page(edit app)
-    :help => help.show()
+    :help => {
+      help.show()
+      page_keys(edit app)
+    }
   }
-
-  if ui.is_pressed(:escape, help: "back") { app.page = :receipts }
-  page_keys(edit app)
 }
 
 // On a narrow screen, the parts are left out one by one, so that the total is never cut.
@@ -67,8 +67,9 @@ fn uncounted_warning(app: App, room: Int) -> Text {
   if payments > 0 and named.size <= room { named } else { "{receipts + payments} not counted  " }
 }
 
-// A page's own key goes back to the grid.
+// Esc or a page's own key goes back to the grid.
 fn page_keys(edit app: App) {
+  if app.page is not :receipts and ui.is_pressed(:escape, help: "back") { app.page = :receipts }
   if ui.is_pressed(:char('p'), help: if app.page is :repayments { "" } else { "repayments" }) {
     app.page = if app.page is :repayments { :receipts } else { :repayments }
   }
@@ -88,15 +89,48 @@ fn receipts_page(edit app: App) {
     footer.show(edit app, columns, rows - grid.min_rows)
   })
 
+  report_lines(app)
+  if app.prompt is none { command_lines(edit app) } else { prompt_lines(edit app) }
+}
+
+fn report_lines(app: App) {
   ui.separator()
   if app.report is some(report) { ui.text(report, style: Style { color: :cyan }) }
-  if app.prompt is none { command_lines(edit app) } else { prompt_lines(edit app) }
 }
 
 fn repayments_page(edit app: App) {
   lines = app.repayments()
   repayment_lists.show(edit app, lines)
+  report_lines(app)
+  if app.prompt is not none { return prompt_lines(edit app) }
+
+  entry = app.entry_near(app.entry_position(lines.size), lines.size)
+  message_line(app, entry_hint(entry))
   entry_movement_keys(edit app, lines.size)
+  if entry is some(selected) { entry_keys(edit app, selected) }
+  history_keys(edit app)
+  page_keys(edit app)
+}
+
+fn entry_hint(entry: Entry?) -> Str {
+  match entry {
+    some(:line(_)) => "Arrows move. Enter records that this was paid, in whole or in part."
+    some(:payment(_)) => "Arrows move. x removes this payment."
+    none => ""
+  }
+}
+
+// The cursor may only be here because its own entry has gone, so a key first settles it here.
+fn entry_keys(edit app: App, entry: Entry) {
+  if ui.is_pressed(:enter) {
+    app.move_to_entry(entry)
+    if entry is :line(index) { prompt.pay_line(edit app, index) }
+  }
+
+  if entry is :payment(index) and ui.is_pressed(:char('x')) {
+    app.move_to_entry(entry)
+    app.remove_payment(index)
+  }
 }
 
 fn entry_movement_keys(edit app: App, line_count: Size) {
@@ -203,13 +237,19 @@ fn trip_keys(edit app: App) {
 
   if app.has_receipts() and ui.is_pressed(:char('x')) { app.remove_receipt() }
   if ui.is_pressed(:char('f'), help: "add friend") { prompt.ask(edit app, :new_friend) }
-  if ui.is_pressed(:char('u'), help: "undo") { app.undo() }
-  if ui.is_pressed(:char('r')) { app.redo() }
+  history_keys(edit app)
   if app.report is not none and ui.is_pressed(:escape, help: "OK") { app.report = none }
   if ui.is_pressed(:char('c')) { prompt.ask(edit app, :home_currency) }
   if app.friend() is some(person) {
     if ui.is_pressed(:char('n')) { prompt.ask(edit app, :rename(person)) }
     if ui.is_pressed(:char('X')) { attempt(edit app, current => current.remove_friend(person)) }
+  }
+}
+
+fn history_keys(edit app: App) {
+  if ui.is_pressed(:char('u'), help: "undo") { app.undo() }
+  if ui.is_pressed(:char('r'), help: if app.page is :repayments { "redo" } else { "" }) {
+    app.redo()
   }
 }
 
