@@ -77,7 +77,7 @@ pub fn Field.enter(self, edit trip: Trip, row: Size, typed: Str) {
 }
 
 // Takes a whole name, or the start of just one.
-fn read_payer(trip: Trip, text: Str) -> Size {
+pub fn read_payer(trip: Trip, text: Str) -> Size {
   if trip.find_friend(text) is some(person) { return person }
   start = unicode.name_key(text)
   is_match = trip.friends.map(name => unicode.name_key(name).starts_with(start))
@@ -117,7 +117,7 @@ pub fn read_currency(text: Str) -> Currency {
   money.read_currency(text) else fail Refusal { message: "Type three letters, like EUR." }
 }
 
-fn read_rate(text: Str) -> money.Rate {
+pub fn read_rate(text: Str) -> money.Rate {
   money.read_rate(text) else fail Refusal {
     message: "Type a rate like 1.085: above 0, up to 100 million, with up to 10 places.",
   }

@@ -19,10 +19,14 @@ const text = """
     Space, e          join or leave the row, for this friend or for everyone
     n, X              rename this friend, or remove them
 
+  On the repayments page, where the arrows, u and r also work
+    Enter             record a line that's still to pay, or correct a payment
+    a, x              record any payment, or remove this one
+
   A tip can be an amount or a percentage, and follows what each person had.
   A rate is what 1 of the row's currency costs in the home currency.
   """
 
 pub fn show() {
-  ui.column(padding: (margin, 1), () => ui.scroll("help", () => ui.text(text)))
+  ui.column(padding: (margin, 0), () => ui.scroll("help", () => ui.text(text)))
 }

@@ -4,6 +4,7 @@ import ./app { App }
 import ./field
 import ./money { Currency, Money }
 import ./payment { Payment }
+import ./payment_form { Form }
 import ./repayments { Repayment }
 
 pub type Question =
@@ -16,6 +17,7 @@ pub type Question =
   | home_currency
   | confirm_home(Currency)
   | pay_line(Repayment)
+  | payment(Form)
 
 pub data Prompt { question: Question, draft: Text = "" }
 
@@ -53,6 +55,7 @@ pub fn wording(app: App, question: Question) -> Wording {
       hint: "An empty answer means all of it.",
       default: Money.units(line.cents).text(),
     }
+    :payment(form) => form.wording(app.trip.value)
   }
 }
 
@@ -159,6 +162,15 @@ fn apply(edit app: App, question: Question, answer: Str) -> Question? {
         currency: app.trip.home,
         rate: 1,
       })
+    }
+    :payment(form) => match form.answer(app.trip.value, answer) {
+      :next(step) => return :payment(Form { ..form, step })
+      :done(payment) => if form.correcting is some(index) {
+        app.correct_payment(index, payment)
+      } else {
+        app.record_payment(payment)
+        app.move_to_entry(:payment(app.trip.payments.size - 1))
+      }
     }
   }
 

@@ -315,7 +315,7 @@ pub fn Trip.set_currency(edit self, row: Size, currency: Currency) {
   @replace_receipt(row, Receipt { ..@receipts[row].value, currency, rate })
 }
 
-fn Trip.latest_rate(self, currency: Currency) -> Rate? {
+pub fn Trip.latest_rate(self, currency: Currency) -> Rate? {
   if currency == @home { return 1 }
   (try @receipts.last_where(receipt => receipt.currency == currency)).rate
 }

@@ -6,6 +6,7 @@ import ./footer
 import ./grid
 import ./help
 import ./money
+import ./payment_form { Form }
 import ./prompt
 import ./repayment_lists
 import ./trip { Refusal }
@@ -108,6 +109,14 @@ fn repayments_page(edit app: App) {
   message_line(app, entry_hint(entry))
   entry_movement_keys(edit app, lines.size)
   if entry is some(selected) { entry_keys(edit app, selected) }
+  if ui.is_pressed(:char('a'), help: "add payment") {
+    if app.trip.friends.size >= 2 {
+      prompt.ask(edit app, :payment(Form {}))
+    } else {
+      app.refusal = "A payment needs two friends. Add them in the grid."
+    }
+  }
+
   history_keys(edit app)
   page_keys(edit app)
 }
@@ -115,7 +124,7 @@ fn repayments_page(edit app: App) {
 fn entry_hint(entry: Entry?) -> Str {
   match entry {
     some(:line(_)) => "Arrows move. Enter records that this was paid, in whole or in part."
-    some(:payment(_)) => "Arrows move. x removes this payment."
+    some(:payment(_)) => "Arrows move. Enter corrects this payment, and x removes it."
     none => ""
   }
 }
@@ -124,7 +133,10 @@ fn entry_hint(entry: Entry?) -> Str {
 fn entry_keys(edit app: App, entry: Entry) {
   if ui.is_pressed(:enter) {
     app.move_to_entry(entry)
-    if entry is :line(index) { prompt.pay_line(edit app, index) }
+    match entry {
+      :line(index) => prompt.pay_line(edit app, index)
+      :payment(index) => prompt.ask(edit app, :payment(Form { correcting: index }))
+    }
   }
 
   if entry is :payment(index) and ui.is_pressed(:char('x')) {
