@@ -115,6 +115,9 @@ pub fn App.has_receipts(self) -> Bool { not @trip.receipts.is_empty() }
 
 pub fn App.has_payments(self) -> Bool { not @trip.payments.is_empty() }
 
+// Whether a new home currency would have rates to clear.
+pub fn App.has_rates(self) -> Bool { @has_receipts() or @has_payments() }
+
 // Whether this run has changed the trip, even if that's been undone since.
 pub fn App.has_changed(self) -> Bool { not @past.is_empty() or not @future.is_empty() }
 
@@ -264,7 +267,7 @@ pub fn App.remove_receipt(edit self) {
 
 pub fn App.set_home(edit self, home: Currency) {
   report = "Changed the home currency from {@trip.home} to {home}, and cleared the rates."
-  @change(trip => trip.set_home(home), report: if @has_receipts() { report } else { none })
+  @change(trip => trip.set_home(home), report: if @has_rates() { report } else { none })
 }
 
 pub fn App.add_friend(edit self, name: Str) {

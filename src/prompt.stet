@@ -39,7 +39,7 @@ pub fn wording(app: App, question: Question) -> Wording {
     }
     :home_currency => Wording {
       label: "Home currency",
-      hint: if app.has_receipts() {
+      hint: if app.has_rates() {
         "Changing this clears the rates, for you to enter again."
       } else {
         "Three letters, like EUR. You'll repay each other in this."
@@ -114,13 +114,18 @@ pub fn submit_and_move(edit app: App, rows: Int) {
 
 // Returns the question that follows, if any.
 fn apply(edit app: App, question: Question, answer: Str) -> Question? {
-  // Once there are receipts, the home currency changes only on a yes to a question that names it.
-  claim if (old app).has_receipts() and app.trip.home != old app.trip.home {
+  // Once there are receipts or payments, the home currency changes only on a yes to a question that
+  // names it.
+  claim if old app.trip.receipts.size + old app.trip.payments.size > 0
+      and app.trip.home != old app.trip.home {
     question == :confirm_home(app.trip.home) and answer.lower_ascii() == "yes"
   }
 
   // The first answer costs me no rate, and nor does a second that isn't yes.
-  claim if question is :home_currency { app.trip.receipts == old app.trip.receipts }
+  claim if question is :home_currency {
+    app.trip.receipts == old app.trip.receipts and app.trip.payments == old app.trip.payments
+  }
+
   claim if question is :confirm_home(home) {
     if answer.lower_ascii() == "yes" { app.trip.home == home } else { app.trip == old app.trip }
   }
@@ -148,7 +153,7 @@ fn apply(edit app: App, question: Question, answer: Str) -> Question? {
     :rename(person) => app.rename_friend(person, answer)
     :home_currency => {
       home = field.read_currency(answer)
-      if app.has_receipts() and home != app.trip.home { return :confirm_home(home) }
+      if app.has_rates() and home != app.trip.home { return :confirm_home(home) }
       app.set_home(home)
       if app.trip.friends.is_empty() { return :new_friend }
     }

@@ -776,6 +776,32 @@ test "a friend with a payment stays, and it follows them when another goes" {
   expect screen.press("p").contains("Fay paid Ann 5.00 USD")
 }
 
+test "a new home currency leaves a payment out until it has a rate" {
+  var screen = Screen.new(hotel())
+  text = screen.press("paDan\rAnn\r20.05\reur\r1.1\r" + "pcgbp\ryes\r" + "lllll0.8\r")
+  expect text.contains("1 payment not counted 2 receipts, 128.00 GBP")
+  expect text.contains("Balance +80.00 +48.00 -56.00 -72.00")
+  text_after = screen.press("p")
+  expect text_after.contains("This leaves out 1 payment") and text_after.contains("! Dan paid Ann")
+  _ = screen.press("\r".repeat(5) + "0.9\r")
+  expect screen.entries("paid") == ["Dan paid Ann 20.05 EUR × 0.9 = 18.05 GBP"]
+  expect screen.grid().contains("Balance +61.95 +48.00 -56.00 -53.95")
+}
+
+test "with payments and no receipts, a new home currency still needs a yes" {
+  var screen = Screen.new(trip_of(["Ann", "Ben"], []))
+  expect screen.press("paBen\rAnn\r200\r\r").contains("0 receipts, 0.00 USD")
+  expect screen.entries("pays") == ["Ann pays Ben 200.00 USD"]
+  before = screen.app.trip
+  expect screen.press("pceur\r").contains("Change USD to EUR:")
+  _ = screen.press("no\r")
+  expect screen.app.trip == before
+  expect screen.press("ceur\ryes\r").contains("from USD to EUR, and cleared the rates.")
+  expect screen.press("p").contains("! Ben paid Ann 200.00 USD needs a rate")
+  _ = screen.press("paTea\r\r5\r" + "l\rusd\r0.9\rp")
+  expect screen.entries("paid") == ["Ben paid Ann 200.00 USD × 0.9 = 180.00 EUR"]
+}
+
 test "the help fits the screen, and the grid's keys do nothing there" {
   var screen = Screen.new(taxi())
   expect screen.press("?x").contains("A rate is what") and screen.app.trip.value == taxi()
