@@ -5,7 +5,7 @@ import server/scenarios {
   HostProcess, becomes_true, main_host, read_file, remove_file, run_command, start_command,
   write_file,
 }
-import ./samples { dinner, lisbon }
+import ./samples { dinner, hotel, lisbon }
 import ./trip { Trip }
 
 fn with_lisbon(scene: fn()) {
@@ -67,6 +67,23 @@ test "a percentage tip follows the amount in a later run, and a tip in money doe
     words = screen(second).words().list().join(" ")
     expect words.contains("Ann 300.00 10% USD") and words.contains("+220.00 -110.00 -110.00")
     press(second, "3\rhh60\r", "1 receipt, 63.00 USD")
+  })
+}
+
+test "payments are saved as they're made, and the next run has the same list" with scenarios {
+  scenarios.run(main, autostart: false, files: [("trip.json", hotel().to_json())], () => {
+    first = start_command("", has_terminal: true)
+    press(first, "pjj\r30\r", "Recorded")
+    _ = tasks.sleep(250ms)
+    first.signal(:kill)
+
+    second = start_command("", has_terminal: true)
+    press(second, "p", "Dan  paid  Ann  30.00 USD")
+    expect screen(second)
+      .words()
+      .list()
+      .join(" ")
+      .contains("Cat pays Ann 10.00 USD Cat pays Ben 60.00 USD Dan pays Ann 60.00 USD")
   })
 }
 

@@ -885,6 +885,21 @@ test "what a key took away stays on the screen, whatever else is typed" (choices
   }
 }
 
+// Types the keys on a screen of this size, reading it after each, and then undoes them all.
+fn check_keys(start: Trip, size: (Int, Int), keys: [Text]) {
+  var screen = Screen.new(start, size)
+  for stroke in keys {
+    screen.proofread_after(stroke)
+    expect Trip.from_json(screen.app.trip.value.to_json()) == screen.app.trip.value
+  }
+
+  // The first Esc may only close a question.
+  screen.proofread_after(escape)
+  screen.proofread_after(escape + "p")
+  screen.proofread_after(escape + "u".repeat(3 * keys.size))
+  expect screen.app.trip.value == start
+}
+
 type Start = empty | taxi | lisbon
 
 test "any keys can be typed on any size of screen, which shows the trip, and then be undone" (
@@ -900,15 +915,46 @@ test "any keys can be typed on any size of screen, which shows the trip, and the
     :lisbon => lisbon()
   }
 
-  var screen = Screen.new(start, (columns % 100, rows % 30))
-  for choice in choices {
-    screen.proofread_after(strokes[choice % strokes.size])
-    expect Trip.from_json(screen.app.trip.value.to_json()) == screen.app.trip.value
-  }
+  check_keys(
+    start,
+    (columns % 100, rows % 30),
+    choices.map(choice => strokes[choice % strokes.size]),
+  )
+}
 
-  screen.proofread_after(escape + "p")
-  screen.proofread_after(escape + "u".repeat(3 * choices.size))
-  expect screen.app.trip.value == start
+const payment_strokes: List<Text> = [
+  "j",
+  "k",
+  end,
+  "\r",
+  "\r\r",
+  "\r1\r",
+  escape,
+  "p",
+  "a",
+  "x",
+  "u",
+  "r",
+  "0\r",
+  "Ben\r",
+  "eur\r",
+  "9999999999\r",
+  "aa\rb\r7\r\r",
+  "ab\rc\r12.34\rjpy\r0.5\r",
+  "ac\ra\r9999999999\rgbp\r2\r",
+  "\r\r\r\rchf\r3\r",
+  "pceur\ryes\rp",
+  "pll45\rp",
+]
+
+test "the same goes for any keys on the repayments page" (
+  choices: [u8; 20],
+  columns: u8,
+  rows: u8,
+) {
+  set_time_limit(120s)
+  keys = choices.map(choice => payment_strokes[choice % payment_strokes.size])
+  check_keys(lisbon(), (columns % 100, rows % 30), ["p"] + keys)
 }
 
 test "the figures stay with their names and rows as the grid and the footer scroll" {
@@ -935,4 +981,19 @@ test "the smallest screens keep their essentials when the messages are at their 
   }
 
   for keys in ["uceur\r", "yes\r", "1.5\r"] { screen.proofread_after(keys) }
+}
+
+test "so does the repayments page" {
+  set_time_limit(120s)
+  var screen = Screen.new(lisbon(), each((80, 9), (80, 12), (30, 13), (30, 18), (50, 13)))
+  for keys in [
+    "aTea\r{escape}p",
+    "\r\ru",
+    "aa\rb\r9999999999\rgbp\r2\r",
+    "\r\r\r1,5\r",
+    escape,
+    "x",
+  ] {
+    screen.proofread_after(keys)
+  }
 }

@@ -43,8 +43,9 @@ fn play(steps: [(Str, Str)]) {
 }
 
 // Sixteen friends, which is the slowest number to settle, and 5,000 receipts for the largest
-// amount.
-fn huge_trip() -> Text {
+// amount. The payments are for that amount too.
+fn huge_trip(payment_count: Size) -> Text {
+  payment = `{"from":1,"to":2,"amount":9999999999.99,"currency":"USD","rate":1}`
   friends = List.filled_by(16, person => "\"P{person}\"").join(",")
   cells = List.filled(16, `{"shares":999}`).join(",")
   receipt = `{"title":"Yacht","payer":0,"amount":9999999999.99,"currency":"USD","rate":1,"cells":[`
@@ -54,6 +55,8 @@ fn huge_trip() -> Text {
     + friends
     + `],"receipts":[`
     + List.filled(5000, receipt).join(",")
+    + `],"payments":[`
+    + List.filled(payment_count, payment).join(",")
     + "]}"
 }
 
@@ -66,16 +69,26 @@ fn main() {
     ("2\r=30\r", "+60.50"),
     ("p", "Ben  pays  Ann  36.30 USD"),
   ])
-  play([("p", "Cat  pays  Ann  24.20 USD")])
+  play([("p", "Cat  pays  Ann  24.20 USD"), ("\r20\r", "Ben  pays  Ann  16.30 USD")])
+  play([("p", "Ben  paid  Ann  20.00 USD"), ("jjx", "Ben  pays  Ann  36.30 USD")])
 
   // A paste and an arrow correct the amount, and the tip that was saved follows it.
   play([("ll\x1b[200~900\n\x1b[201~", "Amount in EUR: 900"), ("\x1b[B", "1,089.00 USD")])
 
-  io.save("trip.json", huge_trip())
+  io.save("trip.json", huge_trip(0))
   play([("x", "4,999 receipts, 49,989,999,999,950.01 USD"), ("p", "15 payments square everyone")])
   play([
     ("ll50\x1b[B60\x1b[Al10%\r", "Row 1: 50.00 + 5.00 tip = 55.00 USD"),
     ("ceur\ryes\r", "4999 not counted"),
     ("u", "4,999 receipts, 49,970,000,000,065.03 USD"),
+  ])
+
+  io.save("trip.json", huge_trip(20_000))
+  play([
+    ("p\x1b[F", "20,000 payments made"),
+    ("\x1b[H\r5\r\x1b[F", "20,001 payments made"),
+    ("ap3\rp4\r10\reur\r1.5\r", "10.00 EUR  × 1.5 = 15.00 USD"),
+    ("kkx", "Removed: P1 paid P2 9,999,999,999.99 USD."),
+    ("pceur\ryes\r", "5,000 receipts and 20,000 payments not counted"),
   ])
 }
