@@ -1,15 +1,19 @@
 // The state of the interface, and what the user can do to it. It knows nothing about keys.
 import unicode
 import ./field { Field, all_fields, is_edit_of }
-import ./ledger { Account, Ledger, bystander_changes_nothing, is_ledger_of, names_change_nothing }
+import ./ledger {
+  Account, Ledger, balances_of, bystander_changes_nothing, is_ledger_of, names_change_nothing,
+  payment_moves_only_its_own,
+}
 import ./money { Currency }
-import ./payment { Payment }
+import ./payment { Payment, repaid_by }
 import ./prompt { Prompt }
 import ./receipt { Cell, Receipt }
-import ./repayments { Repayment, Transfer, is_list_for, settles }
+import ./repayments { Repayment, Transfer, is_list_for, is_paid_on, is_shrunk, settles }
 import ./sheet { Scroll }
 import ./trip {
-  Trip, changes_only, changes_only_receipts, has_bystander, has_no_part, is_free_name,
+  Trip, changes_only, changes_only_payments, changes_only_receipts, has_bystander, has_no_part,
+  is_free_name,
 }
 
 // A report cuts a title or a name to this, so that it can't crowd out the grid.
@@ -123,7 +127,12 @@ pub fn App.has_changed(self) -> Bool { not @past.is_empty() or not @future.is_em
 
 // In the order that they're kept, and not as they're shown.
 pub fn App.still_to_pay(self) -> List<Repayment> {
-  claim is_list_for(@ledger.value.balances(), result)
+  claim is_list_for(balances_of(@ledger.value), result)
+  claim if @trip.payments.is_empty() {
+    result == repayments.plan(@ledger.value.balances())
+  } else if is_list_for(balances_of(@ledger.value), @trip.kept_list) {
+    result == @trip.kept_list
+  }
 
   balances = @ledger.value.balances()
   if not @has_payments() { return repayments.plan(balances) }
@@ -335,15 +344,68 @@ fn App.describe(self, payment: Payment) -> Text {
 }
 
 pub fn App.record_payment(edit self, payment: Payment) {
-  kept_list = repayments.after_payment(@still_to_pay(), payment)
+  claim changes_only_payments(old @trip.value, @trip.value)
+  claim @trip.payments == old @trip.payments + [Frozen.of(payment)]
+
+  // It isn't spending, and it moves only the balances of its two friends.
+  claim every person, account in old @ledger.accounts {
+    @ledger.accounts[person].paid == account.paid
+      and @ledger.accounts[person].used == account.used
+      and @ledger.accounts[person].repaid == account.repaid + repaid_by(person, payment)
+  }
+
+  // Paying a listed repayment, in whole or in part, changes no other line.
+  claim if (old self).still_to_pay() returns old_list {
+    if @still_to_pay() returns new_list {
+      every index, line in old_list {
+        if is_paid_on(line, payment) {
+          is_shrunk(old_list, index, payment.worth() else 0, new_list)
+        }
+      }
+    }
+  }
+
+  spec before = self
+  lines = @still_to_pay()
+  spec listed = lines
+  kept_list = repayments.after_payment(lines, payment)
   @change(trip => trip.add_payment(payment, kept_list), report: "Recorded: {@describe(payment)}.")
+  proof payment_moves_only_its_own(
+    payment, before.trip.value, before.ledger.value, @trip.value, @ledger.value,
+  )
+
+  // The shrunk list squares the new balances, so it's the one that's shown from now on.
+  prove every index, line in listed {
+    if is_paid_on(line, payment) { is_list_for(balances_of(@ledger.value), @trip.kept_list) }
+  } by {
+    if is_paid_on(line, payment) {
+      repayments.shrunk_list_holds(
+        listed,
+        balances_of(before.ledger.value),
+        index,
+        payment.worth() else 0,
+        @trip.kept_list,
+        balances_of(@ledger.value),
+      )
+    }
+  }
 }
 
 pub fn App.correct_payment(edit self, index: Size, payment: Payment) {
+  require index < @trip.payments.size
+
+  claim changes_only_payments(old @trip.value, @trip.value)
+  claim @trip.payments == (old @trip.payments).with_item_at(index, Frozen.of(payment))
+
   @change(trip => trip.replace_payment(index, payment), report: "Corrected: {@describe(payment)}.")
 }
 
 pub fn App.remove_payment(edit self, index: Size) {
+  require index < @trip.payments.size
+
+  claim changes_only_payments(old @trip.value, @trip.value)
+  claim @trip.payments == (old @trip.payments).without(index)
+
   report = "Removed: {@describe(@trip.payments[index].value)}."
   @change(trip => trip.remove_payment(index), report: report)
 }

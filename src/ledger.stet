@@ -1,13 +1,13 @@
 // Everything that's worked out from a trip: each receipt's portions, and each friend's balance.
 part proofs/bystanders, proofs/turns
 
-import ./payment { repaid_by }
+import ./payment { Payment, repaid_by }
 import ./receipt {
   Problem, Receipt, Split, adds_up, had, parts, is_complete, is_proportional, marks_leftovers,
   rounding, spares_blanks,
 }
 import ./rota { Portion, Rota }
-import ./trip { Trip, has_bystander, has_extra_blank, moved_past }
+import ./trip { Trip, changes_only_payments, has_bystander, has_extra_blank, moved_past }
 
 pub type Outcome = counted(payer: Size, split: Split) | left_out(Problem)
 
@@ -166,12 +166,14 @@ fn post(edit accounts: List<Account>, payer: Size, split: Split) {
   for person, portion in split.portions { accounts[person].used += portion.cents }
 }
 
+pub spec fn balances_of(ledger: Ledger) -> [Int] {
+  ledger.accounts.map(account => account.paid - account.used + account.repaid)
+}
+
 // A friend is ahead if their balance is above zero, and behind if it's below.
 pub fn Ledger.balances(self) -> List<Int> {
   claim result.size == @accounts.size and result.sum() == 0
-  claim every person, account in @accounts {
-    result[person] == account.paid - account.used + account.repaid
-  }
+  claim result == balances_of(self)
 
   @accounts.map(account => account.paid - account.used + account.repaid)
 }
@@ -204,7 +206,7 @@ pub proof fn bystander_changes_nothing(
   claim wide_ledger.accounts.without(gap) == ledger.accounts
     and wide_ledger.accounts[gap] == Account {}
 
-  same_accounts(trip, ledger, wider, wide_ledger, gap)
+  same_spending(trip, ledger, wider, wide_ledger, gap)
 }
 
 pub proof fn names_change_nothing(renamed: Trip, after: Ledger, trip: Trip, before: Ledger) {
@@ -214,5 +216,26 @@ pub proof fn names_change_nothing(renamed: Trip, after: Ledger, trip: Trip, befo
 
   claim after.accounts == before.accounts
 
-  same_accounts(trip, before, renamed, after, trip.friends.size)
+  same_spending(trip, before, renamed, after, trip.friends.size)
+}
+
+// A payment isn't spending, and it moves the balances of just its sender and its receiver.
+pub proof fn payment_moves_only_its_own(
+  payment: Payment,
+  trip: Trip,
+  before: Ledger,
+  paid_trip: Trip,
+  after: Ledger,
+) {
+  require is_ledger_of(trip, before) and is_ledger_of(paid_trip, after)
+  require changes_only_payments(trip, paid_trip)
+  require paid_trip.payments == trip.payments + [Frozen.of(payment)]
+
+  claim after.accounts.size == before.accounts.size and every person, account in before.accounts {
+    after.accounts[person].paid == account.paid
+      and after.accounts[person].used == account.used
+      and after.accounts[person].repaid == account.repaid + repaid_by(person, payment)
+  }
+
+  same_spending(trip, before, paid_trip, after, trip.friends.size)
 }

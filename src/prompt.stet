@@ -130,6 +130,11 @@ fn apply(edit app: App, question: Question, answer: Str) -> Question? {
     if answer.lower_ascii() == "yes" { app.trip.home == home } else { app.trip == old app.trip }
   }
 
+  // Only a payment's last answer touches the trip, so Esc has nothing to take back.
+  claim if question is :payment(_) | :pay_line(_) and (fails or result is not none) {
+    app.trip == old app.trip
+  }
+
   match question {
     :cell => {
       app.enter(answer)

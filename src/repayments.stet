@@ -1,4 +1,6 @@
 // The payments that would square everyone, and how that list shrinks as they're made.
+part proofs/shrinking
+
 import json { Json }
 import ./circles
 import ./payment { Payment }
@@ -16,16 +18,18 @@ spec fn effect_on(person: Int, payment: Repayment) -> Int {
     - (if payment.to == person { payment.cents } else { 0 })
 }
 
-// Those who are behind pay those who are ahead, and everyone ends up square.
+// Someone who's behind pays someone who's ahead.
+spec fn goes_up(line: Repayment, balances: [Int]) -> Bool {
+  line.from < balances.size
+    and line.to < balances.size
+    and line.cents > 0
+    and balances[line.from] < 0
+    and balances[line.to] > 0
+}
+
 spec fn squares(lines: [Repayment], balances: [Int]) -> Bool {
   (every person, balance in balances { balance + lines.sum(line => effect_on(person, line)) == 0 })
-    and every line in lines {
-      line.from < balances.size
-        and line.to < balances.size
-        and line.cents > 0
-        and balances[line.from] < 0
-        and balances[line.to] > 0
-    }
+    and every line in lines { goes_up(line, balances) }
 }
 
 spec fn is_last_line_of(person: Int, index: Int, lines: [Repayment]) -> Bool {
@@ -83,6 +87,11 @@ pub fn plan(balances: [Int]) -> List<Repayment> {
       or payments.size + max(left.count(balance => balance != 0), 1)
         <= balances.count(balance => balance != 0)
     invariant left.count(balance => balance != 0) <= balances.count(balance => balance != 0)
+    invariant every payment in payments { goes_up(payment, balances) }
+    invariant every index, payment in payments {
+      (left[payment.from] == 0 and is_last_line_of(payment.from, index, payments))
+        or (left[payment.to] == 0 and is_last_line_of(payment.to, index, payments))
+    }
 
     from = people
         .filter(person => left[person] < 0)
@@ -105,16 +114,33 @@ pub fn plan(balances: [Int]) -> List<Repayment> {
 fn still_holds(lines: [Repayment], balances: [Int]) -> Bool {
   claim result == is_list_for(balances, lines)
 
-  var left = balances.map(balance => i128(balance))
-  for line in lines {
+  for index, line in lines {
     if line.from >= balances.size or line.to >= balances.size or line.cents <= 0 { return false }
     if balances[line.from] >= 0 or balances[line.to] <= 0 { return false }
-    left[line.from] += line.cents
-    left[line.to] -= line.cents
-    if left[line.from] != 0 and left[line.to] != 0 { return false }
+    if is_named_after(line.from, index, lines) and is_named_after(line.to, index, lines) {
+      return false
+    }
   }
 
-  left.all(balance => balance == 0)
+  for person, balance in balances {
+    if balance + lines.sum(line => line.net_paid_by(person)) != 0 { return false }
+  }
+
+  true
+}
+
+fn is_named_after(person: Size, index: Size, lines: [Repayment]) -> Bool {
+  require index < lines.size
+
+  claim result == not is_last_line_of(person, index, lines)
+
+  lines[index + 1..].any(line => line.involves(person))
+}
+
+fn Repayment.net_paid_by(self, person: Int) -> i128 {
+  claim result == effect_on(person, self)
+
+  (if @from == person { i128(@cents) } else { 0 }) - (if @to == person { i128(@cents) } else { 0 })
 }
 
 // The list that was kept stands for as long as it squares everyone, even if a shorter one would.
@@ -127,8 +153,35 @@ pub fn keep_or_plan(kept: [Repayment], balances: [Int]) -> List<Repayment> {
   if still_holds(kept, balances) { copy kept } else { plan(balances) }
 }
 
+pub spec fn is_paid_on(line: Repayment, payment: Payment) -> Bool {
+  line.from == payment.from
+    and line.to == payment.to
+    and payment.worth() is some(cents)
+    and cents <= line.cents
+}
+
+// The line at `index` is less by `cents`, or gone if that's all of it. The others are as they were.
+pub spec fn is_shrunk(before: [Repayment], index: Int, cents: Int, after: [Repayment]) -> Bool {
+  0 <= index < before.size
+    and if cents == before[index].cents {
+      after == before.without(index)
+    } else {
+      after.size == before.size
+        and after[index].from == before[index].from
+        and after[index].to == before[index].to
+        and after[index].cents == before[index].cents - cents
+        and every other, line in before { other == index or after[other] == line }
+    }
+}
+
 // Takes the payment off its line. If no line has room for it, they're left as they were.
 pub fn after_payment(take lines: List<Repayment>, payment: Payment) -> List<Repayment> {
+  claim every index, line in old lines {
+    if has_no_loop(old lines) and is_paid_on(line, payment) {
+      is_shrunk(old lines, index, payment.worth() else 0, result)
+    }
+  }
+
   cents = payment.worth() else return lines
   index =
     lines.find_where(line => line.from == payment.from and line.to == payment.to) else return lines
@@ -174,6 +227,12 @@ pub fn by_name(lines: [Repayment], names: Names, balances: [Int]) -> List<Transf
 
   claim settles(result, names, balances)
 
-  in_column_order(lines)
-    .map(line => Transfer { payer: names[line.from], receiver: names[line.to], cents: line.cents })
+  proof fewer_than_people(lines, balances)
+  sorted = in_column_order(lines)
+  prove squares(sorted, balances)
+  sorted.map(line => Transfer {
+    payer: names[line.from],
+    receiver: names[line.to],
+    cents: line.cents,
+  })
 }

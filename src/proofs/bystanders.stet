@@ -13,7 +13,7 @@ spec fn is_same_for(person: Int, outcome: Outcome, moved: Int, wide_outcome: Out
     and takes_cent(person, outcome) == takes_cent(moved, wide_outcome)
 }
 
-proof fn same_accounts(trip: Trip, ledger: Ledger, wider: Trip, wide_ledger: Ledger, gap: Int) {
+proof fn same_spending(trip: Trip, ledger: Ledger, wider: Trip, wide_ledger: Ledger, gap: Int) {
   require is_ledger_of(trip, ledger) and is_ledger_of(wider, wide_ledger)
   require 0 <= gap <= trip.friends.size and trip.receipts.size == wider.receipts.size
   require every person in 0..trip.friends.size { moved_past(gap, person) < wider.friends.size }
@@ -22,7 +22,8 @@ proof fn same_accounts(trip: Trip, ledger: Ledger, wider: Trip, wide_ledger: Led
   }
 
   claim every person, account in ledger.accounts {
-    wide_ledger.accounts[moved_past(gap, person)] == account
+    wide_ledger.accounts[moved_past(gap, person)].paid == account.paid
+      and wide_ledger.accounts[moved_past(gap, person)].used == account.used
   }
 
   same_rows(trip, ledger.outcomes, wider, wide_ledger.outcomes, gap, trip.receipts.size)
