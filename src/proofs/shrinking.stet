@@ -26,8 +26,6 @@ pub proof fn shrunk_list_holds(
 
   prove every person, balance in moved {
     balance + shrunk.sum(line => effect_on(person, line)) == 0
-  } by {
-    shrunk_sum(lines, index, cents, shrunk, person)
   }
 
   prove every line in shrunk { goes_up(line, balances) }
@@ -35,25 +33,6 @@ pub proof fn shrunk_list_holds(
     within_totals(shrunk, balances, line.from)
     within_totals(shrunk, balances, line.to)
   }
-
-  shrunk_has_no_loop(lines, index, cents, shrunk)
-}
-
-proof fn shrunk_sum(lines: [Repayment], index: Int, cents: Int, shrunk: [Repayment], person: Int) {
-  require is_shrunk(lines, index, cents, shrunk)
-
-  claim shrunk.sum(line => effect_on(person, line))
-    == lines.sum(line => effect_on(person, line))
-      - (if person == lines[index].from { cents } else { 0 })
-      + (if person == lines[index].to { cents } else { 0 })
-
-  if cents != lines[index].cents { prove shrunk == lines.with_item_at(index, shrunk[index]) }
-}
-
-proof fn shrunk_has_no_loop(lines: [Repayment], index: Int, cents: Int, shrunk: [Repayment]) {
-  require has_no_loop(lines) and is_shrunk(lines, index, cents, shrunk)
-
-  claim has_no_loop(shrunk)
 }
 
 // Nobody both pays and is paid, so each of someone's lines counts toward their total.
@@ -88,9 +67,6 @@ proof fn fewer_than_people(lines: [Repayment], balances: [Int]) {
     moved = paid.with_item_at(first.to, balances[first.to] - first.cents)
     shrunk_list_holds(lines, balances, 0, first.cents, rest, moved)
     fewer_than_people(rest, moved)
-    prove (every line in rest { not line.involves(first.from) })
-      or every line in rest { not line.involves(first.to) }
     prove moved[first.from] == 0 or moved[first.to] == 0
-    prove if rest.is_empty() { moved[first.from] == 0 and moved[first.to] == 0 }
   }
 }
