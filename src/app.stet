@@ -125,7 +125,7 @@ pub fn App.has_rates(self) -> Bool { @has_receipts() or @has_payments() }
 // Whether this run has changed the trip, even if that's been undone since.
 pub fn App.has_changed(self) -> Bool { not @past.is_empty() or not @future.is_empty() }
 
-// In the order that they're kept, and not as they're shown.
+// The lines are in the order that they're kept in, which isn't how they're shown.
 pub fn App.still_to_pay(self) -> List<Repayment> {
   claim is_list_for(balances_of(@ledger.value), result)
   claim if @trip.payments.is_empty() {
