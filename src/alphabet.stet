@@ -1,0 +1,18 @@
+// The order that the friends are shown in. The trip keeps them in the order that they were added,
+// and that's what breaks the ties in the arithmetic, so that a name never moves a cent.
+import text_search
+import unicode
+
+// Its letters decide where a name goes, and then whether it has accents. The last part differs for
+// any two friends, so the order never depends on who was added first.
+pub fn sort_key(name: Str) -> (Text, Bool, Text) {
+  has_accents = unicode.nfd(name).chars.any(char => unicode.category(char) is :nonspacing_mark)
+  (text_search.fold(name), has_accents, unicode.name_key(name))
+}
+
+// Returns the positions of these names, in alphabetical order.
+pub fn order_of(names: [Text]) -> List<Size> {
+  keys = names.map(name => sort_key(name))
+  people: List<Size> = List.filled_by(names.size, person => person)
+  people.sorted_by(person => keys[person])
+}
