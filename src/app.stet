@@ -1,5 +1,6 @@
 // The state of the interface, and what the user can do to it. It knows nothing about keys.
 import unicode
+import ./alphabet
 import ./field { Field, all_fields, is_edit_of }
 import ./ledger {
   Account, Ledger, balances_of, bystander_changes_nothing, is_ledger_of, names_change_nothing,
@@ -28,17 +29,20 @@ pub table Page | title: Str {
 // On the repayments page: a position among the lines still to pay, or among the payments made.
 pub type Entry = line(Size) | payment(Size)
 
-// `column` is a position in `all_fields`. While there are no receipts, `row` is 0.
+// `column` is a position in `App.fields`. While there are no receipts, `row` is 0.
 // `entry` may have gone, since the list isn't worked out while the grid is being edited.
 pub data Cursor { row: Size = 0, column: Size = 0, entry: Entry = :line(0) }
 
 // A trip to go back or forward to, and where the cursor was when the change was made.
-type Version { trip: Frozen<Trip>, cursor: Cursor }
+// If the cursor is to stay with a `friend`, it goes to wherever their column is in that trip.
+type Version { trip: Frozen<Trip>, cursor: Cursor, friend: Size? }
 
 // The whole App is copied for each key, so its large parts are frozen.
 pub type App {
   pub readonly trip: Frozen<Trip>,
   pub readonly ledger: Frozen<Ledger>,
+  // The friends from left to right, as positions in `trip.friends`.
+  pub readonly friend_order: Frozen<List<Size>>,
   pub readonly cursor: Cursor = Cursor {},
   pub page: Page = :receipts,
   pub prompt: Prompt? = none,
@@ -76,10 +80,18 @@ spec fn trips(past: [Version], current: Frozen<Trip>) -> [Frozen<Trip>] {
 // A trip with nobody on it begins by asking for its currency, and then for the friends.
 pub fn App.new(take trip: Trip) -> App {
   prompt: Prompt? = if trip.friends.is_empty() { Prompt { question: :home_currency } } else { none }
-  App { prompt, ledger: Frozen.of(Ledger.new(trip)), trip: Frozen.of(trip) }
+  App {
+    prompt,
+    ledger: Frozen.of(Ledger.new(trip)),
+    friend_order: Frozen.of(alphabet.order_of(trip.friends)),
+    trip: Frozen.of(trip),
+  }
 }
 
-pub fn App.field(self) -> Field { all_fields(@trip.value)[@cursor.column] }
+// The grid's columns, from left to right.
+pub fn App.fields(self) -> List<Field> { all_fields(@friend_order.value) }
+
+pub fn App.field(self) -> Field { @fields()[@cursor.column] }
 
 // The friend whose column the cursor is in.
 pub fn App.friend(self) -> Size? {
@@ -91,7 +103,7 @@ pub fn App.move_to(edit self, row: Int, column: Int) {
   @cursor = Cursor {
     ..@cursor,
     row: max(min(row, @trip.receipts.size - 1), 0),
-    column: max(min(column, all_fields(@trip.value).size - 1), 0),
+    column: max(min(column, @fields().size - 1), 0),
   }
 }
 
@@ -157,17 +169,25 @@ pub fn App.change<E>(edit self, apply: fn(edit Trip) fails E, report: Str? = non
   if not @future.is_empty() { sentences.push("What you undid can't be redone now.") }
   if not sentences.is_empty() { @report = sentences.join(" ") }
 
+  // A friend who's removed leaves the cursor to the column that takes their place.
+  friend = if trip.friends.size < @trip.friends.size { none } else { @friend() }
   @future.clear()
-  @past.push(@switch_to(Version { trip: Frozen.of(trip), cursor: @cursor }))
+  @past.push(@switch_to(Version { trip: Frozen.of(trip), cursor: @cursor, friend }))
 }
 
 // Returns the version that would switch back.
 fn App.switch_to(edit self, version: Version) -> Version {
-  back = Version { trip: @trip, cursor: version.cursor }
+  back = Version { ..version, trip: @trip }
   @ledger = Frozen.of(Ledger.new(version.trip.value))
+  @friend_order = Frozen.of(alphabet.order_of(version.trip.friends))
   @trip = version.trip
+  column = match version.friend {
+    some(person) => @fields().find(:friend(person)) else panic("every friend has a column")
+    none => version.cursor.column
+  }
+
   @move_to_entry(version.cursor.entry)
-  @move_to(version.cursor.row, version.cursor.column)  // That row or column may have gone.
+  @move_to(version.cursor.row, column)  // That row or column may have gone.
   back
 }
 

@@ -8,9 +8,9 @@ pub type Field = title | payer | amount | tip | currency | rate | friend(Size)
 
 const receipt_fields: List<Field> = [:title, :payer, :amount, :tip, :currency, :rate]
 
-// From left to right.
-pub fn all_fields(trip: Trip) -> List<Field> {
-  receipt_fields + List.filled_by(trip.friends.size, person => Field.friend(person))
+// From left to right, with the friends in this order.
+pub fn all_fields(friends: [Size]) -> List<Field> {
+  receipt_fields + friends.map(person => Field.friend(person))
 }
 
 // Returns what you'd type to enter this cell as it is.

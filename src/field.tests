@@ -96,7 +96,9 @@ test "in whatever order they're typed, a row's total is its latest amount and ti
 test "entering a cell's own text changes nothing" {
   var trip = samples.lisbon()
   for row in 0..trip.receipts.size {
-    for field in all_fields(trip) { field.enter(edit trip, row, field.text_in(trip, row)) }
+    for field in all_fields([0, 1, 2, 3, 4, 5]) {
+      field.enter(edit trip, row, field.text_in(trip, row))
+    }
   }
 
   expect trip == samples.lisbon()

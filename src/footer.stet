@@ -36,11 +36,11 @@ fn show_table(edit app: App, lines: [Size]) {
     heading = Run { text: "In {app.trip.home}", style: Style { dim: true } }
     left = Column { cells: [heading] + labels.map(text => Run { text }), align: :left }
     balances = app.ledger.value.balances()
-    columns = List.filled_by(
-      balances.size,
-      person => only(lines, friend_column(app, person, balances[person])),
-    )
-    sheet.draw(edit frame, only(lines, left), columns, app.friend() else 0, edit app.footer_scroll)
+    people = app.friend_order.value
+    columns = people.map(person => only(lines, friend_column(app, person, balances[person])))
+    current = app.friend()
+    cursor = people.find_where(person => current == person) else 0
+    sheet.draw(edit frame, only(lines, left), columns, cursor, edit app.footer_scroll)
   })
 }
 

@@ -2,7 +2,7 @@
 import extra/term_ui as ui
 import extra/tui { Run, Style }
 import ./app { App }
-import ./field { Field, all_fields }
+import ./field { Field }
 import ./sheet { Column }
 
 const max_name_width = 12
@@ -23,7 +23,7 @@ pub fn show(edit app: App) {
   ui.canvas((edit frame) => {
     room = max(frame.rows - 1, 0)
     rows = app.grid_scroll.follow_row(app.cursor.row, app.trip.receipts.size, room)
-    columns = all_fields(app.trip.value).map(field => Column {
+    columns = app.fields().map(field => Column {
       cells: [Run { text: heading(app, field), style: heading_style(field == app.field()) }]
         + rows.map(row => cell(app, row, field)),
       align: if field is :title | :payer { :left } else { :right },

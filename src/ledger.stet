@@ -51,7 +51,7 @@ spec fn takes_cent(person: Int, outcome: Outcome) -> Bool {
 }
 
 // Whether `person` has waited longer than `other` for a leftover cent, after these rows. The latest
-// row in which just one of them took a cent decides. If there's none, it's the one on the left.
+// row in which just one of them took a cent decides. If there's none, it's the one added first.
 spec fn has_waited_longer(person: Int, other: Int, outcomes: [Outcome]) -> Bool {
   latest = outcomes.last() else return person < other
   if takes_cent(person, latest) != takes_cent(other, latest) { return takes_cent(other, latest) }

@@ -81,7 +81,7 @@ pub fn balances(rows: [Row]) -> List<Int> {
 type Others = Size where 1 <= it <= 3
 type Sum = Int where 1 <= it <= 5000
 
-// A payment in euros, to the friend who's `ahead` columns further on.
+// A payment in euros, to the friend who's `ahead` places further on in `names`.
 pub type Handover { from: Person, ahead: Others, cents: Sum, rate: Hundredths? }
 
 fn Handover.to(self) -> Size { (@from + @ahead) % 4 }

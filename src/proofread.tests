@@ -1,7 +1,8 @@
 // Compares a screen with the trip that it should show. It has its own wording and formatting, and
-// shares only the proved arithmetic with the code that draws.
+// shares only the proved arithmetic, and the key that a name sorts by, with the code that draws.
 import extra/term_ui as ui
 import extra/tui { Frame }
+import ./alphabet { sort_key }
 import ./app { App }
 import ./ledger { Ledger, Outcome }
 import ./money { Rate }
@@ -13,6 +14,13 @@ import ./trip { Trip }
 type Entry = words(Text) | figure(Text)
 
 fn squeezed(text: Str) -> Text { text.words().list().join(" ") }
+
+// A friend's place is the number of names that come before theirs.
+fn left_to_right(trip: Trip) -> List<Size> {
+  keys = trip.friends.map(name => sort_key(name))
+  places = keys.map(key => keys.count(other => other < key))
+  List.filled_by(keys.size, place => places.find(place) else panic("two names tie"))
+}
 
 fn plain(cents: Int) -> Text { "{cents / 100}.{(cents % 100).zero_pad(2)}" }
 
@@ -79,7 +87,7 @@ fn grid_row(trip: Trip, row: Size, outcome: Outcome) -> List<Entry> {
     :figure(receipt.currency),
     :figure(rate_text(receipt.rate)),
   ]
-  entries + receipt.cells.map(cell => Entry.figure(match cell {
+  entries + left_to_right(trip).map(person => Entry.figure(match receipt.cells[person] {
     :blank => "·"
     :shares(count) => "{count}"
     :fixed(amount) => "={plain(amount.units)}"
@@ -89,7 +97,8 @@ fn grid_row(trip: Trip, row: Size, outcome: Outcome) -> List<Entry> {
 fn check_grid(lines: [Text], selection: Str, app: App, ledger: Ledger) {
   (trip, top) = (app.trip.value, app.grid_scroll.top)
   headings = ["Receipt", "Payer", "Amount", "Tip", "Cur", "Rate"].map(word => Entry.words(word))
-  var rows: List<List<Entry>> = [headings + trip.friends.map(name => Entry.words(name))]
+  names = left_to_right(trip).map(person => Entry.words(trip.friends[person]))
+  var rows: List<List<Entry>> = [headings + names]
   for row in top..top + min(trip.receipts.size, lines.size - 1) {
     rows.push(grid_row(trip, row, ledger.outcomes[row]))
   }
@@ -118,7 +127,8 @@ fn check_balances(lines: [Text], app: App, ledger: Ledger) {
 
   labels: List<Text> = ["In {trip.home}", "This row", "Paid", "Used", "Repaid", "Balance", ""]
   var rows = labels.map(label => List.filled(1, Entry.words(label)))
-  for person, account in ledger.accounts {
+  for person in left_to_right(trip) {
+    account = ledger.accounts[person]
     (paid, used) = (account.paid, account.used)
     balance = paid - used + account.repaid
     word = if balance > 0 { "ahead" } else if balance < 0 { "behind" } else { "square" }

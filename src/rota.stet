@@ -25,7 +25,7 @@ pub spec fn is_ahead_after(was_ahead: Bool, took_one: Bool, other_took_one: Bool
 }
 
 pub fn Rota.new(people: Size) -> Rota {
-  // The line starts from the left.
+  // The line starts in the order that the friends were added.
   claim result.last_turns.size == people
   claim every person in 0..people {
     every other in 0..people { result.is_ahead(person, other) == (person < other) }

@@ -4,11 +4,12 @@ import ./money { Amount }
 import ./payment { Payment }
 import ./trip { Trip }
 
-// Each row has what's typed into its cells, with a bar between them.
+// Each row has what's typed into its cells, with a bar between them. The friends' cells are in the
+// order of `names`.
 pub fn trip_of(names: [Str], rows: [Str]) -> Trip {
   var trip = Trip.new("USD")
   for name in names { trip.add_friend(name) }
-  fields = all_fields(trip)
+  fields = all_fields(List.filled_by(names.size, person => person))
   for row, line in rows {
     trip.add_receipt("")
     for column, typed in line.split('|').list() { fields[column].enter(edit trip, row, typed) }
@@ -38,6 +39,17 @@ pub fn hotel() -> Trip {
     [
       "Hotel | Ann | 100 | | USD | 1 | | | =70 | =30",
       "Taxi  | Ben | 60  | | USD | 1 | | |     | 1",
+    ],
+  )
+}
+
+// The same trip, with friends who weren't typed in alphabetical order.
+pub fn unsorted_hotel() -> Trip {
+  trip_of(
+    ["Zoe", "ben", "Émile", "Ann"],
+    [
+      "Hotel | Zoe | 100 | | USD | 1 | | | =70 | =30",
+      "Taxi  | ben | 60  | | USD | 1 | | |     | 1",
     ],
   )
 }

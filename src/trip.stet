@@ -17,7 +17,7 @@ fn are_distinct_names(names: [Text]) -> Bool {
 // Receipts and payments are frozen so that the versions kept for undo share the unchanged ones.
 pub type Trip {
   pub readonly home: Currency,
-  pub readonly friends: Names,
+  pub readonly friends: Names,  // In the order that they were added, which isn't how they're shown.
   pub readonly receipts: List<Frozen<Receipt>>,
   pub readonly payments: List<Frozen<Payment>> = [],  // Oldest first.
   // What was still to pay when the latest payment was recorded. Other changes may have outdated it.
@@ -77,7 +77,7 @@ fn Trip.free_name(self, typed: Str, owner: Size?) -> Text {
   name
 }
 
-// Where a friend's column is once a new one has been put in at `gap`.
+// A friend's position once a new one has been put in at `gap`.
 pub spec fn moved_past(gap: Int, person: Int) -> Int {
   if person < gap { person } else { person + 1 }
 }
@@ -195,7 +195,7 @@ pub fn Trip.remove_friend(edit self, person: Size) {
   }
 }
 
-// Where a friend's column is once the one at `gap` has been removed.
+// A friend's position once the one at `gap` has been removed.
 fn closed_up(gap: Size, person: Size) -> Size {
   if person > gap { person - 1 } else { person }
 }

@@ -4,11 +4,12 @@ import ./money { Money }
 import ./payment { Payment }
 import ./proofread
 import ./receipt { Receipt }
-import ./samples { dinner, dollars, hotel, lisbon, trip_of, with_payments }
+import ./samples { dinner, dollars, hotel, lisbon, trip_of, unsorted_hotel, with_payments }
 import ./trip { Trip }
 
 const up = "\x1b[A"
 const down = "\x1b[B"
+const left_arrow = "\x1b[D"
 const right = "\x1b[C"
 const escape = "\x1b"
 const backspace = "\x7f"
@@ -800,6 +801,95 @@ test "with payments and no receipts, a new home currency still needs a yes" {
   expect screen.press("p").contains("! Ben paid Ann 200.00 USD needs a rate")
   _ = screen.press("paTea\r\r5\r" + "l\rusd\r0.9\rp")
   expect screen.entries("paid") == ["Ben paid Ann 200.00 USD × 0.9 = 180.00 EUR"]
+}
+
+// The name at the top of the cursor's column.
+fn Screen.friend_name(self) -> Text {
+  @app.trip.friends[@app.friend() else panic("the cursor isn't in a friend's column")]
+}
+
+test "the grid and the footer have the friends in alphabetical order" {
+  var screen = Screen.new(unsorted_hotel())
+  expect screen.press("").contains("""
+    Receipt Payer Amount Tip Cur Rate Ann ben Émile Zoe
+    1 Hotel Zoe 100.00 · USD 1 =30.00 · =70.00 ·
+    2 Taxi ben 60.00 · USD 1 1 · · ·
+    """)
+  expect screen.press("").contains("""
+    In USD Ann ben Émile Zoe
+    This row 30.00 · 70.00 ·
+    Paid 0.00 60.00 0.00 100.00
+    Used 90.00 0.00 70.00 0.00
+    Balance -90.00 +60.00 -70.00 +100.00
+    """)
+}
+
+test "the cursor follows the columns as they're shown, even if they scroll" {
+  (forward, back) = each((right, left_arrow), ("l", "h"), ("\t", shift_tab))
+  var screen = Screen.new(unsorted_hotel(), each((80, 24), (50, 20)))
+  _ = screen.press(forward.repeat(5))
+  for name in ["Ann", "ben", "Émile", "Zoe", "Zoe"] {
+    screen.proofread_after(forward)
+    expect screen.friend_name() == name
+  }
+
+  screen.proofread_after(home + end + back)
+  expect screen.friend_name() == "Émile"
+}
+
+test "End and Space put the last name in a row" {
+  var screen = Screen.new(unsorted_hotel())
+  text = screen.press("j{end} ")
+  expect text.contains("2 Taxi ben 60.00 · USD 1 1 · · 1\n")
+  expect text.contains("Balance -60.00 +60.00 -70.00 +70.00\n")
+}
+
+test "a new friend takes their place at once, and the cursor stays with its own" {
+  var screen = Screen.new(unsorted_hotel())
+  start = screen.press(end + left_arrow)
+  expect screen.press("fCat\r").contains("""
+    Rate Ann ben Cat Émile Zoe
+    1 Hotel Zoe 100.00 · USD 1 =30.00 · · =70.00 ·
+    2 Taxi ben 60.00 · USD 1 1 · · · ·
+    """)
+  for keys in ["\r", "u", "r"] {
+    expect screen.selection_after(keys) == "=70.00" and screen.friend_name() == "Émile"
+  }
+
+  text = screen.press(left_arrow + "X")
+  expect text.contains("Removed Cat.") and screen.app.trip.value == unsorted_hotel()
+  expect text.lines()[..5] == start.lines()[..5]
+}
+
+test "removing a friend leaves the cursor in the next column, and undo brings it back to them" {
+  (name, steps, next) = each(("Abe", 6, "Ann"), ("Cat", 9, "Émile"), ("Zuzu", 11, "Zoe"))
+  var screen = Screen.new(unsorted_hotel())
+  _ = screen.press("f{name}\rBea\r\r" + right.repeat(steps))
+  for (keys, expected) in [("X", next), ("u", name), ("r", next), ("u", name)] {
+    screen.proofread_after(keys)
+    expect screen.friend_name() == expected
+  }
+}
+
+test "a renamed friend takes their place at once, and the cursor goes with them" {
+  var screen = Screen.new(unsorted_hotel())
+  _ = screen.press(right.repeat(6))
+  for (keys, names, name) in [
+    ("nYan\r", "ben Émile Yan Zoe", "Yan"),
+    ("u", "Ann ben Émile Zoe", "Ann"),
+    ("r", "ben Émile Yan Zoe", "Yan"),
+    ("j{end}u", "Ann ben Émile Zoe", "Ann"),
+  ] {
+    text = screen.press(keys)
+    expect text.contains("Rate {names}\n") and text.contains("In USD {names}\n")
+    expect screen.selection_after("") == "=30.00" and screen.friend_name() == name
+  }
+}
+
+test "a leftover cent stays with the friend who was added first, wherever their column is" {
+  var screen = Screen.new(trip_of(["Zoe", "Ben", "Ann"], ["Taxi | Ben | 10"]))
+  expect screen.press("").contains("In USD Ann Ben Zoe\nThis row 3.33 3.33 3.34*\n")
+  expect screen.press("{end}nAva\r").contains("In USD Ann Ava Ben\nThis row 3.33 3.34* 3.33\n")
 }
 
 test "the help fits the screen, and the grid's keys do nothing there" {
