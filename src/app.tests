@@ -149,6 +149,8 @@ fn App.take_step(edit self, step: Step, new_name: Str) -> List<Transfer>? {
         if line.receiver == @trip.friends[person] { line.receiver = new_name }
       }
 
+      // These names are plain ASCII, and start with a capital.
+      lines.sort_by(line => (line.payer, line.receiver))
       @rename_friend(person, new_name)
     }
     :remove_friend(choice) => @remove_friend(choice % @trip.friends.size) catch _ {}

@@ -93,7 +93,8 @@ pub fn edit_cell(edit app: App, start: Str? = none) {
 
 // Asks how much was paid of the line at this position on the repayments page.
 pub fn pay_line(edit app: App, index: Size) {
-  ask(edit app, :pay_line(repayments.in_column_order(app.still_to_pay())[index]))
+  lines = repayments.in_name_order(app.still_to_pay(), app.trip.friends)
+  ask(edit app, :pay_line(lines[index]))
 }
 
 // After a Refusal, the prompt stays open so that the answer can be corrected.

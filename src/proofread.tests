@@ -213,6 +213,7 @@ fn payment_text(trip: Trip, payment: Payment) -> Text {
 fn entry_texts(trip: Trip) -> List<Text> {
   App.new(trip)
       .repayments()
+      .sorted_by(line => (sort_key(line.payer), sort_key(line.receiver)))
       .map(line => "{line.payer} pays {line.receiver} {grouped(line.cents)} {trip.home}")
     + trip.payments.map(payment => payment_text(trip, payment.value))
 }

@@ -2,6 +2,7 @@
 part proofs/shrinking
 
 import json { Json }
+import ./alphabet { sort_key }
 import ./circles
 import ./payment { Payment }
 import ./trip { Names }
@@ -195,8 +196,9 @@ pub fn after_payment(take lines: List<Repayment>, payment: Payment) -> List<Repa
   lines
 }
 
-pub fn in_column_order(lines: [Repayment]) -> List<Repayment> {
-  lines.sorted_by(line => (line.from, line.to))
+// By payer, and then by receiver.
+pub fn in_name_order(lines: [Repayment], names: [Text]) -> List<Repayment> {
+  lines.sorted_by(line => (sort_key(names[line.from]), sort_key(names[line.to])))
 }
 
 // A repayment as it's shown.
@@ -228,7 +230,7 @@ pub fn by_name(lines: [Repayment], names: Names, balances: [Int]) -> List<Transf
   claim settles(result, names, balances)
 
   proof fewer_than_people(lines, balances)
-  sorted = in_column_order(lines)
+  sorted = in_name_order(lines, names)
   prove squares(sorted, balances)
   sorted.map(line => Transfer {
     payer: names[line.from],

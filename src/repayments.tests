@@ -1,13 +1,13 @@
 fn planned(balances: [Int]) -> List<(Size, Size, Int)> {
   if balances.sum() != 0 { panic("a test's balances have to add up to zero") }
-  in_column_order(plan(balances)).map(payment => (payment.from, payment.to, payment.cents))
+  plan(balances).map(payment => (payment.from, payment.to, payment.cents)).sorted()
 }
 
 test "friends who are square pay nothing" {
   expect planned([]).is_empty() and planned([0, 0]).is_empty()
 }
 
-test "everyone repays a single payer, in the order of the columns" {
+test "everyone repays a single payer" {
   expect planned([-100, 600, 0, -500]) == [(0, 1, 100), (3, 1, 500)]
 }
 
@@ -18,6 +18,12 @@ test "a debt is divided when no one person is owed that much" {
 test "friends whose balances cancel out settle among themselves" {
   // Starting with the largest debt and the largest credit would take four payments.
   expect planned([-400, -300, -300, 600, 400]) == [(0, 4, 400), (1, 3, 300), (2, 3, 300)]
+}
+
+test "the lines are shown by payer, and then by receiver" {
+  lines = [(0, 1), (2, 3), (0, 3), (2, 1)].map(((from, to)) => Repayment { from, to, cents: 1 })
+  sorted = in_name_order(lines, ["Eve", "Zoe", "Émile", "ben"])
+  expect sorted.map(line => (line.from, line.to)) == [(2, 3), (2, 1), (0, 3), (0, 1)]
 }
 
 // Tries every way to pass the first person's whole balance on to someone else.

@@ -842,6 +842,8 @@ test "End and Space put the last name in a row" {
   text = screen.press("j{end} ")
   expect text.contains("2 Taxi ben 60.00 · USD 1 1 · · 1\n")
   expect text.contains("Balance -60.00 +60.00 -70.00 +70.00\n")
+  _ = screen.press("p")
+  expect screen.entries("pays") == ["Ann pays ben 60.00 USD", "Émile pays Zoe 70.00 USD"]
 }
 
 test "a new friend takes their place at once, and the cursor stays with its own" {
@@ -890,6 +892,37 @@ test "a leftover cent stays with the friend who was added first, wherever their 
   var screen = Screen.new(trip_of(["Zoe", "Ben", "Ann"], ["Taxi | Ben | 10"]))
   expect screen.press("").contains("In USD Ann Ben Zoe\nThis row 3.33 3.33 3.34*\n")
   expect screen.press("{end}nAva\r").contains("In USD Ann Ava Ben\nThis row 3.33 3.34* 3.33\n")
+}
+
+test "the lines still to pay are in alphabetical order, and follow a new name" {
+  var screen = Screen.new(unsorted_hotel())
+  emile: List<Text> = ["Émile pays ben 60.00 USD", "Émile pays Zoe 10.00 USD"]
+  _ = screen.press("p")
+  expect screen.entries("pays") == ["Ann pays Zoe 90.00 USD"] + emile
+  _ = screen.press("p" + right.repeat(6) + "nYan\rp")
+  expect screen.entries("pays") == emile + ["Yan pays Zoe 90.00 USD"]
+  _ = screen.press("u")
+  expect screen.entries("pays") == ["Ann pays Zoe 90.00 USD"] + emile
+}
+
+test "Enter pays the line that the cursor is on, wherever the names put it" {
+  var screen = Screen.new(unsorted_hotel())
+  _ = screen.press(each("", "{end}nAbe\r", "{end}hhhnYan\r") + "p" + down.repeat(each(0..3)))
+  line = screen.selection_after("").words().list().join(" ")
+  _ = screen.press("\r\r")
+  expect screen.entries("paid") == [line.replace("pays", "paid")]
+}
+
+test "the payments made stay oldest first, and both lists are the same after reopening" {
+  var screen = Screen.new(unsorted_hotel())
+  _ = screen.press("pjj\r4\r{home}\r\r")
+  if each(false, true) {
+    screen = Screen.new(Trip.from_json(screen.app.trip.value.to_json()))
+    _ = screen.press("p")
+  }
+
+  expect screen.entries("pays") == ["Émile pays ben 60.00 USD", "Émile pays Zoe 6.00 USD"]
+  expect screen.entries("paid") == ["Émile paid Zoe 4.00 USD", "Ann paid Zoe 90.00 USD"]
 }
 
 test "the help fits the screen, and the grid's keys do nothing there" {
