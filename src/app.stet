@@ -232,10 +232,14 @@ fn App.change_receipt(edit self, apply: fn(edit Receipt)) {
   @change(trip => trip.replace_receipt(row, changed))
 }
 
+// The last name is followed by the first.
 pub fn App.next_payer(edit self) {
   claim is_edit_of(:payer, old @cursor.row, old @trip.value, @trip.value)
 
-  @change_receipt(receipt => receipt.payer = (receipt.payer + 1) % receipt.cells.size)
+  people = @friend_order.value
+  place = people.find(@trip.receipts[@cursor.row].payer) else panic("every friend has a column")
+  next = people[(place + 1) % people.size]
+  @change_receipt(receipt => receipt.payer = next)
 }
 
 // Gives a blank cell one share, and blanks any other.

@@ -2,6 +2,7 @@
 // and the currency that they settle in.
 import json { Json }
 import unicode
+import ./alphabet
 import ./money { Currency, Rate, no_tip }
 import ./payment { Payment }
 import ./receipt { Cell, Receipt }
@@ -250,6 +251,7 @@ pub spec fn spreads_rate(row: Int, rate: Rate?, before: Trip, after: Trip) -> Bo
 }
 
 // Adds a row that everyone shares equally, with the payer, currency and rate of the one above.
+// The first row's payer is the first name in the alphabet.
 pub fn Trip.add_receipt(edit self, title: Str) {
   require not @friends.is_empty()
 
@@ -270,7 +272,8 @@ pub fn Trip.add_receipt(edit self, title: Str) {
   receipt = if @receipts.last() is some(above) {
     Receipt { ..above.value, title, amount: 0, tip: no_tip, cells }
   } else {
-    Receipt { title, payer: 0, amount: 0, currency: @home, rate: 1, cells }
+    payer = alphabet.order_of(@friends)[0]
+    Receipt { title, payer, amount: 0, currency: @home, rate: 1, cells }
   }
 
   @receipts.push(Frozen.of(receipt))

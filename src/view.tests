@@ -925,6 +925,22 @@ test "the payments made stay oldest first, and both lists are the same after reo
   expect screen.entries("paid") == ["Émile paid Zoe 4.00 USD", "Ann paid Zoe 90.00 USD"]
 }
 
+test "Space on a payer goes through the names in order, and round to the first" {
+  var screen = Screen.new(unsorted_hotel())
+  expect screen.selection_after(right) == "Zoe"
+  for name in ["Ann", "ben", "Émile", "Zoe"] { expect screen.selection_after(" ") == name }
+}
+
+test "the first receipt offers the first name as its payer, and the next offers the one above" {
+  var screen = Screen.new(Trip.new("USD"))
+  text = screen.press("\rRené\ranna\rRene\rAnn Lee\rRenata\rAnn\r\r")
+  expect text.contains("In USD Ann Ann Lee anna Renata Rene René\n")
+  expect screen.press("aTea\r").contains("Paid by: Ann\n")
+  expect screen.press("Rena\r6\r" + "aBus\r").contains("Paid by: Renata\n")
+  expect screen.press("{escape}xxaTea\r\r6\r").contains("1 Tea Ann 6.00")
+  expect screen.press(end).contains("Ann Ann Lee anna Renata Rene René\n1 Tea")
+}
+
 test "the help fits the screen, and the grid's keys do nothing there" {
   var screen = Screen.new(taxi())
   expect screen.press("?x").contains("A rate is what") and screen.app.trip.value == taxi()
