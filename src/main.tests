@@ -18,6 +18,8 @@ fn screen(process: HostProcess, rows: Size = 24) -> Text {
   pane.frame(0).text()
 }
 
+fn words_on(process: HostProcess) -> Text { screen(process).words().list().join(" ") }
+
 // Types the keys, and waits for the screen to show the text.
 fn press(process: HostProcess, keys: Str, expected: Str) {
   process.type_text(keys)
@@ -64,7 +66,7 @@ test "a percentage tip follows the amount in a later run, and a tip in money doe
 
     second = open_dinner()
     press(second, "ll300\r", "1 receipt, 330.00 USD")
-    words = screen(second).words().list().join(" ")
+    words = words_on(second)
     expect words.contains("Ann 300.00 10% USD") and words.contains("+220.00 -110.00 -110.00")
     press(second, "3\rhh60\r", "1 receipt, 63.00 USD")
   })
@@ -79,11 +81,34 @@ test "payments are saved as they're made, and the next run has the same list" wi
 
     second = start_command("", has_terminal: true)
     press(second, "p", "Dan  paid  Ann  30.00 USD")
-    expect screen(second)
-      .words()
-      .list()
-      .join(" ")
+    expect words_on(second)
       .contains("Cat pays Ann 10.00 USD Cat pays Ben 60.00 USD Dan pays Ann 60.00 USD")
+  })
+}
+
+// The program saved this before it sorted the friends, apart from the spacing.
+const unsorted_file = `{"home": "USD", "friends": ["Zoe", "ben", "Émile", "Ann"], "receipts": [`
+  + `{"stet_version": 2, "title": "Hotel", "payer": 0, "amount": 100.00, "tip": {"money": 0.00},`
+  + ` "currency": "USD", "rate": 1.0000000000,`
+  + ` "cells": ["blank", "blank", {"fixed": 70.00}, {"fixed": 30.00}]},`
+  + `{"stet_version": 2, "title": "Taxi", "payer": 1, "amount": 60.00, "tip": {"money": 0.00},`
+  + ` "currency": "USD", "rate": 1.0000000000,`
+  + ` "cells": ["blank", "blank", "blank", {"shares": 1}]}], "payments": [], "kept_list": []}`
+
+test "an older file is shown in alphabetical order, and quitting leaves it alone" with scenarios {
+  scenarios.run(main, autostart: false, files: [("trip.json", unsorted_file)], () => {
+    process = start_command("", has_terminal: true)
+    press(process, "", "2 receipts")
+    grid = words_on(process)
+    expect grid.contains("Rate Ann ben Émile Zoe 1 Hotel Zoe 100.00 · USD 1 =30.00 · =70.00 ·")
+    expect grid.contains("In USD Ann ben Émile Zoe")
+    expect grid.contains("Balance -90.00 +60.00 -70.00 +100.00")
+
+    press(process, "p", "3 payments square everyone")
+    expect words_on(process)
+      .contains("Ann pays Zoe 90.00 USD Émile pays ben 60.00 USD Émile pays Zoe 10.00 USD")
+    process.type_text("q")
+    expect process.wait_for_exit(5s) == 0 and read_file("trip.json") == unsorted_file
   })
 }
 

@@ -1096,6 +1096,34 @@ test "the same goes for any keys on the repayments page" (
   check_keys(lisbon(), (columns % 100, rows % 30), ["p"] + keys)
 }
 
+const friend_strokes: List<Text> = [
+  "h",
+  "l",
+  "j",
+  end,
+  end + "hh",
+  home + "l ",
+  " ",
+  "=3\r",
+  "X",
+  "u",
+  "r",
+  "fabe\r\r",
+  "fEmile\r\r",
+  "fZuzu\r\r",
+  "nÅke\r" + escape,
+  "nCat\r" + escape,
+  "nzz\r" + escape,
+  "aTea\r\r1\r",
+  "pj\r1\rp",
+]
+
+test "and for any keys that move the friends about" (choices: [u8; 16], columns: u8) {
+  set_time_limit(120s)
+  keys = choices.map(choice => friend_strokes[choice % friend_strokes.size])
+  check_keys(unsorted_hotel(), (50 + columns % 50, 24), [end] + keys)
+}
+
 test "the figures stay with their names and rows as the grid and the footer scroll" {
   set_time_limit(120s)
   var trip = lisbon()

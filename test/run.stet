@@ -75,6 +75,9 @@ fn main() {
   // A paste and an arrow correct the amount, and the tip that was saved follows it.
   play([("ll\x1b[200~900\n\x1b[201~", "Amount in EUR: 900"), ("\x1b[B", "1,089.00 USD")])
 
+  // A new name takes its place in the list, and Enter pays the line that's now first.
+  play([("\x1b[FnÅke\rp", "Åke  pays  Ann  350.90 USD"), ("\r\r", "Åke  paid  Ann  350.90 USD")])
+
   io.save("trip.json", huge_trip(0))
   play([("x", "4,999 receipts, 49,989,999,999,950.01 USD"), ("p", "15 payments square everyone")])
   play([
@@ -89,6 +92,7 @@ fn main() {
     ("\x1b[H\r5\r\x1b[F", "20,001 payments made"),
     ("ap3\rp4\r10\reur\r1.5\r", "10.00 EUR  × 1.5 = 15.00 USD"),
     ("kkx", "Removed: P1 paid P2 9,999,999,999.99 USD."),
+    ("p\x1b[FnAbe\rp\x1b[H", "Abe  pays"),
     ("pceur\ryes\r", "5,000 receipts and 20,000 payments not counted"),
   ])
 }
