@@ -10,8 +10,22 @@ pub fn sort_key(name: Str) -> (Text, Bool, Text) {
   (text_search.fold(name), has_accents, unicode.name_key(name))
 }
 
+// Everyone has just one place, and nobody's name belongs before that of someone ahead of them.
+pub spec fn is_order_of(names: [Text], people: [Size]) -> Bool {
+  people.size == names.size
+    and (every person in people { person < names.size })
+    and (every person in 0..names.size { people.has(person) })
+    and every later, person in people {
+      every earlier in 0..later {
+        people[earlier] != person and sort_key(names[people[earlier]]) <= sort_key(names[person])
+      }
+    }
+}
+
 // Returns the positions of these names, in alphabetical order.
 pub fn order_of(names: [Text]) -> List<Size> {
+  claim is_order_of(names, result)
+
   keys = names.map(name => sort_key(name))
   people: List<Size> = List.filled_by(names.size, person => person)
   people.sorted_by(person => keys[person])

@@ -1,6 +1,6 @@
 // The state of the interface, and what the user can do to it. It knows nothing about keys.
 import unicode
-import ./alphabet
+import ./alphabet { is_order_of }
 import ./field { Field, all_fields, is_edit_of }
 import ./ledger {
   Account, Ledger, balances_of, bystander_changes_nothing, is_ledger_of, names_change_nothing,
@@ -10,7 +10,9 @@ import ./money { Currency }
 import ./payment { Payment, repaid_by }
 import ./prompt { Prompt }
 import ./receipt { Cell, Receipt }
-import ./repayments { Repayment, Transfer, is_list_for, is_paid_on, is_shrunk, settles }
+import ./repayments {
+  Repayment, Transfer, is_in_name_order, is_list_for, is_paid_on, is_shrunk, settles,
+}
 import ./sheet { Scroll }
 import ./trip {
   Trip, changes_only, changes_only_payments, changes_only_receipts, has_bystander, has_no_part,
@@ -60,6 +62,9 @@ pub type App {
   // The figures are never out of date.
   claim @ledger.value == Ledger.new(@trip.value)
   claim is_ledger_of(@trip.value, @ledger.value)
+
+  // Nor is the order of the columns.
+  claim is_order_of(@trip.friends, @friend_order.value)
 
   // After any step, undo or redo can still reach the trip as it was, and each one before that.
   claim every pub method {
@@ -153,6 +158,7 @@ pub fn App.still_to_pay(self) -> List<Repayment> {
 
 pub fn App.repayments(self) -> List<Transfer> {
   claim settles(result, @trip.friends, @ledger.value.balances())
+  claim is_in_name_order(result)
 
   repayments.by_name(@still_to_pay(), @trip.friends, @ledger.value.balances())
 }
@@ -235,6 +241,12 @@ fn App.change_receipt(edit self, apply: fn(edit Receipt)) {
 // The last name is followed by the first.
 pub fn App.next_payer(edit self) {
   claim is_edit_of(:payer, old @cursor.row, old @trip.value, @trip.value)
+  claim every place, person in old @friend_order.value {
+    if person == (old @trip.receipts)[old @cursor.row].payer {
+      @trip.receipts[old @cursor.row].payer
+        == (old @friend_order.value)[if place + 1 < old @trip.friends.size { place + 1 } else { 0 }]
+    }
+  }
 
   people = @friend_order.value
   place = people.find(@trip.receipts[@cursor.row].payer) else panic("every friend has a column")
@@ -313,6 +325,7 @@ pub fn App.add_friend(edit self, name: Str) {
 
   // The newcomer starts from nothing, and nobody else's figures move by a cent.
   claim if succeeds { @ledger.accounts == old @ledger.accounts + [Account {}] }
+  claim if (old self).friend() is some(current) { @friend() == current }
 
   spec before = self
   @change(trip => trip.add_friend(name))
@@ -335,6 +348,7 @@ pub fn App.rename_friend(edit self, person: Size, name: Str) {
   }
 
   claim @ledger.accounts == old @ledger.accounts
+  claim if (old self).friend() is some(current) { @friend() == current }
 
   spec before = self
   @change(trip => trip.rename_friend(person, name))

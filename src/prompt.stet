@@ -93,6 +93,14 @@ pub fn edit_cell(edit app: App, start: Str? = none) {
 
 // Asks how much was paid of the line at this position on the repayments page.
 pub fn pay_line(edit app: App, index: Size) {
+  // I'm never asked about another line than the one that the page has there.
+  claim if (old app).repayments() returns shown {
+    app.prompt?.question is some(:pay_line(line))
+      and shown[index].payer == app.trip.friends[line.from]
+      and shown[index].receiver == app.trip.friends[line.to]
+      and shown[index].cents == line.cents
+  }
+
   lines = repayments.in_name_order(app.still_to_pay(), app.trip.friends)
   ask(edit app, :pay_line(lines[index]))
 }

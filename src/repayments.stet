@@ -198,7 +198,18 @@ pub fn after_payment(take lines: List<Repayment>, payment: Payment) -> List<Repa
 
 // By payer, and then by receiver.
 pub fn in_name_order(lines: [Repayment], names: [Text]) -> List<Repayment> {
-  lines.sorted_by(line => (sort_key(names[line.from]), sort_key(names[line.to])))
+  require every line in lines { line.from < names.size and line.to < names.size }
+
+  claim is_permutation(result, lines)
+  claim every later, line in result {
+    every earlier in 0..later {
+      (sort_key(names[result[earlier].from]), sort_key(names[result[earlier].to]))
+        <= (sort_key(names[line.from]), sort_key(names[line.to]))
+    }
+  }
+
+  keys = names.map(name => sort_key(name))
+  lines.sorted_by(line => (keys[line.from], keys[line.to]))
 }
 
 // A repayment as it's shown.
@@ -224,14 +235,30 @@ pub spec fn settles(transfers: [Transfer], names: [Text], balances: [Int]) -> Bo
     }
 }
 
+pub spec fn is_in_name_order(transfers: [Transfer]) -> Bool {
+  every later, line in transfers {
+    every earlier in 0..later {
+      (sort_key(transfers[earlier].payer), sort_key(transfers[earlier].receiver))
+        <= (sort_key(line.payer), sort_key(line.receiver))
+    }
+  }
+}
+
 pub fn by_name(lines: [Repayment], names: Names, balances: [Int]) -> List<Transfer> {
   proved require is_list_for(balances, lines) and balances.size == names.size
 
   claim settles(result, names, balances)
+  claim is_in_name_order(result)
 
   proof fewer_than_people(lines, balances)
   sorted = in_name_order(lines, names)
   prove squares(sorted, balances)
+
+  // No two friends have the same name, so a name picks out just its own friend's lines.
+  prove every person, name in names {
+    every other, other_name in names { (name == other_name) == (person == other) }
+  }
+
   sorted.map(line => Transfer {
     payer: names[line.from],
     receiver: names[line.to],

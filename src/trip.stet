@@ -265,7 +265,9 @@ pub fn Trip.add_receipt(edit self, title: Str) {
     and if (old @receipts).last() is some(above) {
       added.payer == above.payer and added.currency == above.currency and added.rate == above.rate
     } else {
-      added.currency == @home
+      added.currency == @home and every name in @friends {
+        alphabet.sort_key(@friends[added.payer]) <= alphabet.sort_key(name)
+      }
     }
 
   cells = List.filled(@friends.size, Cell.shares(1))
