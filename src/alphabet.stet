@@ -6,8 +6,10 @@ import unicode
 // Its letters decide where a name goes, and then whether it has accents. The last part differs for
 // any two friends, so the order never depends on who was added first.
 pub fn sort_key(name: Str) -> (Text, Bool, Text) {
-  has_accents = unicode.nfd(name).chars.any(char => unicode.category(char) is :nonspacing_mark)
-  (text_search.fold(name), has_accents, unicode.name_key(name))
+  spaced = unicode.split_where(name, char => char.is_space()).join(" ")
+  visible = unicode.split_where(spaced, char => unicode.is_default_ignorable(char)).join("")
+  has_accents = unicode.nfd(visible).chars.any(char => unicode.category(char) is :nonspacing_mark)
+  (text_search.fold(visible), has_accents, unicode.name_key(name))
 }
 
 // Everyone has just one place, and nobody's name belongs before that of someone ahead of them.

@@ -19,6 +19,14 @@ test "a space comes before any letter, and a name before a longer one that start
   check_order(["Jo", "Jo  Zed", "Jo\u{a0}Lee", "Jo Ng", "Joan"])
 }
 
+test "every kind of space comes before the letters, and every invisible character is skipped" {
+  for code in 0..0x10000 {
+    char = Char.of(u32(code)) else continue
+    if char.is_space() { check_order(["Jo Kim", "Jo{char}Lee", "Jo Ng", "Joan"]) }
+    if unicode.is_default_ignorable(char) { check_order(["Joan", "Jo{char}e", "Joé", "Jon"]) }
+  }
+}
+
 test "if only accents tell two names apart, the one that has none comes first" {
   (plain, accented) = each(
     ("rene", "RENÉ"),
