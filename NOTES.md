@@ -1,8 +1,7 @@
 # Notes
 
 ## Open questions
-- Should a tie for a leftover cent follow the alphabet? It used to go to the leftmost column, which was also the friend who was added first. It still goes to that friend, wherever their column now is, since otherwise a rename or opening an older file would move cents (rules 8 and 11).
-- If the cursor has been moved since a friend was added or renamed, whom should undo leave it with? It goes back to the friend that it was with when that change was made, as it goes back to the cell after any other undo.
+None.
 
 ## What must always hold
 1. A receipt's portions add up to its total, to the cent.
@@ -29,7 +28,7 @@
 - An exact portion takes no leftover cent. So a fixed 12.50, with no tip and no conversion, never becomes 12.51.
 - An amount can't be negative, so there are no refunds.
 - Fixed amounts come off first, and the shares divide the rest. If nothing is left, those with shares pay nothing.
-- Leftover cents take turns down the rows, so editing one row can move a cent in a later one. Among those who have had none, the one who was added first goes first. Two who take a cent on the same row rejoin the line in the order that they left it.
+- Leftover cents take turns down the rows, so editing one row can move a cent in a later one. Among those who have had none, the one who was added first goes first, wherever their column is. Two who take a cent on the same row rejoin the line in the order that they left it.
 - There's no limit on friends or receipts. An amount, a tip and a converted total are each at most 9,999,999,999.99, and a row with a larger total isn't counted. Shares are whole numbers up to 999. A rate is at most 100 million, with up to 10 places.
 - Any three letters are a currency, and every currency has two decimal places. An amount or a rate is typed as digits and a decimal point. A third place in an amount is refused even if it's 0, since 1.250 may mean 1250.
 - A new row gives everyone one share, and takes the payer, currency and rate of the row above. With no row above, its payer is the first name in the alphabet. A new friend is blank in the rows so far.
@@ -38,7 +37,7 @@
 - Changing the home currency keeps each row's and each payment's currency, and clears the other rates. If there are receipts or payments, a second question names both currencies and says so. Only `yes`, in any case, goes ahead, and any other answer or Esc closes it.
 - A name that's typed has to differ from the others by more than case, spacing and invisible characters. In a file, names only have to differ by more than case. A friend can be removed only if they paid for nothing, all their cells are blank, and they sent and received no payment.
 - Alphabetical order ignores case and accents. A space comes before any letter, and a name before a longer one that starts with it. If only accents tell two names apart, one that has none comes first. The file keeps the friends in the order that they were added.
-- A friend who's added or renamed takes their place at once. If the cursor is in a friend's column, it stays with that friend, also when the change is undone or redone. Removing a friend leaves it in the column that takes their place, or else the last one.
+- A friend who's added or renamed takes their place at once. If the cursor is in a friend's column, it stays with that friend. Undo and redo take it back to the friend that it was with at that change, even if it has been moved since. Removing a friend leaves it in the column that takes their place, or else the last one.
 - Left, Right, Tab and End follow the columns as they're shown. So does Space on a payer, which goes from the last name round to the first.
 - The grid and the footer cut a name to 12 columns, unless another name starts with what would be left.
 - On a short screen the footer gives way to the cursor's row and the prompt: first its details, then its balances, and then the rest. A narrow header drops its other parts to keep the total whole.
