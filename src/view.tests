@@ -941,6 +941,79 @@ test "the first receipt offers the first name as its payer, and the next offers 
   expect screen.press(end).contains("Ann Ann Lee anna Renata Rene René\n1 Tea")
 }
 
+test "a friend who was pasted with an invisible character is picked by the name that I see" {
+  var screen = Screen.new(Trip.new("USD"))
+  _ = screen.press("\r" + paste(each("\u{200e}Ann", "Ann\u{200e}")) + "\rAnna\rBen\r\r")
+  ann = screen.app.trip.friends[0]
+  _ = screen.press("aDinner\rAnn\r90\rp")
+  expect screen.app.repayments().map(line => (line.payer, line.receiver, line.cents))
+    == [("Anna", ann, 3000), ("Ben", ann, 3000)]
+
+  _ = screen.press("aBen\rAnn\r30\r\r")
+  expect screen.app.trip.payments == [Frozen.of(dollars(2, 0, 30))]
+  expect screen.app.repayments().map(line => line.payer) == ["Anna"]
+}
+
+// Gives this answer as a receipt's payer, and as each friend in a payment. The other friend is Zed.
+fn check_pick(names: [Str], typed: Str, expected: Size?) {
+  trip = trip_of(names + ["Zed"], ["Taxi | Zed | 30"])
+  zed = names.size
+  for (before, after) in [("l\r", ""), ("aTea\r", ""), ("pa", "Zed\r5\r\r"), ("paZed\r", "5\r\r")] {
+    var screen = Screen.new(trip)
+    _ = screen.press(before + typed)
+    (asked, unanswered) = (screen.app.prompt, screen.app.trip)
+    _ = screen.press("\r")
+    person = expected else {
+      expect screen.app.refusal is not none
+      expect screen.app.prompt == asked and screen.app.trip == unanswered
+      continue
+    }
+
+    _ = screen.press(after)
+    if screen.app.page is :receipts {
+      expect screen.app.trip.receipts[screen.app.cursor.row].payer == person
+    } else {
+      payment = if before == "pa" { dollars(person, zed, 5) } else { dollars(zed, person, 5) }
+      expect screen.app.trip.payments == [Frozen.of(payment)]
+    }
+  }
+}
+
+test "spacing is ignored when I name a friend" {
+  names = ["Ann  Lee", "Ann Leeson", "Bo\u{a0}Yang"]
+  for person, typed in ["ann lee", "Ann Lees", "Bo Y"] { check_pick(names, typed, person) }
+  check_pick(names, "Ann L", none)
+}
+
+test "a whole name comes first, then one without its accents, and then the start of one" {
+  set_time_limit(120s)
+  names = ["José", "Joseph", "Émile", "Eve", "René", "Rene"]
+  for (typed, person) in [("Jose", 0), ("Josep", 1), ("Emile", 2), ("Rene", 5), ("rené", 4)] {
+    check_pick(names, typed, Size(person))
+  }
+
+  for typed in ["Jos", "E", "Ren", "Renè", "Kim"] { check_pick(names, typed, none) }
+}
+
+test "friends who look alike in an older file can't be named, but an empty answer keeps one" {
+  names = trip_of(["Ann", "Bea", "Cat"], ["Taxi | Bea | 30"])
+  json = with_payments(names, [dollars(1, 0, 5)]).to_json().replace("Bea", "Ann\u{200e}")
+  var screen = Screen.new(Trip.from_json(json))
+  empty = each("", " ", paste("\u{200b}")) + "\r"
+  _ = screen.press("l\r{empty}" + "aTea\r{empty}9\r" + "p{end}\r{empty}{empty}7\r\r")
+  expect screen.app.trip.receipts.map(receipt => receipt.payer) == [1, 1]
+  expect screen.app.trip.payments == [Frozen.of(dollars(1, 0, 7))]
+  expect screen.press("aAnn\r").contains("Who paid: Ann\nSeveral friends have that name.")
+}
+
+test "an empty answer is refused if no friend is offered" {
+  var screen = Screen.new(hotel())
+  _ = screen.press(each("pa", "paAnn\r"))
+  asked = screen.app.prompt
+  _ = screen.press("\r")
+  expect screen.app.refusal is not none and screen.app.prompt == asked
+}
+
 test "the help fits the screen, and the grid's keys do nothing there" {
   var screen = Screen.new(taxi())
   expect screen.press("?x").contains("A rate is what") and screen.app.trip.value == taxi()
