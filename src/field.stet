@@ -2,6 +2,7 @@
 import unicode
 import ./money { Amount, Currency, Tip, no_tip }
 import ./receipt { Cell, Receipt, Shares, max_shares }
+import ./spelling { looks_of }
 import ./trip { Refusal, Trip, changes_only, spreads_rate }
 
 pub type Field = title | payer | amount | tip | currency | rate | friend(Size)
@@ -78,6 +79,11 @@ pub fn Field.enter(self, edit trip: Trip, row: Size, typed: Str) {
 
 // Takes a whole name, or the start of just one.
 pub fn read_payer(trip: Trip, text: Str) -> Size {
+  // Typing a friend's whole name, as I see it, never picks someone else.
+  claim if succeeds and not looks_of(text).is_empty() {
+    every person, name in trip.friends { looks_of(name) != looks_of(text) or result == person }
+  }
+
   if trip.find_friend(text) is some(person) { return person }
   start = unicode.name_key(text)
   is_match = trip.friends.map(name => unicode.name_key(name).starts_with(start))

@@ -54,6 +54,36 @@ pub fn unsorted_hotel() -> Trip {
   )
 }
 
+// A name: how it's entered, how it reads, and how it reads without its accents.
+pub data Name { entered: Text, seen: Text, plain: Text }
+
+// The same three forms of each character.
+const letters: List<(Text, Text, Text)> = [
+  ("e", "e", "e"),
+  ("E", "e", "e"),
+  ("é", "é", "e"),
+  ("E\u{301}", "é", "e"),
+  ("e\u{200d}\u{301}", "é", "e"),
+  ("è", "è", "e"),
+  ("o", "o", "o"),
+  ("Ø", "ø", "o"),
+  (" ", " ", " "),
+  ("\u{a0}", " ", " "),
+  ("\u{200e}", "", ""),
+  ("\u{ad}", "", ""),
+]
+
+// A name from so few letters that it's often like another. Its other forms come from the table
+// above, and owe nothing to the code that compares names.
+pub fn name_of(choices: [u8]) -> Name {
+  chosen = choices.map(choice => letters[choice % letters.size])
+  Name {
+    entered: chosen.map(letter => letter.0).join(""),
+    seen: chosen.map(letter => letter.1).join("").words().list().join(" "),
+    plain: chosen.map(letter => letter.2).join("").words().list().join(" "),
+  }
+}
+
 pub fn dollars(from: Size, to: Size, amount: Amount) -> Payment {
   Payment { from, to, amount, currency: "USD", rate: 1 }
 }

@@ -7,6 +7,7 @@ import ./money { Currency, Rate, no_tip }
 import ./payment { Payment }
 import ./receipt { Cell, Receipt }
 import ./repayments { Repayment }
+import ./spelling { looks_of }
 
 pub type Names = List<Text> where are_distinct_names(it), "can't have a blank or repeated name"
 
@@ -46,13 +47,6 @@ pub fn Trip.from_json(bytes: [u8]) -> Trip { json.decode_saved<Trip>(bytes) }
 pub fn Trip.find_friend(self, name: Str) -> Size? {
   key = unicode.name_key(name)
   @friends.find_where(friend => unicode.name_key(friend) == key)
-}
-
-// What a reader tells a name by, which leaves out case, spacing and invisible characters.
-fn looks_of(name: Str) -> Text {
-  visible =
-    unicode.split_where(unicode.name_key(name), char => unicode.is_default_ignorable(char)).join("")
-  unicode.words(visible).join(" ")
 }
 
 pub spec fn is_free_name(trip: Trip, name: Str, owner: Size?) -> Bool {
