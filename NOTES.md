@@ -18,6 +18,7 @@ None.
 12. Paying a listed repayment, in whole or in part, never changes any other line.
 13. The friends are in the same alphabetical order in the grid, the footer and the lines still to pay.
 14. Each cell and each figure is under its own friend's name, and a key acts on the friend or the line that the cursor is on.
+15. Typing a friend's whole name, as I see it, never picks someone else.
 
 ## Other rules
 - A character that isn't a command starts a new answer for the cursor's cell. Small letters are commands even in a column of text, so `lunch` without Enter first moves right, undoes a change and starts the answer `nch`.
@@ -36,6 +37,7 @@ None.
 - A row in the home currency has a rate of 1. A row that changes currency takes the rate of the last row in that currency. A rate that's entered on a row also goes to the rows and the payments in its currency that have none.
 - Changing the home currency keeps each row's and each payment's currency, and clears the other rates. If there are receipts or payments, a second question names both currencies and says so. Only `yes`, in any case, goes ahead, and any other answer or Esc closes it.
 - A name that's typed has to differ from the others by more than case, spacing and invisible characters. In a file, names only have to differ by more than case. A friend can be removed only if they paid for nothing, all their cells are blank, and they sent and received no payment.
+- Where I name a friend, an answer with nothing visible in it is empty, and an empty one is refused if nobody is offered. Friends in a file whose names look alike can't be named until one is renamed, but an empty answer keeps either, and Space picks either as a payer.
 - Alphabetical order ignores case and accents. A space comes before any letter, and a name before a longer one that starts with it. If only accents tell two names apart, one that has none comes first. The file keeps the friends in the order that they were added.
 - A friend who's added or renamed takes their place at once. If the cursor is in a friend's column, it stays with that friend. Undo and redo take it back to the friend that it was with at that change, even if it has been moved since. Removing a friend leaves it in the column that takes their place, or else the last one.
 - Left, Right, Tab and End follow the columns as they're shown. So does Space on a payer, which goes from the last name round to the first.

@@ -2,7 +2,7 @@
 import unicode
 import ./money { Amount, Currency, Tip, no_tip }
 import ./receipt { Cell, Receipt, Shares, max_shares }
-import ./spelling { looks_of }
+import ./spelling { looks_of, with_accents, without_accents }
 import ./trip { Refusal, Trip, changes_only, spreads_rate }
 
 pub type Field = title | payer | amount | tip | currency | rate | friend(Size)
@@ -66,7 +66,7 @@ pub fn Field.enter(self, edit trip: Trip, row: Size, typed: Str) {
   var receipt = trip.receipts[row].value
   match self {
     :title => receipt.title = text
-    :payer => receipt.payer = read_payer(trip, text)
+    :payer => receipt.payer = read_friend(trip, text, receipt.payer)
     :amount => receipt.amount = if text.is_empty() { 0 } else { read_bill(text, receipt.tip) }
     :tip => receipt.tip = if text.is_empty() { no_tip } else { read_tip(text, receipt.amount) }
     :currency => return trip.set_currency(row, read_currency(text))
@@ -77,21 +77,41 @@ pub fn Field.enter(self, edit trip: Trip, row: Size, typed: Str) {
   trip.replace_receipt(row, receipt)
 }
 
-// Takes a whole name, or the start of just one.
-pub fn read_payer(trip: Trip, text: Str) -> Size {
+// Takes a whole name, or else a whole name but for its accents, or else the start of one. An empty
+// answer means the friend who's `offered`.
+pub fn read_friend(trip: Trip, text: Str, offered: Size?) -> Size {
   // Typing a friend's whole name, as I see it, never picks someone else.
   claim if succeeds and not looks_of(text).is_empty() {
     every person, name in trip.friends { looks_of(name) != looks_of(text) or result == person }
   }
 
-  if trip.find_friend(text) is some(person) { return person }
-  start = unicode.name_key(text)
-  is_match = trip.friends.map(name => unicode.name_key(name).starts_with(start))
-  if is_match.count(it => it) > 1 {
-    fail Refusal { message: "Several names start that way. Type more of the name." }
+  claim if looks_of(text).is_empty() and offered is some(person) { succeeds and result == person }
+
+  if looks_of(text).is_empty() {
+    return offered else fail Refusal { message: "Type a name, or the start of one." }
   }
 
-  is_match.find(true) else fail Refusal { message: "Nobody on the trip has that name." }
+  typed = with_accents(text)
+  is_whole = trip.friends.map(name => with_accents(name) == typed)
+  if only_fit(is_whole, "Several friends have that name. Rename one of them.") is some(person) {
+    return person
+  }
+
+  plain = without_accents(text)
+  names = trip.friends.map(name => without_accents(name))
+  only_fit(names.map(name => name == plain), "Several names fit. Type the accents too.")
+    else only_fit(
+      names.map(name => name.starts_with(plain)),
+      "Several names start that way. Type more of the name.",
+    )
+    else fail Refusal { message: "Nobody on the trip has that name." }
+}
+
+// Returns the one friend who fits, or none if nobody does. Several are refused with this message.
+fn only_fit(fits: [Bool], message: Str) -> Size? {
+  first = try fits.find(true)
+  if fits[first + 1..].has(true) { fail Refusal { message } }
+  first
 }
 
 fn read_amount(text: Str) -> Amount {

@@ -21,6 +21,16 @@ test "a payer is a whole name, or the start of just one" {
   expect entered(:payer, each("an", "Cat")) fails Refusal { .. }
 }
 
+test "accents are ignored in a name just as they are in the order, in any script" {
+  names = ["Søren", "Strauß", "İpek", "Άννα", "Йо", "\u{1112}\u{1161}\u{11ab}a", "Zed"]
+  trip = samples.trip_of(names, [])
+  for person, typed in ["soren", "STRAUSS", "ipek", "ΑΝΝΑ", "и\u{306}", "한"] {
+    expect read_friend(trip, typed, none) == person
+  }
+
+  expect read_friend(trip, "Ио", none) fails Refusal { .. }
+}
+
 type Choices = List<u8> where it.size <= 3
 
 // The ticket's rule, for names whose forms are known.

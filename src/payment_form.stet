@@ -46,11 +46,13 @@ pub fn Form.wording(self, trip: Trip) -> Wording {
       label: "Who paid",
       hint: name_hint,
       default: recorded.map(payment => trip.friends[payment.from]) else "",
+      names_friend: true,
     }
     :receiver(_) => Wording {
       label: "Who was paid",
       hint: name_hint,
       default: recorded.map(payment => trip.friends[payment.to]) else "",
+      names_friend: true,
     }
     :amount(_, _) => Wording {
       label: "Amount",
@@ -72,10 +74,11 @@ pub fn Form.wording(self, trip: Trip) -> Wording {
 
 // Takes the answer to this step's question, or fails with a Refusal.
 pub fn Form.answer(self, trip: Trip, text: Str) -> Progress {
+  corrected = @correcting.map(index => trip.payments[index].value)
   match @step {
-    :sender => :next(:receiver(field.read_payer(trip, text)))
+    :sender => :next(:receiver(field.read_friend(trip, text, corrected?.from)))
     :receiver(from) => {
-      to = field.read_payer(trip, text)
+      to = field.read_friend(trip, text, corrected?.to)
       if to == from {
         fail Refusal { message: "Nobody can pay themselves. Type another name." }
       }

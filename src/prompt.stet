@@ -21,8 +21,9 @@ pub type Question =
 
 pub data Prompt { question: Question, draft: Text = "" }
 
-// If there's a `default`, it's what an empty answer means.
-pub data Wording { label: Text, hint: Text, default: Text = "" }
+// If there's a `default`, it's what an empty answer means. One that `names_friend` is only shown,
+// and isn't read back as an answer, since two friends in an older file may look alike.
+pub data Wording { label: Text, hint: Text, default: Text = "", names_friend: Bool = false }
 
 pub fn wording(app: App, question: Question) -> Wording {
   match question {
@@ -68,6 +69,7 @@ fn cell_wording(app: App) -> Wording {
       label: "Paid by",
       hint: "The start of a name is enough.",
       default: app.trip.friends[receipt.payer],
+      names_friend: true,
     }
     :amount => Wording { label: "Amount in {currency}", hint: "Leave out the tip." }
     :tip => Wording { label: "Tip in {currency}", hint: "An amount like 4.50, or 10%." }
@@ -109,7 +111,8 @@ pub fn pay_line(edit app: App, index: Size) {
 pub fn submit(edit app: App) {
   prompt = app.prompt else panic("a prompt is open")
   typed = unicode.trim(prompt.draft)
-  answer: Text = if typed.is_empty() { wording(app, prompt.question).default } else { typed }
+  asked = wording(app, prompt.question)
+  answer: Text = if typed.is_empty() and not asked.names_friend { asked.default } else { typed }
   next = apply(edit app, prompt.question, answer)
   app.prompt = next.map(question => Prompt { question })
 }

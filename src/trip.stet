@@ -44,11 +44,6 @@ pub fn Trip.to_json(self) -> Text { json.pretty(json.encode(self)) + "\n" }
 // Reading tests the ranges and the claims above, since the file may have been edited by hand.
 pub fn Trip.from_json(bytes: [u8]) -> Trip { json.decode_saved<Trip>(bytes) }
 
-pub fn Trip.find_friend(self, name: Str) -> Size? {
-  key = unicode.name_key(name)
-  @friends.find_where(friend => unicode.name_key(friend) == key)
-}
-
 pub spec fn is_free_name(trip: Trip, name: Str, owner: Size?) -> Bool {
   not looks_of(name).is_empty() and every person, friend in trip.friends {
     some(person) == owner or looks_of(friend) != looks_of(name)

@@ -34,7 +34,7 @@ test "no invisible character or kind of space makes a name new" {
 
 test "a file whose names look alike still opens, so that one can be renamed" {
   var trip = Trip.from_json(`{"home":"USD","friends":["Ann","Ann\u200e"],"receipts":[]}`)
-  expect trip.find_friend("Ann\u{200e}") == 1
+  expect trip.friends == ["Ann", "Ann\u{200e}"]
   expect trip.rename_friend(0, "Ann\u{200e}") fails Refusal { .. }
   trip.rename_friend(1, "Ann B")
   expect trip.friends == ["Ann", "Ann B"]
