@@ -664,6 +664,24 @@ test "x removes a payment, and does nothing on a line still to pay" {
   expect screen.selection_after("u") == "Cat  paid  Ben  60.00 USD"
 }
 
+test "an amount that's typed or pasted on a line is what's recorded, once I press Enter" {
+  var screen = Screen.new(trip_of(["Ann", "Ben", "Cat"], ["Hotel | Ann | 270"]))
+  cat = "Cat pays Ann 90.00 USD"
+  _ = screen.press("p15\r")
+  expect screen.entries("pays") == ["Ben pays Ann 75.00 USD", cat]
+  expect screen.press(paste("20.50")).contains("Amount paid in USD: 20.50\n")
+  expect screen.entries("paid") == ["Ben paid Ann 15.00 USD"]
+  _ = screen.press("\r")
+  expect screen.entries("pays") == ["Ben pays Ann 54.50 USD", cat]
+
+  expect screen.press("-5\r").contains("Amount paid in USD: -5\nType an amount")
+  _ = screen.press(escape)
+  expect screen.entries("paid") == ["Ben paid Ann 15.00 USD", "Ben paid Ann 20.50 USD"]
+  expect screen.entries("pays") == ["Ben pays Ann 54.50 USD", cat]
+  _ = screen.press("u")
+  expect screen.entries("pays") == ["Ben pays Ann 75.00 USD", cat]
+}
+
 test "an amount that's refused stays open, and Esc changes nothing" {
   var screen = Screen.new(hotel())
   typed = each("0", "0.00", "-5", "1.250", "1,5", "10000000000")
