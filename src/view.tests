@@ -682,6 +682,46 @@ test "an amount that's typed or pasted on a line is what's recorded, once I pres
   expect screen.entries("pays") == ["Ben pays Ann 75.00 USD", cat]
 }
 
+// On a line, this input is just as if it came after Enter. On a recorded payment it does nothing.
+fn check_start_of_amount(position: Size, input: tui.Event) {
+  trip = with_payments(hotel(), [dollars(2, 1, 60)])
+  var direct = Screen.new(trip), in_question = Screen.new(trip)
+  start = direct.press("p" + down.repeat(position))
+  direct.session.send_event(input)
+  if position == 2 {
+    expect direct.press("") == start and direct.app.prompt is none
+    return
+  }
+
+  _ = in_question.frame_after("p" + down.repeat(position) + "\r")
+  in_question.session.send_event(input)
+  for keys in ["", "5", "\r", escape] {
+    expect direct.press(keys) == in_question.press(keys)
+    expect direct.app.prompt == in_question.app.prompt and direct.app.trip == in_question.app.trip
+    expect keys is "\r" | "\x1b" or direct.app.trip.value == trip
+  }
+}
+
+test "on a line, no character is dropped unless it's one of the page's commands" {
+  set_time_limit(120s)
+  position = each(0..3)
+  for char in List.filled_by(95, offset => Char(u8(32 + offset))) + "é₹李".char_list() {
+    if not "jkaxurpq?".contains("{char}") {
+      check_start_of_amount(position, :key(:char(char), :plain))
+    }
+  }
+}
+
+test "nor is any paste, and none of it runs as commands" (
+  position: u8,
+  text: Text,
+  codes: List<u8>,
+) {
+  set_time_limit(120s)
+  pasted = text + codes.map(code => "{Char(code)}").join("")
+  check_start_of_amount(position % 3, :paste(pasted))
+}
+
 test "an amount that's refused stays open, and Esc changes nothing" {
   var screen = Screen.new(hotel())
   typed = each("0", "0.00", "-5", "1.250", "1,5", "10000000000")
