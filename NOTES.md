@@ -52,6 +52,7 @@ None.
 
 ## Rules for payments
 - The repayments page lists what's still to pay, by payer and then by receiver, and below it the payments made, oldest first. One cursor moves through both, and Home and End go to the ends. It goes to a payment that `a` has recorded, and stays on one that's corrected.
+- On a line still to pay, a paste or any character that isn't one of that page's commands starts the answer for how much was paid. That includes Space, `h` and `l`, but not `x`, which does nothing there. It waits for Enter, and Esc changes nothing. On a recorded payment, typing does nothing.
 - A payment is above zero, at most a receipt's largest amount, and between two different friends. It may exceed what's owed. A line that's over that limit has to be paid in parts.
 - A payment is converted once, to the nearest cent, with half a cent going up. It isn't spending, so the total, Paid, Used, the portions and the turns for leftover cents ignore it. Once there are payments, the footer's Repaid is what each friend sent less what they received.
 - A payment that has no rate, or is over a receipt's limit once converted, is marked `!` and isn't counted, and both pages say so.

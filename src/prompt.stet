@@ -94,7 +94,7 @@ pub fn edit_cell(edit app: App, start: Str? = none) {
 }
 
 // Asks how much was paid of the line at this position on the repayments page.
-pub fn pay_line(edit app: App, index: Size) {
+pub fn pay_line(edit app: App, index: Size, start: Str = "") {
   // I'm never asked about another line than the one that the page has there.
   claim if (old app).repayments() returns shown {
     app.prompt?.question is some(:pay_line(line))
@@ -104,7 +104,7 @@ pub fn pay_line(edit app: App, index: Size) {
   }
 
   lines = repayments.in_name_order(app.still_to_pay(), app.trip.friends)
-  ask(edit app, :pay_line(lines[index]))
+  app.prompt = Prompt { question: :pay_line(lines[index]), draft: start }
 }
 
 // After a Refusal, the prompt stays open so that the answer can be corrected.

@@ -119,6 +119,13 @@ fn repayments_page(edit app: App) {
 
   history_keys(edit app)
   page_keys(edit app)
+  if entry is some(:line(index)) {
+    // x is one of this page's commands, though it does nothing on a line.
+    other_text(ignored: 'x', start => {
+      app.move_to_entry(:line(index))
+      prompt.pay_line(edit app, index, start)
+    })
+  }
 }
 
 fn entry_hint(entry: Entry?) -> Str {
@@ -208,16 +215,18 @@ fn command_lines(edit app: App) {
   if app.has_receipts() { cell_keys(edit app) }
   trip_keys(edit app)
   page_keys(edit app)
-  if app.has_receipts() { other_text(edit app) }
+  if app.has_receipts() {
+    other_text(ignored: ' ', start => prompt.edit_cell(edit app, start))
+  }
 }
 
 // A paste starts an answer, and so does any character that no command has taken. If that were
 // dropped, the rest of "$5" would be taken for 5, and the rest of "Alex" for commands.
-fn other_text(edit app: App) {
+fn other_text(ignored: Char, start_answer: fn(Str)) {
   ui.on_event(event => {
     match event {
-      :key(:char(char), :plain) => if char != ' ' { prompt.edit_cell(edit app, "{char}") }
-      :paste(_) => prompt.edit_cell(edit app, pasted_line(event))
+      :key(:char(char), :plain) => if char != ignored { start_answer("{char}") }
+      :paste(_) => start_answer(pasted_line(event))
       else => return false
     }
 

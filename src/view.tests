@@ -326,8 +326,9 @@ test "any text that's pasted onto a cell is as if it went into the question" (
   check_paste(column % 7, text + codes.map(code => "{Char(code)}").join(""))
 }
 
-test "a paste does nothing where there's no cell" {
-  (trip, keys) = each((trip_of(["Ann"], []), ""), (dinner(), "p"), (dinner(), "?"))
+test "a paste does nothing where there's no cell and no line to pay" {
+  empty = trip_of(["Ann"], [])
+  (trip, keys) = each((empty, ""), (empty, "p"), (dinner(), "?"))
   var screen = Screen.new(trip)
   text = screen.press(keys)
   expect screen.press(paste("ax")) == text and screen.app.prompt is none
