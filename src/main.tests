@@ -42,11 +42,13 @@ fn open_dinner() -> HostProcess {
   process
 }
 
-fn saved_titles() -> List<Text> {
-  text = read_file("lisbon.json") else panic("the file has gone")
-  trip = Trip.from_json(text) catch e { panic("the file is damaged: {e}") }
+fn titles_in(path: Str) -> List<Text> {
+  text = read_file(path) else panic("{path} is missing")
+  trip = Trip.from_json(text) catch e { panic("{path} is damaged: {e}") }
   trip.receipts.map(receipt => receipt.title)
 }
+
+fn saved_titles() -> List<Text> { titles_in("lisbon.json") }
 
 test "a new trip is kept in trip.json, and is there the next time" with scenarios {
   with_lisbon(() => {
@@ -172,6 +174,71 @@ test "of two copies that edit at once, one saves and the other says that it can'
     expect loser.wait_for_exit(5s) == 1 and saved_titles().has("Tea") == has_first_won
     expect loser.terminal_output()
       .contains(if has_first_won { `"title": "Bus"` } else { `"title": "Tea"` })
+  })
+}
+
+// What was printed once the shell's screen was back.
+fn printed_lines(process: HostProcess) -> List<Text> {
+  var pane = tui.Pane.new(200, 24, 0)
+  _ = pane.push(process.terminal_output().bytes)
+  pane.frame(0).text().lines().filter(line => not line.is_blank()).map(line => "{line}")
+}
+
+fn open_dinner_in(path: Str) -> HostProcess {
+  write_file(path, dinner().to_json())
+  process = start_command(path, has_terminal: true)
+  press(process, "", "1 receipt")
+  process
+}
+
+test "a trip that another copy kept from being saved goes to a new file, which one line names"
+    with scenarios {
+  with_lisbon(() => {
+    (first, second) = (open_dinner_in("lisbon.json"), open_dinner_in("lisbon.json"))
+    first.type_text("aTaxi\r\r20\rq")
+    expect first.wait_for_exit(5s) == 0
+    theirs = read_file("lisbon.json")
+
+    second.type_text("aLunch\r\r15\rq")
+    expect second.wait_for_exit(5s) == 1
+    expect printed_lines(second) == [
+      "trip: can't save the trip: the file has been changed by someone else."
+        + " It's in lisbon.json.unsaved",
+    ]
+    expect titles_in("lisbon.json") == ["Dinner", "Taxi"] and read_file("lisbon.json") == theirs
+    press(start_command("lisbon.json.unsaved", has_terminal: true), "", "2 Lunch")
+    expect titles_in("lisbon.json.unsaved") == ["Dinner", "Lunch"]
+  })
+}
+
+test "closing the terminal keeps my trip under the next free name, if its file was replaced"
+    with scenarios {
+  with_lisbon(() => {
+    write_file("lisbon.json.unsaved", hotel().to_json())
+    process = open_dinner_in("lisbon.json")
+    process.type_text("aTaxi\r\r20\r")
+    expect becomes_true(5s, () => saved_titles().size == 2)
+    write_file("lisbon.json", lisbon().to_json())
+    process.signal(:hup)
+    expect process.wait_for_exit(5s) == 129
+    expect titles_in("lisbon.json.unsaved-2") == ["Dinner", "Taxi"]
+    expect read_file("lisbon.json") == lisbon().to_json()
+    expect read_file("lisbon.json.unsaved") == hotel().to_json()
+  })
+}
+
+test "if the whole folder has gone, my trip is printed" with scenarios {
+  with_lisbon(() => {
+    process = open_dinner_in("trips/lisbon.json")
+    process.type_text("aTaxi\r\r20\r")
+    expect becomes_true(5s, () => titles_in("trips/lisbon.json").size == 2)
+    mine = read_file("trips/lisbon.json") else panic("it was saved")
+    remove_file("trips/lisbon.json")
+    main_host().edit_disk(disk => disk.folders.clear())
+    process.type_text("q")
+    expect process.wait_for_exit(5s) == 1
+    output = process.terminal_output().replace("\r\n", "\n")
+    expect output.contains(mine) and output.contains("so it's printed above")
   })
 }
 
