@@ -56,6 +56,12 @@ fn run_on_screen(edit state: State) -> ui.Ending {
 }
 
 fn main() -> u8 {
+  // A trip that isn't in its file at exit goes to a new one, and is only left to a print if it
+  // can't.
+  claim after trip_file.TripFile.make_sure_of failed _ {
+    io.save_new returned _ or (io.save_new failed _ and Console.print called)
+  }
+
   options = cli.read<Options>("trip") catch e { return cli.report(e) }
   path: Path = if options.file is some(named) { named.path() } else { "trip.json" }
   file = TripFile.open(path) catch e { return io.report(1, "trip: can't read the trip: {e}") }

@@ -287,9 +287,9 @@ test "a file that's removed while I only look stays removed" with scenarios {
 
 type Event = look | change | undo | wait | remove | replace(Other)
 type Other = nothing | junk | another_trip
-type Stop = quit | control_c | terminate
+type Stop = quit | control_c | terminate | hang_up
 
-test "whatever happens to the file, a trip that I changed ends up in it or on the screen"
+test "whatever happens to the file, a trip that I changed ends up in it or in a new one beside it"
     with scenarios {
   set_time_limit(120s)
   edits: List<List<Event>> = [[:look], [:change], [:change, :wait, :undo]]
@@ -341,11 +341,13 @@ test "whatever happens to the file, a trip that I changed ends up in it or on th
       :quit => process.type_text("q")
       :control_c => process.type_text("\x03")
       :terminate => process.signal(:term)
+      :hang_up => process.signal(:hup)
     }
 
     is_lost = has_changed and theirs is not none
     expect process.wait_for_exit(5s) == match stop {
       :terminate => 143
+      :hang_up => 129
       _ if is_lost => 1
       :quit => 0
       :control_c => 130
@@ -354,8 +356,73 @@ test "whatever happens to the file, a trip that I changed ends up in it or on th
     mine = dinner().to_json().replace("30.00", "{amounts[amounts.size - 1]}.00")
     own: Text? = if is_removed and not has_changed { none } else { mine }
     expect read_file("trip.json") == (theirs else own)
-    output = process.terminal_output().replace("\r\n", "\n")
-    expect output.contains(mine) == is_lost and output.contains("trip: ") == is_lost
+    expect read_file("trip.json.unsaved") == if is_lost { some(mine) } else { none }
+    expect printed_lines(process).map(line => line.ends_with(" trip.json.unsaved"))
+      == List.filled(if is_lost { 1 } else { 0 }, true)
+  })
+}
+
+const spare_names: List<Text> = [
+  "trip.json.unsaved",
+  "trip.json.unsaved-2",
+  "trip.json.unsaved-3",
+  "trip.json.unsaved-4",
+]
+
+test "whichever names are taken, my trip gets the first free one, and no file is overwritten"
+    with scenarios {
+  var expected: List<Text?> = List.filled_by(3, _ => each<Text?>(none, "", "notes")) + [none]
+  with_dinner(() => {
+    for index, held in expected {
+      if held is some(text) { write_file(spare_names[index], text) }
+    }
+
+    process = open_dinner_and_save_40()
+    free = expected.find_where(held => held is none) else panic("the last is free")
+    expected[free] = read_file("trip.json")
+    write_file("trip.json", "shopping list")
+    process.type_text("q")
+    expect process.wait_for_exit(5s) == 1 and read_file("trip.json") == "shopping list"
+    expect spare_names.map(name => read_file(name)) == expected
+    expect printed_lines(process).map(line => line.ends_with(spare_names[free])) == [true]
+  })
+}
+
+test "two copies that quit at once each keep their trip, in the file that they name"
+    with scenarios {
+  with_dinner(() => {
+    copies = [(open_dinner(), "Tea"), (open_dinner(), "Bus")]
+    write_file("trip.json", "shopping list")
+    for (process, title) in copies { process.type_text("a{title}\r\r3\rq") }
+    for (process, title) in copies {
+      expect process.wait_for_exit(5s) == 1
+      named = spare_names.first_where(name => printed_lines(process)[0].ends_with(name))
+      expect titles_in(named else panic("it named no file")) == ["Dinner", title]
+    }
+  })
+}
+
+test "whatever fails at exit, no file is overwritten, and my trip is in a new one or is printed"
+    with scenarios {
+  with_dinner(() => {
+    write_file(spare_names[0], "notes")
+    process = open_dinner_and_save_40()
+    _ = tasks.sleep(1s)
+    mine = read_file("trip.json") else panic("it was saved")
+    write_file("trip.json", "shopping list")
+    var code: Int? = none
+    simulate(() => {
+      process.type_text("q")
+      code = process.wait_for_exit(1m)
+    })
+
+    expect read_file("trip.json") == "shopping list" and read_file(spare_names[0]) == "notes"
+    rescued = read_file(spare_names[1])
+    expect rescued is none or rescued == mine
+    if code == 1 {
+      output = process.terminal_output().replace("\r\n", "\n")
+      expect if output.contains("It's in ") { rescued == mine } else { output.contains(mine) }
+    }
   })
 }
 
