@@ -10,7 +10,7 @@ None.
 4. Leftover cents take turns: I don't get one while someone else who could take it has waited longer.
 5. My balance is what I paid, less my portions, plus what I sent, less what I received. Nobody else's payment moves it by a cent, and all the balances add up to zero.
 6. Whatever is still to pay squares everyone, in fewer payments than there are people who aren't square.
-7. What I've entered isn't lost or overwritten without my being told.
+7. What I've entered isn't lost or overwritten without my being told, and rescuing my trip overwrites no file.
 8. Someone else being added, renamed or removed never changes my cells, what I paid for, my payments or my balance.
 9. Typing into a cell changes no other cell and no payment, apart from the rates described below.
 10. A percentage tip is that percentage of the amount that I see, to a cent of the row's currency, with half a cent going up, before any conversion.
@@ -45,7 +45,8 @@ None.
 - On a short screen the footer gives way to the cursor's row and the prompt: first its details, then its balances, and then the rest. A narrow header drops its other parts to keep the total whole.
 - Undo goes back as far as the start of this run.
 - The latest removal, undo, redo, confirmed change of home currency, or payment that was recorded or corrected is reported below the grid and the repayments. So is a change that drops what could have been redone. Esc in the grid clears the report, and on the repayments page it goes back to the grid.
-- A change is saved within about 200 ms, and at exit. While saving fails, a warning stays at the top of the screen. If it still fails at exit, the trip is printed as JSON and the exit code is 1, unless a signal stopped the program, which then ends by that signal.
+- A change is saved within about 200 ms, and at exit. While saving fails, a warning stays at the top of the screen. If it still fails at exit, the exit code is 1, unless a signal stopped the program, which then ends by that signal.
+- A trip that can't be saved at exit goes to a new file, also after a signal or a closed terminal. Its name is my file's plus `.unsaved`, or else the first that's free of `.unsaved-2`, `.unsaved-3` and so on. A folder or a link takes up a name too. It has the permissions of any new file. One line says why saving failed, and names it. Only if it can't be written either is the trip printed as JSON.
 - If this run has changed the trip, even by a change that was undone, the file is checked at exit. A missing one is written again. One that can't be read, or holds anything but the bytes that were saved, is left alone, and that counts as a failed save. A run that changed nothing writes nothing and says nothing.
 - A file that isn't a valid trip, or that someone else has changed since it was opened, is never overwritten.
 - A file from an earlier version is rewritten in the new form when a change is saved. The older program then refuses it, and leaves it alone.

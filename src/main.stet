@@ -11,8 +11,9 @@ import ./app { App }
 import ./trip_file { TripFile }
 import ./view
 
-// Nothing writes a file but the save that first looks for someone else's changes.
-claim never uses files except [files.read, trip_file.TripFile.save]
+// Nothing writes a file but the save that first looks for someone else's changes, and the one that
+// only makes a new file.
+claim never uses files except [files.read, trip_file.TripFile.save, io.save_new]
 
 // Splits a trip's expenses among friends. They're kept in FILE, or else in trip.json.
 data Options { file: cli.File? }
@@ -78,8 +79,13 @@ fn main() -> u8 {
 
   // The work is saved however the screen ended, and whatever has become of the file.
   state.file.make_sure_of(state.app.trip) catch e {
-    Console.print(state.app.trip.value.to_json())
-    return io.report(1, "trip: can't save the trip, so it's printed above: {e}")
+    trip = state.app.trip.value
+    spare = state.file.rescue(trip) catch _ {
+      Console.print(trip.to_json())
+      return io.report(1, "trip: can't save the trip, so it's printed above: {e}")
+    }
+
+    return io.report(1, "trip: can't save the trip: {e}. It's in {spare}")
   }
 
   code

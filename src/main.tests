@@ -172,8 +172,7 @@ test "of two copies that edit at once, one saves and the other says that it can'
     loser = if has_first_won { second } else { first }
     loser.type_text("q")
     expect loser.wait_for_exit(5s) == 1 and saved_titles().has("Tea") == has_first_won
-    expect loser.terminal_output()
-      .contains(if has_first_won { `"title": "Bus"` } else { `"title": "Tea"` })
+    expect titles_in("lisbon.json.unsaved").has(if has_first_won { "Bus" } else { "Tea" })
   })
 }
 
@@ -255,14 +254,14 @@ fn open_dinner_and_save_40() -> HostProcess {
   process
 }
 
-test "if the file is replaced after my last save, quitting prints my trip and says why"
+test "if the file is replaced after my last save, quitting keeps my trip and says why"
     with scenarios {
   with_dinner(() => {
     process = open_dinner_and_save_40()
     write_file("trip.json", lisbon().to_json())
     process.type_text("q")
     expect process.wait_for_exit(5s) == 1 and read_file("trip.json") == lisbon().to_json()
-    expect process.terminal_output().contains(`"amount": 40.00`)
+    expect read_file("trip.json.unsaved") == dinner().to_json().replace("30.00", "40.00")
     expect process.terminal_output().contains("the file has been changed by someone else")
   })
 }
@@ -438,7 +437,8 @@ test "quitting needs no room on the disk if the file still has my trip" with sce
   })
 }
 
-test "quitting prints my trip if the file can't be read, or can't be written again" with scenarios {
+test "quitting keeps my trip if the file can't be read, and prints it if the disk is full"
+    with scenarios {
   is_removed = each(false, true)
   with_dinner(() => {
     process = open_dinner_and_save_40()
@@ -451,7 +451,10 @@ test "quitting prints my trip if the file can't be read, or can't be written aga
     }
 
     process.type_text("q")
-    expect process.wait_for_exit(5s) == 1 and process.terminal_output().contains(`"amount": 40.00`)
+    expect process.wait_for_exit(5s) == 1
+    mine = dinner().to_json().replace("30.00", "40.00")
+    expect process.terminal_output().replace("\r\n", "\n").contains(mine) == is_removed
+    expect read_file("trip.json.unsaved") == if is_removed { none } else { some(mine) }
   })
 }
 

@@ -61,3 +61,20 @@ pub fn TripFile.make_sure_of(edit self, trip: Frozen<Trip>) {
 
   @save(trip)
 }
+
+// Writes the trip to a new file beside this one, under the first name that's free, and returns it.
+pub fn TripFile.rescue(self, trip: Trip) -> Path {
+  claim if succeeds { io.save_new(result) returned _ } else { io.save_new failed _ }
+
+  json = trip.to_json()
+  var number = 1
+  loop {
+    spare: Path = if number == 1 { "{@path}.unsaved" } else { "{@path}.unsaved-{number}" }
+    io.save_new(spare, json, wait: 1s) catch io.Error { reason: :exists, .. } {
+      number += 1
+      continue
+    }
+
+    return spare
+  }
+}

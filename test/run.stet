@@ -14,9 +14,9 @@ fn wait_for(terminal: net.Conn, edit screen: tui.Pane, text: Str) {
   }
 }
 
-// Runs the program on trip.json. Each step has keys to type, and the text that they should bring
-// up.
-fn play(steps: [(Str, Str)]) {
+type Running { child: exec.Child, terminal: net.ConnId, screen: tui.Pane }
+
+fn start(file: Str) -> Running {
   program = settings.program("PROGRAM") else panic("PROGRAM isn't set")
   options = exec.Start {
     input: :terminal,
@@ -26,20 +26,54 @@ fn play(steps: [(Str, Str)]) {
     input_permit: exec.any_input(),
   }
 
-  :started(child) = exec.start(program, options) else panic("it didn't start")
+  :started(child) =
+    exec.start("{program} {exec.any_argument(file)}", options) else panic("it didn't start")
   terminal = Exec.stream(child, :input) else panic("it has no terminal")
   var screen = tui.Pane.new(80, 24, 0)
   wait_for(terminal, edit screen, "Payer")
-  for (keys, expected) in steps {
-    terminal.add(keys.bytes)
-    wait_for(terminal, edit screen, expected)
-  }
+  Running { child, terminal, screen }
+}
 
-  terminal.add("q".bytes)
+fn Running.press(edit self, keys: Str, expected: Str) {
+  @terminal.add(keys.bytes)
+  wait_for(@terminal, edit @screen, expected)
+}
+
+fn Running.quit(edit self) {
+  @terminal.add("q".bytes)
 
   // Read to the end, since it can't end while the terminal's buffer is full.
-  while tasks.limit_waits(10s, () => terminal.next()) is not none {}
-  if not exec.wait_for_end(child) is :exited(0) { panic("it didn't end cleanly") }
+  while tasks.limit_waits(10s, () => @terminal.next()) is not none {}
+  if not exec.wait_for_end(@child) is :exited(0) { panic("it didn't end cleanly") }
+}
+
+// Runs the program on trip.json. Each step has keys to type, and the text that they should bring
+// up.
+fn play(steps: [(Str, Str)]) {
+  var running = start("trip.json")
+  for (keys, expected) in steps { running.press(keys, expected) }
+  running.quit()
+}
+
+// The limits in package.stet, and a terminal that has really gone, only show in the built program.
+fn close_terminal_on_unsaved_trip() {
+  io.make_folders("trips")
+  io.save("trips/huge.json", huge_trip(20_000))
+  io.save("trips/huge.json.unsaved", "notes")
+  var running = start("trips/huge.json")
+  io.save("trips/huge.json", "shopping list")
+  running.press("x", "Not saved")
+
+  Net.close(running.terminal)
+  if not exec.wait_for_end(running.child) is :killed(1) { panic("it didn't end by SIGHUP") }
+  if io.read_text("trips/huge.json") != "shopping list"
+      or io.read_text("trips/huge.json.unsaved") != "notes" {
+    panic("it overwrote a file")
+  }
+
+  var reopened = start("trips/huge.json.unsaved-2")
+  reopened.press("", "4,999 receipts")
+  reopened.quit()
 }
 
 // Sixteen friends, which is the slowest number to settle, and 5,000 receipts for the largest
@@ -95,4 +129,6 @@ fn main() {
     ("p\x1b[FnAbe\rp\x1b[H", "Abe  pays"),
     ("pceur\ryes\r", "5,000 receipts and 20,000 payments not counted"),
   ])
+
+  close_terminal_on_unsaved_trip()
 }
