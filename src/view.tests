@@ -104,6 +104,29 @@ test "a long name is cut short only if it can still be told from the others" {
   expect text.contains("In USD Christopher Adams Christopher Brown Maximiliana…\n")
 }
 
+test "names that start alike are shown whole, however they were typed or pasted" {
+  (first, second) = each(
+    ("\u{200e}Christopher Lee", "Christopher Long"),
+    ("José María García", "Jose\u{301} Mari\u{301}a Lo\u{301}pez"),
+    ("Anne\u{a0}Marie Jones", "Anne Marie Smith"),
+    ("Mary-Elizabeth Jones", "mary-elizabeth Smith"),
+  )
+  var screen = Screen.new(trip_of([first, second], ["Tea | {first} | 3", "Bus | {second} | 3"]))
+  visible = first.replace("\u{200e}", "")
+  text = screen.press("").replace("\u{200e}", "")
+  expect text.contains("1 Tea {visible} 3.00") and text.contains("2 Bus {second} 3.00")
+  expect text.contains("In USD {visible} {second}\n") and text.contains("Rate {visible}")
+  expect screen.press(end).replace("\u{200e}", "").lines()[2].ends_with(second)
+}
+
+test "a start that two long names share is refused, and one alone is still cut" {
+  check_pick(["Christopher Long", "\u{200e}Christopher Lee"], "Chris", none)
+  var screen = Screen.new(trip_of(["Christopher Long", "Ben"], ["Tea | Chris | 3"]))
+  text = screen.press("")
+  expect text.contains("Rate Ben Christopher…\n1 Tea Christopher… 3.00")
+  expect text.contains("In USD Ben Christopher…\n")
+}
+
 test "a row that can't be split is marked" {
   var screen = Screen.new(trip_of(["Ann"], ["Taxi|Ann|10||EUR"]))
   expect screen.press("").contains("1!Taxi Ann 10.00 · EUR · 1")
