@@ -1,4 +1,5 @@
 // A Session runs the view with no terminal.
+import unicode
 import ./model
 import ./money { Money }
 import ./payment { Payment }
@@ -117,6 +118,50 @@ test "names that start alike are shown whole, however they were typed or pasted"
   expect text.contains("1 Tea {visible} 3.00") and text.contains("2 Bus {second} 3.00")
   expect text.contains("In USD {visible} {second}\n") and text.contains("Rate {visible}")
   expect screen.press(end).replace("\u{200e}", "").lines()[2].ends_with(second)
+}
+
+fn as_seen(text: Str) -> Text {
+  unicode
+    .split_where(text, char => unicode.is_default_ignorable(char))
+    .join("")
+    .words()
+    .list()
+    .join(" ")
+}
+
+// Whole, unless it's too long and nobody else's name starts with what would be left.
+fn model_heading(names: [List<u8>], person: Size) -> Text {
+  whole = samples.name_of(names[person]).entered
+  short = tui.truncate(whole, 12)
+  left = List
+      .filled_by(names[person].size, size => samples.name_of(names[person][..size]))
+      .first_where(start => "{start.entered}…" == short)
+    else return short
+
+  others = (names[..person] + names[person + 1..]).map(name => samples.name_of(name))
+  if others.any(other => other.plain.starts_with(left.plain)) { whole } else { short }
+}
+
+test "however long names are written, a cut one can't be taken for another" (drawn: [[u8; 6]; 4]) {
+  set_time_limit(120s)
+  var trip = Trip.new("USD"), names = List<List<u8>>()
+  for choices in drawn {
+    // Most of each name is the letter o, so that they often start alike.
+    name = [u8(6)] + choices[..1] + List.filled(8, u8(6)) + choices[1..] + [u8(6)]
+    trip.add_friend(samples.name_of(name).entered) catch _ { continue }
+    names.push(name)
+  }
+
+  trip.add_receipt("Tea")
+  var screen = Screen.new(trip, (140, 24))
+  headings = screen.app.friend_order.value.map(person => as_seen(model_heading(names, person)))
+  lines = screen.press(right).lines().map(line => as_seen(line))
+  expect lines.has("Receipt Payer Amount Tip Cur Rate {headings.join(" ")}")
+  expect lines.has("In USD {headings.join(" ")}") and Set.of(headings).size == names.size
+  for heading in headings {
+    expect as_seen(screen.selection_after("")) == heading
+    _ = screen.press(" ")
+  }
 }
 
 test "a start that two long names share is refused, and one alone is still cut" {
