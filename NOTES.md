@@ -19,6 +19,7 @@ None.
 13. The friends are in the same alphabetical order in the grid, the footer and the lines still to pay.
 14. Each cell and each figure is under its own friend's name, and a key acts on the friend or the line that the cursor is on.
 15. Typing a friend's whole name, as I see it, never picks someone else.
+16. Two friends whose names I can tell apart never have the same heading.
 
 ## Other rules
 - A character that isn't a command starts a new answer for the cursor's cell. Small letters are commands even in a column of text, so `lunch` without Enter first moves right, undoes a change and starts the answer `nch`.
@@ -41,7 +42,7 @@ None.
 - Alphabetical order ignores case and accents. A space comes before any letter, and a name before a longer one that starts with it. If only accents tell two names apart, one that has none comes first. The file keeps the friends in the order that they were added.
 - A friend who's added or renamed takes their place at once. If the cursor is in a friend's column, it stays with that friend. Undo and redo take it back to the friend that it was with at that change, even if it has been moved since. Removing a friend leaves it in the column that takes their place, or else the last one.
 - Left, Right, Tab and End follow the columns as they're shown. So does Space on a payer, which goes from the last name round to the first.
-- The grid and the footer cut a name to 12 columns, unless another name starts with what would be left.
+- The grid, its payer's column and the footer cut a name to 12 columns, unless another name starts with what would be left, ignoring case, spacing, invisible characters and accents. A name that's wider than the screen is still cut to fit it.
 - On a short screen the footer gives way to the cursor's row and the prompt: first its details, then its balances, and then the rest. A narrow header drops its other parts to keep the total whole.
 - Undo goes back as far as the start of this run.
 - The latest removal, undo, redo, confirmed change of home currency, or payment that was recorded or corrected is reported below the grid and the repayments. So is a change that drops what could have been redone. Esc in the grid clears the report, and on the repayments page it goes back to the grid.

@@ -14,6 +14,7 @@ import ./repayments {
   Repayment, Transfer, is_in_name_order, is_list_for, is_paid_on, is_shrunk, settles,
 }
 import ./sheet { Scroll }
+import ./spelling
 import ./trip {
   Trip, changes_only, changes_only_payments, changes_only_receipts, has_bystander, has_no_part,
   is_free_name,
@@ -45,6 +46,8 @@ pub type App {
   pub readonly ledger: Frozen<Ledger>,
   // The friends from left to right, as positions in `trip.friends`.
   pub readonly friend_order: Frozen<List<Size>>,
+  // Each of `trip.friends`, as the grid and the footer show them.
+  pub readonly short_names: Frozen<List<Text>>,
   pub readonly cursor: Cursor = Cursor {},
   pub page: Page = :receipts,
   pub prompt: Prompt? = none,
@@ -63,8 +66,9 @@ pub type App {
   claim @ledger.value == Ledger.new(@trip.value)
   claim is_ledger_of(@trip.value, @ledger.value)
 
-  // Nor is the order of the columns.
+  // Nor is the order of the columns, or their headings.
   claim is_order_of(@trip.friends, @friend_order.value)
+  claim @short_names.value == spelling.short_names(@trip.friends)
 
   // After any step, undo or redo can still reach the trip as it was, and each one before that.
   claim every pub method {
@@ -89,6 +93,7 @@ pub fn App.new(take trip: Trip) -> App {
     prompt,
     ledger: Frozen.of(Ledger.new(trip)),
     friend_order: Frozen.of(alphabet.order_of(trip.friends)),
+    short_names: Frozen.of(spelling.short_names(trip.friends)),
     trip: Frozen.of(trip),
   }
 }
@@ -186,6 +191,7 @@ fn App.switch_to(edit self, version: Version) -> Version {
   back = Version { ..version, trip: @trip }
   @ledger = Frozen.of(Ledger.new(version.trip.value))
   @friend_order = Frozen.of(alphabet.order_of(version.trip.friends))
+  @short_names = Frozen.of(spelling.short_names(version.trip.friends))
   @trip = version.trip
   column = match version.friend {
     some(person) => @fields().find(:friend(person)) else panic("every friend has a column")

@@ -55,7 +55,7 @@ fn friend_column(app: App, person: Size, balance: Int) -> Column {
   Column {
     cells: [
       Run {
-        text: "{grid.short_name(app, app.trip.friends[person])} ",
+        text: "{app.short_names.value[person]} ",
         style: grid.heading_style(app.friend() == person),
       },
       Run { text: portion_text(app, person) },

@@ -5,15 +5,7 @@ import ./app { App }
 import ./field { Field }
 import ./sheet { Column }
 
-const max_name_width = 12
 pub const min_rows = 2  // The headings, and the cursor's row.
-
-// A long name is cut short, unless what's left of it could be taken for another friend's.
-pub fn short_name(app: App, name: Str) -> Text {
-  short = tui.truncate(name, max_name_width)
-  start = short.strip_suffix("…") else return short
-  if app.trip.friends.count(friend => friend.starts_with(start)) > 1 { name } else { short }
-}
 
 pub fn heading_style(is_current: Bool) -> Style {
   Style { bold: true, color: if is_current { :cyan } else { :usual } }
@@ -47,7 +39,7 @@ fn heading(app: App, field: Field) -> Text {
     :tip => "Tip"
     :currency => "Cur"
     :rate => "Rate"
-    :friend(person) => short_name(app, app.trip.friends[person])
+    :friend(person) => app.short_names.value[person]
   }
 }
 
@@ -59,7 +51,7 @@ fn cell(app: App, row: Size, field: Field) -> Run {
       number = "{row + 1}".pad_start("{app.trip.receipts.size}".size)
       if is_left_out { "{number}!{entered}" } else { "{number} {entered}" }
     }
-    :payer => short_name(app, entered)
+    :payer => app.short_names.value[app.trip.receipts[row].payer]
     _ if entered.is_empty() => "·"
     else => entered
   }

@@ -164,6 +164,19 @@ test "however long names are written, a cut one can't be taken for another" (dra
   }
 }
 
+test "a heading follows the names beside it, as they're added, renamed and undone" {
+  var screen = Screen.new(trip_of(["Christopher Long"], ["Tea | Chris | 3"]))
+  for (keys, headings) in [
+    ("fchristopher Lee\r\r", "christopher Lee Christopher Long"),
+    (end + "hnAl\r", "Al Christopher…"),
+    ("u", "christopher Lee Christopher Long"),
+    ("u", "Christopher…"),
+  ] {
+    text = screen.press(keys)
+    expect text.contains("Rate {headings}\n") and text.contains("In USD {headings}\n")
+  }
+}
+
 test "a start that two long names share is refused, and one alone is still cut" {
   check_pick(["Christopher Long", "\u{200e}Christopher Lee"], "Chris", none)
   var screen = Screen.new(trip_of(["Christopher Long", "Ben"], ["Tea | Chris | 3"]))
