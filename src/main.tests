@@ -254,6 +254,35 @@ fn open_dinner_and_save_40() -> HostProcess {
   process
 }
 
+const control_z = "\x1a"
+
+// Waits for the shell's screen, and then keeps the program stopped.
+fn suspend_after(process: HostProcess, keys: Str) {
+  seen = process.terminal_output().size
+  process.type_text(keys + control_z)
+  for _ in 0..5000 {
+    if process.terminal_output()[seen..].contains("\x1b[?1049l") { return process.signal(:stop) }
+    _ = tasks.sleep(1ms)
+  }
+
+  panic("it wasn't suspended")
+}
+
+test "a change just before Ctrl-Z is in the file while the program is suspended" with scenarios {
+  with_dinner(() => {
+    process = open_dinner()
+    press(process, "ll90\rh", "90.00 USD")
+    expect becomes_true(5s, () => saved_amount() == "90.00")
+    suspend_after(process, "120\r")
+    _ = tasks.sleep(15s)
+    expect saved_amount() == "120.00"
+
+    process.signal(:cont)
+    press(process, "", "1 receipt, 120.00 USD")
+    press(process, "u", "1 receipt, 90.00 USD")
+  })
+}
+
 test "if the file is replaced after my last save, quitting keeps my trip and says why"
     with scenarios {
   with_dinner(() => {
