@@ -283,6 +283,49 @@ test "a change just before Ctrl-Z is in the file while the program is suspended"
   })
 }
 
+test "whatever I did, and however recently, suspending leaves the file as quitting would"
+    with scenarios {
+  set_time_limit(120s)
+  keys = each("", "x", "ll5\r", "aTea\r", "fGus\r", "p5\r", "x?", "xu", "ceur\ryes\rp\r")
+  pause = each(0ms, 120ms, 199ms, 201ms)
+  with_dinner(() => {
+    // The spacing shows whether the file has been written at all.
+    start = dinner().to_json() + "\n"
+    write_file("trip.json", start)
+    quitter = open_dinner()
+    quitter.type_text(keys + "\x03")
+    expect quitter.wait_for_exit(5s) == 130
+    expected = read_file("trip.json")
+
+    write_file("trip.json", start)
+    process = open_dinner()
+    process.type_text(keys)
+    _ = tasks.sleep(pause)
+    suspend_after(process, "")
+    process.signal(:kill)
+    expect read_file("trip.json") == expected
+  })
+}
+
+test "if that save fails, it suspends anyway, and warns me as soon as I return" with scenarios {
+  is_full = each(false, true)
+  with_dinner(() => {
+    process = open_dinner()
+    if is_full {
+      main_host().edit_disk(disk => disk.free_bytes = 0)
+    } else {
+      write_file("trip.json", "shopping list")
+    }
+
+    before = read_file("trip.json")
+    suspend_after(process, "ll120\r")
+    expect read_file("trip.json") == before
+    process.signal(:cont)
+    _ = tasks.sleep(20ms)
+    expect screen(process).contains("Not saved") and screen(process).contains("120.00 USD")
+  })
+}
+
 test "if the file is replaced after my last save, quitting keeps my trip and says why"
     with scenarios {
   with_dinner(() => {
