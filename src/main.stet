@@ -26,12 +26,25 @@ const save_delay = 200ms
 
 type State { app: App, file: TripFile, save_error: Text? = none }
 
+fn try_to_save(edit state: State) {
+  state.file.save(state.app.trip) catch e { state.save_error = "{e}" }
+}
+
 // A save that fails is tried again, with a warning on the screen until it works.
 fn autosave(edit state: State) {
+  // No timer runs while the program is suspended, so Ctrl-Z saves first, and is then passed on.
+  ui.intercept_keys(event => {
+    if event is :key(:char('z'), :ctrl) and not state.file.holds(state.app.trip) {
+      try_to_save(edit state)
+    }
+
+    false
+  })
+
   if state.file.holds(state.app.trip) {
     state.save_error = none
   } else if ui.every("save", save_delay) {
-    state.file.save(state.app.trip) catch e { state.save_error = "{e}" }
+    try_to_save(edit state)
   }
 
   if state.save_error is some(reason) {
