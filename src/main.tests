@@ -1,5 +1,6 @@
 // These tests run the real main on a simulated machine, where waiting takes no time.
 import tasks
+import unix
 import extra/tui
 import server/scenarios {
   HostProcess, becomes_true, main_host, read_file, remove_file, run_command, start_command,
@@ -456,6 +457,22 @@ test "whichever names are taken, my trip gets the first free one, and no file is
     expect process.wait_for_exit(5s) == 1 and read_file("trip.json") == "shopping list"
     expect spare_names.map(name => read_file(name)) == expected
     expect printed_lines(process).map(line => line.ends_with(spare_names[free])) == [true]
+  })
+}
+
+test "a signal that comes while I'm quitting waits until my trip is in a file" with scenarios {
+  (signal, code) = each((unix.SignalKind.hup, 129), (:int, 130), (:term, 143), (:quit, 131))
+  (delay, is_replaced) = (each(5ms, 15ms, 25ms, 35ms), each(false, true))
+  with_dinner(() => {
+    process = open_dinner()
+    if is_replaced { write_file("trip.json", "shopping list") }
+    scenarios.set_disk_fault(:slow(20ms))
+    process.type_text("ll40\rq")
+    _ = tasks.sleep(delay)
+    process.signal(signal)
+    expect process.wait_for_exit(5s) == code
+    expect read_file(if is_replaced { "trip.json.unsaved" } else { "trip.json" })
+      == dinner().to_json().replace("30.00", "40.00")
   })
 }
 
