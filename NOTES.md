@@ -46,7 +46,7 @@ None.
 - On a short screen the footer gives way to the cursor's row and the prompt: first its details, then its balances, and then the rest. A narrow header drops its other parts to keep the total whole.
 - Undo goes back as far as the start of this run.
 - The latest removal, undo, redo, confirmed change of home currency, or payment that was recorded or corrected is reported below the grid and the repayments. So is a change that drops what could have been redone. Esc in the grid clears the report, and on the repayments page it goes back to the grid.
-- A change is saved within about 200 ms, before Ctrl-Z suspends the program, and at exit. While saving fails, a warning stays at the top of the screen, and Ctrl-Z suspends anyway. If it still fails at exit, the exit code is 1, unless a signal stopped the program, which then ends by that signal.
+- A change is saved within about 200 ms, before Ctrl-Z suspends the program, and at exit. While saving fails, a warning stays at the top of the screen, and Ctrl-Z suspends anyway. If it still fails at exit, the exit code is 1, unless a signal stopped the program, which then ends by that signal. A signal waits up to 5 s for the save at exit, also if it comes during that save, though yet another Ctrl-C ends it at once.
 - A trip that can't be saved at exit goes to a new file, also after a signal or a closed terminal. Its name is my file's plus `.unsaved`, or else the first that's free of `.unsaved-2`, `.unsaved-3` and so on. A folder or a link takes up a name too. It has the permissions of any new file. One line says why saving failed, and names it. Only if it can't be written either is the trip printed as JSON.
 - If this run has changed the trip, even by a change that was undone, the file is checked at exit. A missing one is written again. One that can't be read, or holds anything but the bytes that were saved, is left alone, and that counts as a failed save. A run that changed nothing writes nothing and says nothing.
 - A file that isn't a valid trip, or that someone else has changed since it was opened, is never overwritten.

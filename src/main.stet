@@ -4,6 +4,8 @@
 import cli
 import io
 import screen_io { ScreenIo }
+import sockets
+import tasks
 import terminal
 import extra/term_ui as ui
 import extra/tui { Style }
@@ -69,13 +71,28 @@ fn run_on_screen(edit state: State) -> ui.Ending {
   ending
 }
 
-fn main() -> u8 {
+// Returns `code`, or 1 if the trip couldn't be saved in its own file.
+fn save_at_exit(edit state: State, code: u8) -> u8 {
   // A trip that isn't in its file at exit goes to a new one, and is only left to a print if it
   // can't.
   claim after trip_file.TripFile.make_sure_of failed _ {
     io.save_new returned _ or (io.save_new failed _ and Console.print called)
   }
 
+  state.file.make_sure_of(state.app.trip) catch e {
+    trip = state.app.trip.value
+    spare = state.file.rescue(trip) catch _ {
+      Console.print(trip.to_json())
+      return io.report(1, "trip: can't save the trip, so it's printed above: {e}")
+    }
+
+    return io.report(1, "trip: can't save the trip: {e}. It's in {spare}")
+  }
+
+  code
+}
+
+fn main() -> u8 {
   options = cli.read<Options>("trip") catch e { return cli.report(e) }
   path: Path = if options.file is some(named) { named.path() } else { "trip.json" }
   file = TripFile.open(path) catch e { return io.report(1, "trip: can't read the trip: {e}") }
@@ -91,15 +108,11 @@ fn main() -> u8 {
   if not state.app.has_changed() { return code }
 
   // The work is saved however the screen ended, and whatever has become of the file.
-  state.file.make_sure_of(state.app.trip) catch e {
-    trip = state.app.trip.value
-    spare = state.file.rescue(trip) catch _ {
-      Console.print(trip.to_json())
-      return io.report(1, "trip: can't save the trip, so it's printed above: {e}")
-    }
+  // A signal that comes now, such as a second Ctrl-C, has to wait for that.
+  (final_code, received) = sockets.until_signal([:term, :int, :hup, :quit], time_to_stop, () => {
+    tasks.uncanceled(forever, () => save_at_exit(edit state, code))
+  })
 
-    return io.report(1, "trip: can't save the trip: {e}. It's in {spare}")
-  }
-
-  code
+  if received is some(signal) { Signals.exit_with_signal(signal) }
+  final_code
 }
