@@ -1,60 +1,14 @@
-// A Session runs the view with no terminal.
 import unicode
 import ./model
 import ./money { Money }
 import ./payment { Payment }
-import ./proofread
 import ./receipt { Receipt }
 import ./samples { dinner, dollars, hotel, lisbon, trip_of, unsorted_hotel, with_payments }
+import ./screen_tests/screen {
+  Screen, backspace, clear_line, down, end, escape, home, left_arrow, page_down, page_up, paste,
+  right, shift_tab, up,
+}
 import ./trip { Trip }
-
-const up = "\x1b[A"
-const down = "\x1b[B"
-const left_arrow = "\x1b[D"
-const right = "\x1b[C"
-const escape = "\x1b"
-const backspace = "\x7f"
-const clear_line = "\x15"
-const end = "\x1b[F"
-const home = "\x1b[H"
-const shift_tab = "\x1b[Z"
-const page_up = "\x1b[5~"
-const page_down = "\x1b[6~"
-
-type Screen { app: App, session: ui.Session }
-
-fn Screen.new(trip: Trip, size: (Int, Int) = (80, 24)) -> Screen {
-  Screen { app: App.new(trip), session: ui.Session.new(size) }
-}
-
-fn Screen.frame_after(edit self, keys: Str) -> tui.Frame {
-  @session.send_keys(keys, uses_alt: false)
-  @session.render((edit provider) => with ui.View = edit provider { show(edit @app) })
-}
-
-// Returns the text on the screen, with one space between words.
-fn Screen.press(edit self, keys: Str) -> Text {
-  @frame_after(keys).text().lines().map(line => line.words().list().join(" ")).join("\n")
-}
-
-fn Screen.selection_after(edit self, keys: Str) -> Text {
-  ui.highlighted_text(@frame_after(keys)).trim()
-}
-
-// Compares the screen with the trip. If it's too small to read, a copy is drawn on one that isn't.
-fn Screen.proofread_after(edit self, keys: Str) {
-  frame = @frame_after(keys)
-  if frame.columns >= 30 and frame.rows >= if frame.columns >= 80 { 9 } else { 13 } {
-    proofread.check_essentials(frame, @app)
-  }
-
-  (columns, rows) = proofread.smallest_size(@app)
-  if frame.columns >= columns and frame.rows >= rows { return proofread.check(frame, @app) }
-
-  var larger = Screen { app: @app, session: ui.Session.new((max(columns, 80), max(rows, 24))) }
-  larger_frame = larger.frame_after("")
-  proofread.check(larger_frame, larger.app)
-}
 
 test "six friends fit in 80 columns" {
   var screen = Screen.new(lisbon())
@@ -355,8 +309,6 @@ test "in every column, a character that the help gives no meaning there starts a
 
   expect screen.app.trip.value == taxi() and screen.app.cursor.column == column
 }
-
-fn paste(text: Str) -> Text { "\x1b[200~{text}\x1b[201~" }
 
 test "a paste starts an answer, which waits for Enter and runs no command" {
   var screen = Screen.new(dinner())
@@ -680,19 +632,6 @@ test "the cursor stays in view in long lists, and arrows point to what's hidden"
   expect screen.selection_after("").starts_with("Cat  pays  Ann")
 }
 
-// The lines of the repayments page that have this verb.
-fn Screen.entries(edit self, verb: Str) -> List<Text> {
-  lists = @press("").split_text("\n──").list()[1]
-  lists.lines().filter(line => line.contains(" {verb} ")).map(line => "{line}")
-}
-
-// The grid's page, seen from the repayments.
-fn Screen.grid(edit self) -> Text {
-  text = @press("p")
-  _ = @press("p")
-  text
-}
-
 test "Enter twice records a whole line, and undo brings it back" {
   var screen = Screen.new(hotel())
   expect screen.press("pj\r").contains("Amount paid in USD: 60.00\nAn empty answer means all")
@@ -941,11 +880,6 @@ test "with payments and no receipts, a new home currency still needs a yes" {
   expect screen.press("p").contains("! Ben paid Ann 200.00 USD needs a rate")
   _ = screen.press("paTea\r\r5\r" + "l\rusd\r0.9\rp")
   expect screen.entries("paid") == ["Ben paid Ann 200.00 USD × 0.9 = 180.00 EUR"]
-}
-
-// The name at the top of the cursor's column.
-fn Screen.friend_name(self) -> Text {
-  @app.trip.friends[@app.friend() else panic("the cursor isn't in a friend's column")]
 }
 
 test "the grid and the footer have the friends in alphabetical order" {
