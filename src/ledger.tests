@@ -1,45 +1,27 @@
 import ./model
-import ./money { Amount }
-import ./receipt { Cell }
-import ./samples { dollars, hotel, with_payments }
+import ./samples { dollars, hotel, trip_of, with_payments }
 
-fn trip_of(rows: [(Size, Amount, [Cell; 3])]) -> Trip {
-  var trip = Trip.new("USD")
-  for name in ["Ann", "Ben", "Cat"] { trip.add_friend(name) }
-  for row, (payer, amount, cells) in rows {
-    trip.add_receipt("Taxi")
-    trip.replace_receipt(row, Receipt {
-      ..trip.receipts[row].value,
-      payer,
-      amount,
-      cells: copy cells[..],
-    })
-  }
-
-  trip
-}
-
-const everyone: [Cell; 3] = [:shares(1), :shares(1), :shares(1)]
+const friends = ["Ann", "Ben", "Cat"]
 
 test "a balance is what someone paid, less their portions" {
-  ledger = Ledger.new(trip_of([(0, 30, everyone), (1, 8, [:fixed(3), :blank, :shares(1)])]))
+  ledger = Ledger.new(trip_of(friends, ["Taxi | Ann | 30", "Tea | Ben | 8 | | USD | 1 | =3 | | 1"]))
   expect ledger.accounts[0] == Account { paid: 3000, used: 1300 }
   expect ledger.balances() == [1700, -200, -1500] and ledger.total() == 3800
 }
 
 test "three friends who each buy a round of 10.00 end up square" {
-  ledger = Ledger.new(trip_of([(0, 10, everyone), (1, 10, everyone), (2, 10, everyone)]))
+  ledger = Ledger.new(trip_of(friends, ["Tea | Ann | 10", "Tea | Ben | 10", "Tea | Cat | 10"]))
   expect ledger.balances() == [0, 0, 0]
 }
 
 test "a receipt that can't be split credits nobody, and charges nobody" {
-  ledger = Ledger.new(trip_of([(0, 30, [:blank, :fixed(10), :blank])]))
+  ledger = Ledger.new(trip_of(friends, ["Taxi | Ann | 30 | | USD | 1 | | =10 |"]))
   expect ledger.outcomes == [:left_out(:fixed_too_low(2000))] and ledger.left_out_count() == 1
   expect ledger.balances() == [0, 0, 0]
 }
 
 test "the line for leftover cents carries on past a row that isn't counted" {
-  ledger = Ledger.new(trip_of([(0, 10, everyone), (0, 0, everyone), (0, 10, everyone)]))
+  ledger = Ledger.new(trip_of(friends, ["Tea | Ann | 10", "Bus | Ann", "Tea | Ann | 10"]))
   expect ledger.accounts.map(account => account.used) == [667, 667, 666]
 }
 

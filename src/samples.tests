@@ -1,6 +1,6 @@
 // Trips that several modules' tests share.
 import ./field { all_fields }
-import ./money { Amount }
+import ./money { Amount, Rate }
 import ./payment { Payment }
 import ./trip { Trip }
 
@@ -86,6 +86,10 @@ pub fn name_of(choices: [u8]) -> Name {
 
 pub fn dollars(from: Size, to: Size, amount: Amount) -> Payment {
   Payment { from, to, amount, currency: "USD", rate: 1 }
+}
+
+pub fn euros(from: Size, to: Size, amount: Amount, rate: Rate?) -> Payment {
+  Payment { from, to, amount, currency: "EUR", rate }
 }
 
 pub fn with_payments(take trip: Trip, payments: [Payment]) -> Trip {

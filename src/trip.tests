@@ -1,14 +1,9 @@
-fn trip_of(names: [Str], receipts: Int) -> Trip {
-  var trip = Trip.new("USD")
-  for name in names { trip.add_friend(name) }
-  for _ in 0..receipts { trip.add_receipt("Taxi") }
-  trip
-}
+import ./samples { trip_of }
 
 fn Trip.rates(self) -> List<Rate?> { @receipts.map(receipt => receipt.rate) }
 
 test "a name can't be blank or taken, but its owner can respell it" {
-  var trip = trip_of(["ann", " Zoë "], 0)
+  var trip = trip_of(["ann", " Zoë "], [])
   expect trip.add_friend(each(" ", "ANN", "zoË")) fails Refusal { .. }
   expect trip.rename_friend(1, "Ann") fails Refusal { message: "ann is already on the trip." }
   trip.rename_friend(0, "Ann")
@@ -16,12 +11,12 @@ test "a name can't be blank or taken, but its owner can respell it" {
 }
 
 test "a name that only looks blank, or looks just like another, is refused" {
-  var trip = trip_of(["Ann", "Jo Lee"], 0)
+  var trip = trip_of(["Ann", "Jo Lee"], [])
   expect trip.add_friend(each("Ann\u{200e}", "Jo\u{a0}Lee", "\u{200b}")) fails Refusal { .. }
 }
 
 test "no invisible character or kind of space makes a name new" {
-  var trip = trip_of(["Ann", "Jo Lee"], 0)
+  var trip = trip_of(["Ann", "Jo Lee"], [])
   for code in 0..0x10000 {
     char = Char.of(u32(code)) else continue
     if not char.is_space() and not unicode.is_default_ignorable(char) { continue }
@@ -41,7 +36,7 @@ test "a file whose names look alike still opens, so that one can be renamed" {
 }
 
 test "a friend who's added later has no part in earlier receipts" {
-  var trip = trip_of(["Ann"], 1)
+  var trip = trip_of(["Ann"], ["Taxi"])
   trip.add_friend("Ben")
   trip.add_receipt("Lunch")
   expect trip.receipts[0].cells == [:shares(1), :blank]
@@ -49,7 +44,7 @@ test "a friend who's added later has no part in earlier receipts" {
 }
 
 test "only a friend with no part in any receipt can go, and the others keep theirs" {
-  var trip = trip_of(["Ann", "Ben", "Cat"], 1)
+  var trip = trip_of(["Ann", "Ben", "Cat"], ["Taxi"])
   trip.replace_receipt(0, Receipt {
     ..trip.receipts[0].value,
     payer: 2,
@@ -63,7 +58,7 @@ test "only a friend with no part in any receipt can go, and the others keep thei
 }
 
 test "a rate fills the gaps in its currency, and leaves other rates alone" {
-  var trip = trip_of(["Ann"], 4)
+  var trip = trip_of(["Ann"], ["Taxi", "Bus", "Tea", "Boat"])
   trip.set_currency(0, "EUR")
   trip.set_currency(1, "EUR")
   trip.set_currency(2, "JPY")
@@ -75,7 +70,7 @@ test "a rate fills the gaps in its currency, and leaves other rates alone" {
 }
 
 test "a row that changes its currency takes that currency's latest rate" {
-  var trip = trip_of(["Ann"], 2)
+  var trip = trip_of(["Ann"], ["Taxi", "Bus"])
   trip.set_currency(0, "EUR")
   trip.set_rate(0, 1.1)
   trip.set_currency(1, "EUR")
@@ -85,7 +80,7 @@ test "a row that changes its currency takes that currency's latest rate" {
 }
 
 test "of several rates for a currency, a row takes the one furthest down" {
-  var trip = trip_of(["Ann"], 3)
+  var trip = trip_of(["Ann"], ["Taxi", "Bus", "Tea"])
   for row, rate in [Rate(1.1), Rate(1.2)] {
     trip.set_currency(row + 1, "EUR")
     trip.set_rate(row + 1, rate)
@@ -96,7 +91,7 @@ test "of several rates for a currency, a row takes the one furthest down" {
 }
 
 test "a new home currency needs new rates" {
-  var trip = trip_of(["Ann"], 2)
+  var trip = trip_of(["Ann"], ["Taxi", "Bus"])
   trip.set_currency(0, "EUR")
   trip.set_rate(0, 1.1)
   trip.set_home("USD")
@@ -112,7 +107,7 @@ fn paid_in(currency: Currency, rate: Rate?) -> Payment {
 }
 
 test "payments are kept in order, corrected and removed, and are saved" {
-  var trip = trip_of(["Ann", "Ben"], 1)
+  var trip = trip_of(["Ann", "Ben"], ["Taxi"])
   for rate in [Rate(1.1), Rate(1.2), Rate(1.3)] { trip.add_payment(paid_in("EUR", rate)) }
   trip.replace_payment(2, paid_in("JPY", none))
   trip.remove_payment(0)
@@ -120,7 +115,7 @@ test "payments are kept in order, corrected and removed, and are saved" {
 }
 
 test "a friend who sent or received a payment can't go, and a payment follows its friends" {
-  var trip = trip_of(["Ann", "Ben", "Cat", "Dan"], 0)
+  var trip = trip_of(["Ann", "Ben", "Cat", "Dan"], [])
   trip.add_payment(Payment { ..paid_in("USD", 1), from: 3, to: 1 })
   expect trip.remove_friend(3) fails Refusal {
     message: "Dan sent a payment. Remove it on the repayments page first.",
@@ -135,7 +130,7 @@ test "a friend who sent or received a payment can't go, and a payment follows it
 }
 
 test "a receipt's rate goes to the payments that lack it, and a payment's goes nowhere" {
-  var trip = trip_of(["Ann", "Ben"], 1)
+  var trip = trip_of(["Ann", "Ben"], ["Taxi"])
   trip.add_payment(paid_in("EUR", none))
   trip.add_payment(paid_in("JPY", none))
   trip.add_payment(paid_in("EUR", 1.5))
@@ -148,7 +143,7 @@ test "a receipt's rate goes to the payments that lack it, and a payment's goes n
 }
 
 test "a new home currency treats a payment's rate as it does a receipt's" {
-  var trip = trip_of(["Ann", "Ben"], 0)
+  var trip = trip_of(["Ann", "Ben"], [])
   for payment in [paid_in("USD", 1), paid_in("EUR", 1.1), paid_in("JPY", 0.01)] {
     trip.add_payment(payment)
   }
@@ -160,7 +155,7 @@ test "a new home currency treats a payment's rate as it does a receipt's" {
 }
 
 test "a file with a payment that couldn't have been entered is refused" {
-  var trip = trip_of(["Ann", "Ben"], 0)
+  var trip = trip_of(["Ann", "Ben"], [])
   trip.add_payment(paid_in("EUR", 1.1))
   (good, bad) = each(
     (`"from": 1`, `"from": 0`),

@@ -3,7 +3,7 @@ import ./model
 import ./money { Money }
 import ./payment { Payment }
 import ./receipt { Receipt }
-import ./samples { dinner, dollars, hotel, lisbon, trip_of, unsorted_hotel, with_payments }
+import ./samples { dinner, dollars, euros, hotel, lisbon, trip_of, unsorted_hotel, with_payments }
 import ./screen_tests/screen {
   Screen, backspace, clear_line, down, end, escape, home, left_arrow, page_down, page_up, paste,
   right, shift_tab, up,
@@ -41,7 +41,7 @@ test "a short screen shows the cell that I'm editing, and why my answer was refu
 }
 
 test "a short screen shows a repayment" {
-  var screen = Screen.new(taxi(), (80, 7))
+  var screen = Screen.new(dinner(), (80, 7))
   expect screen.press("p").contains("Ben pays Ann 10.00 USD")
 }
 
@@ -192,14 +192,12 @@ test "the footer says why a row isn't counted" {
   expect screen.press("").contains("Row 1 isn't counted: {reason}.")
 }
 
-fn taxi() -> Trip { trip_of(["Ann", "Ben", "Cat"], ["Taxi | Ann | 30"]) }
-
 test "a row is filled in from left to right, and a new currency asks for its rate" {
-  var screen = Screen.new(taxi())
+  var screen = Screen.new(dinner())
   expect screen.press("\r home\r" + "\rb\r" + "50\t" + "10%\r" + "\reur\r")
     .contains("1 EUR in USD:")
   text = screen.press("2\r" + "=20\r" + "2\r")
-  expect text.contains("1 Taxi home Ben 50.00 10% EUR 2 =20.00 2 1\n")
+  expect text.contains("1 Dinner home Ben 50.00 10% EUR 2 =20.00 2 1\n")
   expect text.contains("Balance -44.00 +66.00 -22.00\n")
 }
 
@@ -226,11 +224,11 @@ test "an amount that would take the tip past its limit is refused" {
 }
 
 test "an answer that's refused stays open, to be corrected or dropped" {
-  var screen = Screen.new(taxi())
+  var screen = Screen.new(dinner())
   expect screen.press("{end}1.5\r").contains("Cat: 1.5\nShares are whole numbers")
   expect not screen.press(backspace).contains("Shares are whole numbers")
   _ = screen.press(escape)
-  expect screen.app.trip.value == taxi() and screen.app.prompt is none
+  expect screen.app.trip.value == dinner() and screen.app.prompt is none
   expect screen.press(each("-5\r", "$5\r")).contains("Shares are whole numbers")
 }
 
@@ -290,7 +288,7 @@ test "a word that's typed at a cell goes into that cell" {
 }
 
 test "money that's typed at a friend's cell isn't taken for shares" {
-  var screen = Screen.new(taxi())
+  var screen = Screen.new(dinner())
   expect screen.press("{end}₹20\r").contains("Shares are whole numbers")
 }
 
@@ -298,7 +296,7 @@ test "in every column, a character that the help gives no meaning there starts a
   set_time_limit(120s)
   column = each(0..7)
   commands = if column < 6 { "hjklaxfcurpq?" } else { "hjklaxfcurpq?enX" }
-  var screen = Screen.new(taxi())
+  var screen = Screen.new(dinner())
   _ = screen.press(right.repeat(column))
   for char in List.filled_by(94, offset => Char(u8(33 + offset))) + "é₹李".char_list() {
     if commands.contains("{char}") { continue }
@@ -307,7 +305,7 @@ test "in every column, a character that the help gives no meaning there starts a
     _ = screen.frame_after(escape)
   }
 
-  expect screen.app.trip.value == taxi() and screen.app.cursor.column == column
+  expect screen.app.trip.value == dinner() and screen.app.cursor.column == column
 }
 
 test "a paste starts an answer, which waits for Enter and runs no command" {
@@ -368,14 +366,14 @@ test "a paste does nothing where there's no cell and no line to pay" {
 }
 
 test "an empty answer keeps the payer and the currency" {
-  var screen = Screen.new(taxi())
+  var screen = Screen.new(dinner())
   _ = screen.press("l\r\rll\r\r")
-  expect screen.app.trip.value == taxi() and screen.app.prompt is none
+  expect screen.app.trip.value == dinner() and screen.app.prompt is none
 }
 
 test "single keys change the payer and who joined" {
-  var screen = Screen.new(taxi())
-  expect screen.press("l  ").contains("Taxi Cat") and screen.press(" ").contains("Taxi Ann")
+  var screen = Screen.new(dinner())
+  expect screen.press("l  ").contains("Dinner Cat") and screen.press(" ").contains("Dinner Ann")
   expect screen.press("{end} ").contains("USD 1 1 1 ·\n")
   expect screen.press(" h{backspace}h3\r").contains("USD 1 3 · 1\n")
   expect screen.press("e").contains("USD 1 3 1 1\n")
@@ -399,7 +397,7 @@ test "a receipt can't be added before there's someone to pay it" {
 }
 
 test "a friend is renamed, and can be removed once their cells are blank" {
-  var screen = Screen.new(taxi())
+  var screen = Screen.new(dinner())
   expect screen.press("{end}nKat\rX").contains("Kat joined row 1. Blank their cells first.")
   expect screen.press(" X").contains("Rate Ann Ben\n") and screen.app.friend() == 1
 }
@@ -412,7 +410,7 @@ test "removing the last row moves the cursor up" {
 }
 
 test "a new home currency leaves rows uncounted until they have rates" {
-  var screen = Screen.new(taxi())
+  var screen = Screen.new(dinner())
   expect screen.press("ceur\ryes\r").contains("it needs a rate for USD")
   expect screen.press("lllll.9\r").contains("30.00 USD × 0.9 = 27.00 EUR")
 }
@@ -485,11 +483,11 @@ test "every kind of change is undone and redone" {
 }
 
 test "undo and redo go all the way, past the removal of a friend" {
-  var screen = Screen.new(taxi())
+  var screen = Screen.new(dinner())
   _ = screen.press("ll45\r{end} Xx")
   changed = screen.app.trip.value
   expect changed.friends == ["Ann", "Ben"] and changed.receipts.is_empty()
-  expect not screen.press("uuuu").contains("nothing to undo") and screen.app.trip.value == taxi()
+  expect not screen.press("uuuu").contains("nothing to undo") and screen.app.trip.value == dinner()
   expect not screen.press("rrrr").contains("nothing to redo") and screen.app.trip.value == changed
 }
 
@@ -512,7 +510,7 @@ test "a new change drops what could have been redone" {
 }
 
 test "the last page lists the repayments, and follows each edit" {
-  var screen = Screen.new(taxi())
+  var screen = Screen.new(dinner())
   expect screen.press("p")
     .contains("2 payments square everyone:\n\nBen pays Ann 10.00 USD\nCat pays Ann 10.00 USD\n")
   expect screen.press("p{end} p")
@@ -541,7 +539,7 @@ test "friends who pay what the page says end up square" (rows: List<model.Row>) 
 }
 
 test "both pages warn of a receipt that isn't counted" {
-  var screen = Screen.new(taxi())
+  var screen = Screen.new(dinner())
   expect screen.press("aLunch\r{escape}").contains("1 not counted 2 receipts, 30.00 USD")
   expect screen.press("p").contains("This leaves out 1 receipt")
 }
@@ -570,12 +568,8 @@ test "a long list of repayments scrolls" {
     and screen.press(end).contains("P39 pays P0 1.00 USD")
 }
 
-fn abroad(amount: money.Amount, rate: money.Rate?) -> Payment {
-  Payment { from: 3, to: 0, amount, currency: "EUR", rate }
-}
-
 test "payments are listed below what's still to pay, and a foreign one shows its working" {
-  var screen = Screen.new(with_payments(hotel(), [dollars(2, 1, 60), abroad(20.05, 1.1)]))
+  var screen = Screen.new(with_payments(hotel(), [dollars(2, 1, 60), euros(3, 0, 20.05, 1.1)]))
   expect screen.press("p").contains("""
     2 payments square everyone:
 
@@ -592,8 +586,8 @@ test "payments are listed below what's still to pay, and a foreign one shows its
 
 test "a payment that isn't counted is marked, and both pages say so" {
   (payment, line) = each(
-    (abroad(20, none), "! Dan paid Ann 20.00 EUR needs a rate"),
-    (abroad(9_000_000_000, 2), "! Dan paid Ann 9,000,000,000.00 EUR × 2 is over the limit"),
+    (euros(3, 0, 20, none), "! Dan paid Ann 20.00 EUR needs a rate"),
+    (euros(3, 0, 9_000_000_000, 2), "! Dan paid Ann 9,000,000,000.00 EUR × 2 is over the limit"),
   )
   var screen = Screen.new(with_payments(hotel(), [payment]))
   expect screen.press("").contains("1 payment not counted 2 receipts, 160.00 USD")
@@ -623,7 +617,7 @@ test "a cursor moves through both lists, and stops at the ends" {
 
 test "the cursor stays in view in long lists, and arrows point to what's hidden" {
   set_time_limit(120s)
-  payments = List.filled_by(30, number => abroad(Money.units(1 + number), 1.5))
+  payments = List.filled_by(30, number => euros(3, 0, Money.units(1 + number), 1.5))
   var screen = Screen.new(with_payments(hotel(), payments), each((80, 24), (80, 9), (30, 13)))
   expect screen.press("p").contains("↓") and not screen.press("").contains("↑")
   for key in "j".repeat(32).chars { screen.proofread_after("{key}") }
@@ -802,7 +796,7 @@ test "an overpayment gives a new list, and can be corrected and removed" {
 }
 
 test "in a correction, an empty answer keeps its value, and a new currency drops the old rate" {
-  trip = with_payments(lisbon(), [Payment { ..abroad(20, 0.007), currency: "JPY" }])
+  trip = with_payments(lisbon(), [Payment { ..euros(3, 0, 20, 0.007), currency: "JPY" }])
   (answers, expected) = each(
     ("\r\r\r\r\r", "Dev paid Ann 20.00 JPY × 0.007 = 0.14 USD"),
     ("Ben\r\r\r\r\r", "Ben paid Ann 20.00 JPY × 0.007 = 0.14 USD"),
@@ -820,7 +814,7 @@ test "in a correction, an empty answer keeps its value, and a new currency drops
 }
 
 test "a payment that has no rate can be corrected without one, unless its currency changes" {
-  var screen = Screen.new(with_payments(hotel(), [abroad(20, none)]))
+  var screen = Screen.new(with_payments(hotel(), [euros(3, 0, 20, none)]))
   expect screen.press("p{end}\r\r\r25\r\r\r").contains("! Dan paid Ann 25.00 EUR needs a rate")
   expect screen.press("\r\r\r\rgbp\r\r").contains("Type a rate")
 }
@@ -1089,10 +1083,10 @@ test "an empty answer is refused if no friend is offered" {
 }
 
 test "the help fits the screen, and the grid's keys do nothing there" {
-  var screen = Screen.new(taxi())
-  expect screen.press("?x").contains("A rate is what") and screen.app.trip.value == taxi()
+  var screen = Screen.new(dinner())
+  expect screen.press("?x").contains("A rate is what") and screen.app.trip.value == dinner()
   expect screen.press("").contains("a, x record any payment, or remove this one")
-  expect screen.press("?").contains("1 Taxi")
+  expect screen.press("?").contains("1 Dinner")
 }
 
 const strokes: List<Text> = [
@@ -1142,13 +1136,13 @@ type Choices = List<u8> where it.size <= 60
 test "what a key took away stays on the screen, whatever else is typed" (choices: [u8; 8]) {
   set_time_limit(120s)
   (keys, report) = each(
-    ("x", "Removed row 1: Taxi"),
+    ("x", "Removed row 1: Dinner"),
     ("{end} X", "Removed Cat."),
     ("cgbp\ryes\r", "Changed the home currency from USD to GBP"),
     ("l u", "Undone."),
     ("l u ", "What you undid can't be redone now."),
   )
-  var screen = Screen.new(taxi())
+  var screen = Screen.new(dinner())
   expect screen.press(keys).contains(report)
 
   // Esc clears a report, and x, X, u and r make one of their own, as does a payment.
@@ -1186,7 +1180,7 @@ fn check_keys(start: Trip, size: (Int, Int), keys: [Text]) {
   expect screen.app.trip.value == start
 }
 
-type Start = empty | taxi | lisbon
+type Start = empty | dinner | lisbon
 
 test "any keys can be typed on any size of screen, which shows the trip, and then be undone" (
   choices: Choices,
@@ -1197,7 +1191,7 @@ test "any keys can be typed on any size of screen, which shows the trip, and the
   set_time_limit(120s)
   start = match first {
     :empty => Trip.new("USD")
-    :taxi => taxi()
+    :dinner => dinner()
     :lisbon => lisbon()
   }
 
