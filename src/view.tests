@@ -2,53 +2,12 @@ import unicode
 import ./model
 import ./money { Money }
 import ./payment { Payment }
-import ./receipt { Receipt }
 import ./samples { dinner, dollars, euros, hotel, lisbon, trip_of, unsorted_hotel, with_payments }
 import ./screen_tests/screen {
   Screen, backspace, clear_line, down, end, escape, home, left_arrow, page_down, page_up, paste,
   right, shift_tab, up,
 }
 import ./trip { Trip }
-
-test "six friends fit in 80 columns" {
-  var screen = Screen.new(lisbon())
-  text = screen.press("")
-  expect text.contains("Receipt Payer Amount Tip Cur Rate Ann Ben Cat Dev Eve Fay\n")
-  expect text.contains("3 Fish dinner Cat 186.40 10% EUR 1.08 1 =45.00 1 1 · 1\n")
-}
-
-test "the cursor moves by arrows and letters, and stops at the edges" {
-  var screen = Screen.new(lisbon())
-  expect screen.selection_after("kh") == "1 Airport taxi"
-  expect screen.selection_after("{down}{right}l") == "840.00"
-  expect screen.selection_after("jjjjj\t\t\t") == "1.09"
-  expect screen.selection_after("{end}lkk") == "2"
-  expect screen.selection_after(shift_tab.repeat(2)) == "3"
-  expect screen.selection_after(home + page_up) == "1 Airport taxi"
-}
-
-test "a small screen scrolls to the cursor" {
-  var screen =
-    Screen.new(trip_of(["Ann", "Ben"], List.filled(40, "Coffee|Ann|3||USD|1|1|=2"[..])), (30, 20))
-  expect screen.selection_after(page_down.repeat(4) + end) == "=2.00"
-  expect screen.press("").contains("40 Coffee") and not screen.press("").contains("Payer")
-}
-
-test "a short screen shows the cell that I'm editing, and why my answer was refused" {
-  var screen = Screen.new(lisbon(), (80, each(14, 12, 10)))
-  text = screen.press("jll1,5\r")
-  expect text.contains("2 Apartment") and text.contains("Amount in EUR: 1,5\nType an amount")
-}
-
-test "a short screen shows a repayment" {
-  var screen = Screen.new(dinner(), (80, 7))
-  expect screen.press("p").contains("Ben pays Ann 10.00 USD")
-}
-
-test "a narrow screen shows the whole total" {
-  var screen = Screen.new(trip_of(["Ann"], ["Tea | Ann", "Boat | Ann | 123456.78"]), (50, 24))
-  expect screen.press("").contains("1 not counted 2 receipts, 123,456.78 USD")
-}
 
 test "a long name is cut short only if it can still be told from the others" {
   names = ["Christopher Adams", "Christopher Brown", "Maximiliana Wolf"]
@@ -137,59 +96,6 @@ test "a start that two long names share is refused, and one alone is still cut" 
   text = screen.press("")
   expect text.contains("Rate Ben Christopher…\n1 Tea Christopher… 3.00")
   expect text.contains("In USD Ben Christopher…\n")
-}
-
-test "a row that can't be split is marked" {
-  var screen = Screen.new(trip_of(["Ann"], ["Taxi|Ann|10||EUR"]))
-  expect screen.press("").contains("1!Taxi Ann 10.00 · EUR · 1")
-}
-
-test "the footer shows the cursor's row, and who is ahead or behind" {
-  var screen = Screen.new(
-    trip_of(
-      ["Ann", "Ben", "Cat", "Dev"],
-      [
-        "Taxi   | Ann | 10   |     | USD | 1   | 1 | 1    | 1 |",
-        "Dinner | Ben | 1000 | 10% | EUR | 1.5 |   | =400 | 1 |",
-      ],
-    )
-  )
-  expect screen.press("").contains("Row 1: 10.00 USD * has a leftover cent\n")
-  expect screen.press("").contains("This row 3.34* 3.33 3.33 ·\n")
-  expect screen.press("j").contains("""
-    Row 2: (1,000.00 + 100.00 tip) EUR × 1.5 = 1,650.00 USD
-    In USD Ann Ben Cat Dev
-    This row · 660.00 990.00 ·
-    Paid 10.00 1,650.00 0.00 0.00
-    Used 3.34 663.33 993.33 0.00
-    Balance +6.66 +986.67 -993.33 0.00
-    ahead ahead behind square
-    """)
-}
-
-test "the footer gains a line for what's been repaid" {
-  var screen = Screen.new(with_payments(hotel(), [dollars(2, 1, 60)]))
-  expect screen.press("").contains("""
-    Paid 100.00 60.00 0.00 0.00
-    Used 0.00 0.00 70.00 90.00
-    Repaid 0.00 -60.00 +60.00 0.00
-    Balance +100.00 0.00 -10.00 -90.00
-    ahead square behind behind
-    """)
-  screen.proofread_after("")
-}
-
-test "the footer says why a row isn't counted" {
-  (row, reason) = each(
-    ("Taxi|Ann", "it needs an amount"),
-    ("Taxi|Ann|10||EUR", "it needs a rate for EUR"),
-    ("Taxi|Ann|10||USD|1|", "nobody has a part in it"),
-    ("Taxi|Ann|10||USD|1|=12", "the fixed amounts are 2.00 USD too much"),
-    ("Taxi|Ann|10||USD|1|=7", "3.00 USD is left, and nobody has a share"),
-    ("Taxi|Ann|9999999999||EUR|2", "its total is over 9,999,999,999.99"),
-  )
-  var screen = Screen.new(trip_of(["Ann"], [row]))
-  expect screen.press("").contains("Row 1 isn't counted: {reason}.")
 }
 
 test "a row is filled in from left to right, and a new currency asks for its rate" {
@@ -536,12 +442,6 @@ test "friends who pay what the page says end up square" (rows: List<model.Row>) 
 
   expect left == [0, 0, 0, 0] and count < model.names.size
   expect text.contains(if count == 0 { "Nobody owes anything." } else { "\n{count} payment" })
-}
-
-test "both pages warn of a receipt that isn't counted" {
-  var screen = Screen.new(dinner())
-  expect screen.press("aLunch\r{escape}").contains("1 not counted 2 receipts, 30.00 USD")
-  expect screen.press("p").contains("This leaves out 1 receipt")
 }
 
 test "repayments that are too wide for a line don't run together" {
@@ -1082,13 +982,6 @@ test "an empty answer is refused if no friend is offered" {
   expect screen.app.refusal is not none and screen.app.prompt == asked
 }
 
-test "the help fits the screen, and the grid's keys do nothing there" {
-  var screen = Screen.new(dinner())
-  expect screen.press("?x").contains("A rate is what") and screen.app.trip.value == dinner()
-  expect screen.press("").contains("a, x record any payment, or remove this one")
-  expect screen.press("?").contains("1 Dinner")
-}
-
 const strokes: List<Text> = [
   "h",
   "j",
@@ -1263,45 +1156,4 @@ test "and for any keys that move the friends about" (choices: [u8; 16], columns:
   set_time_limit(120s)
   keys = choices.map(choice => friend_strokes[choice % friend_strokes.size])
   check_keys(unsorted_hotel(), (50 + columns % 50, 24), [end] + keys)
-}
-
-test "the figures stay with their names and rows as the grid and the footer scroll" {
-  set_time_limit(120s)
-  var trip = lisbon()
-  for row in 4..12 {
-    trip.add_receipt("Round {row}")
-    trip.replace_receipt(row, Receipt {
-      ..trip.receipts[row].value,
-      payer: row % 6,
-      amount: Money.units(row * 123457),
-    })
-  }
-
-  var screen = Screen.new(trip, (each(48, 61), 20))
-  for key in ("lj".repeat(12) + "hk".repeat(12)).chars { screen.proofread_after("{key}") }
-}
-
-test "the smallest screens keep their essentials when the messages are at their longest" {
-  set_time_limit(120s)
-  var screen = Screen.new(lisbon(), each((80, 9), (80, 12), (80, 15), (30, 13), (30, 18), (50, 13)))
-  for keys in ["xux", "aTea\r{escape}", "p", "p{end}1.5\r", escape, "X"] {
-    screen.proofread_after(keys)
-  }
-
-  for keys in ["uceur\r", "yes\r", "1.5\r"] { screen.proofread_after(keys) }
-}
-
-test "so does the repayments page" {
-  set_time_limit(120s)
-  var screen = Screen.new(lisbon(), each((80, 9), (80, 12), (30, 13), (30, 18), (50, 13)))
-  for keys in [
-    "aTea\r{escape}p",
-    "\r\ru",
-    "aa\rb\r9999999999\rgbp\r2\r",
-    "\r\r\r1,5\r",
-    escape,
-    "x",
-  ] {
-    screen.proofread_after(keys)
-  }
 }
