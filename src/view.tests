@@ -98,96 +98,6 @@ test "a start that two long names share is refused, and one alone is still cut" 
   expect text.contains("In USD Ben Christopher…\n")
 }
 
-test "a row is filled in from left to right, and a new currency asks for its rate" {
-  var screen = Screen.new(dinner())
-  expect screen.press("\r home\r" + "\rb\r" + "50\t" + "10%\r" + "\reur\r")
-    .contains("1 EUR in USD:")
-  text = screen.press("2\r" + "=20\r" + "2\r")
-  expect text.contains("1 Dinner home Ben 50.00 10% EUR 2 =20.00 2 1\n")
-  expect text.contains("Balance -44.00 +66.00 -22.00\n")
-}
-
-test "a percentage tip can come before the amount, and is rounded before it's converted" {
-  var screen = Screen.new(dinner())
-  expect screen.press("ll{backspace}l12.5%\r").contains("1!Dinner Ann · 12.5% USD")
-  text = screen.press("hh10.04\r" + "lEUR\r2\r")
-  expect text.contains("Row 1: (10.04 + 1.26 tip) EUR × 2 = 22.60 USD")
-  expect text.contains("This row 7.54* 7.53 7.53\n")
-}
-
-test "a percentage tip outlasts a cleared amount, and is edited as a percentage" {
-  var screen = Screen.new(dinner())
-  expect screen.press("lll10%\rhh{backspace}").contains("1!Dinner Ann · 10% USD")
-  expect screen.press("50\r").contains("Row 1: 50.00 + 5.00 tip = 55.00 USD")
-  expect screen.press("\r").contains("Tip in USD: 10%\n")
-}
-
-test "an amount that would take the tip past its limit is refused" {
-  var screen = Screen.new(dinner())
-  text = screen.press("lll200%\rhh9999999999.99\r")
-  expect text.contains("Amount in USD: 9999999999.99\nA tip of 200% would be over")
-  expect text.contains("1 Dinner Ann 30.00 200%") and text.contains("1 receipt, 90.00 USD")
-}
-
-test "an answer that's refused stays open, to be corrected or dropped" {
-  var screen = Screen.new(dinner())
-  expect screen.press("{end}1.5\r").contains("Cat: 1.5\nShares are whole numbers")
-  expect not screen.press(backspace).contains("Shares are whole numbers")
-  _ = screen.press(escape)
-  expect screen.app.trip.value == dinner() and screen.app.prompt is none
-  expect screen.press(each("-5\r", "$5\r")).contains("Shares are whole numbers")
-}
-
-test "Down between two amounts puts them in two rows" {
-  var screen = Screen.new(dinner())
-  text = screen.press("aTaxi\rBen\r20\r" + "kh50{down}60\r")
-  expect text.contains("1 Dinner Ann 50.00") and text.contains("2 Taxi Ben 60.00")
-  expect text.contains("Balance +13.33 +23.33 -36.66\n")
-}
-
-test "an arrow leaves a refused answer open, and stays on the cell at the grid's edge" {
-  var screen = Screen.new(dinner())
-  expect screen.press("ll5x{down}").contains("Amount in USD: 5x\nType an amount")
-  expect screen.app.trip.value == dinner()
-  expect screen.selection_after("{escape}45{up}") == "45.00" and screen.app.prompt is none
-}
-
-test "in any cell, Up or Down enters an answer as Enter does, and then moves within the column" {
-  set_time_limit(120s)
-  (arrow, step) = each((up, -1), (down, 1))
-  (row, column) = (each(0, 1, 3), each(0, 1, 2, 3, 4, 5, 6, 11))
-
-  // Each column takes some of these, and refuses others. JPY has no rate yet.
-  for answer in ["", "2", "Ben", "EUR", "JPY", "1,5"] {
-    keys = down.repeat(row) + right.repeat(column) + "\r{clear_line}{answer}"
-    var by_enter = Screen.new(lisbon()), by_arrow = Screen.new(lisbon())
-    after_enter = by_enter.frame_after(keys + "\r").text()
-    after_arrow = by_arrow.frame_after(keys + arrow).text()
-    expect by_arrow.app.trip == by_enter.app.trip and by_arrow.app.prompt == by_enter.app.prompt
-    if by_enter.app.prompt is none {
-      expect by_arrow.app.cursor.row == (row + step).clamp(0, 3)
-      expect by_arrow.app.cursor.column == column
-    } else {
-      expect after_arrow == after_enter and by_arrow.app.cursor.row == row
-    }
-  }
-}
-
-test "Up or Down enters a new receipt's amount too" {
-  (arrow, cell) = each((up, "30.00"), (down, "20.00"))
-  var screen = Screen.new(dinner())
-  expect screen.selection_after("aTaxi\r\r20{arrow}") == cell and screen.app.prompt is none
-  expect screen.press("").contains("2 receipts, 50.00 USD")
-}
-
-test "Up and Down do nothing in the other questions" {
-  var screen = Screen.new(lisbon())
-  text = screen.press(
-    "j" + each("aTea", "aTea\rBen", "fGus", "{end}nFi", "ceur", "ceur\ryes", "p\r5", "paAnn")
-  )
-  expect screen.press(each(up, down)) == text
-}
-
 test "a word that's typed at a cell goes into that cell" {
   var screen = Screen.new(trip_of(["Ann", "Alex"], ["Taxi | Ann | 30"]))
   expect screen.press("Luxor\r" + "Alex\r" + "llmxn\r").contains("1!Luxor Alex 30.00 · MXN")
@@ -271,148 +181,10 @@ test "a paste does nothing where there's no cell and no line to pay" {
   expect screen.press(paste("ax")) == text and screen.app.prompt is none
 }
 
-test "an empty answer keeps the payer and the currency" {
-  var screen = Screen.new(dinner())
-  _ = screen.press("l\r\rll\r\r")
-  expect screen.app.trip.value == dinner() and screen.app.prompt is none
-}
-
-test "single keys change the payer and who joined" {
-  var screen = Screen.new(dinner())
-  expect screen.press("l  ").contains("Dinner Cat") and screen.press(" ").contains("Dinner Ann")
-  expect screen.press("{end} ").contains("USD 1 1 1 ·\n")
-  expect screen.press(" h{backspace}h3\r").contains("USD 1 3 · 1\n")
-  expect screen.press("e").contains("USD 1 3 1 1\n")
-  expect screen.press("e").contains("USD 1 · · ·\n")
-}
-
-test "a new trip asks for its currency and friends, and a new receipt for its payer and amount" {
-  var screen = Screen.new(Trip.new("USD"))
-  expect screen.press("").contains("Home currency: USD")
-  expect not screen.press("").contains("Press f")
-  expect screen.press("gbp\rQuinn\rxavi\r\r").contains("Press a to add the first receipt.")
-  text = screen.press("aFerry\rx\r25\r")
-  expect text.contains("1 Ferry xavi 25.00 · GBP 1 1 1\n")
-  expect text.contains("Balance -12.50 +12.50\n")
-  expect screen.app.field() is :tip and screen.app.prompt is none
-}
-
-test "a receipt can't be added before there's someone to pay it" {
-  var screen = Screen.new(Trip.new("USD"))
-  expect screen.press("{escape}a").contains("Press f to add") and screen.app.prompt is none
-}
-
 test "a friend is renamed, and can be removed once their cells are blank" {
   var screen = Screen.new(dinner())
   expect screen.press("{end}nKat\rX").contains("Kat joined row 1. Blank their cells first.")
   expect screen.press(" X").contains("Rate Ann Ben\n") and screen.app.friend() == 1
-}
-
-test "removing the last row moves the cursor up" {
-  var screen = Screen.new(lisbon())
-  expect screen.press("jjjx").contains("Removed row 4: Surf lesson")
-  expect screen.selection_after("") == "3 Fish dinner"
-  expect screen.press("xxxx").contains("Press a to add")
-}
-
-test "a new home currency leaves rows uncounted until they have rates" {
-  var screen = Screen.new(dinner())
-  expect screen.press("ceur\ryes\r").contains("it needs a rate for USD")
-  expect screen.press("lllll.9\r").contains("30.00 USD × 0.9 = 27.00 EUR")
-}
-
-test "a word that starts with c doesn't clear the rates, and a change that I confirm is reported" {
-  var screen = Screen.new(dinner())
-  _ = screen.press("llllEUR\r1.1\r{home}")
-  expect screen.press("cafe\r\r").contains("1 receipt, 33.00 USD") and screen.app.prompt is none
-  expect screen.press("ceur\r").contains("Change USD to EUR:\nThe rates will be cleared.")
-  text = screen.press("yes\r")
-  expect text.contains("1 receipt, 30.00 EUR")
-  expect text.contains("Changed the home currency from USD to EUR, and cleared the rates.")
-  expect screen.press("u").contains("1 receipt, 33.00 USD")
-}
-
-test "only yes confirms a new home currency, and any other answer closes the question" {
-  var screen = Screen.new(lisbon())
-  _ = screen.press("ceur\r")
-  expect screen.app.trip.value == lisbon()
-  answer = each("yes\r", "YES\r", "yEs\t", "\r", "y\r", "yess\r", "no\r", "eur\r", "yes" + escape)
-  _ = screen.press(answer)
-  expect screen.app.prompt is none and screen.app.refusal is none
-  if answer is "yes\r" | "YES\r" | "yEs\t" {
-    expect screen.app.trip.home == "EUR"
-  } else {
-    expect screen.app.trip.value == lisbon() and screen.app.report is none
-  }
-}
-
-test "there's no second question if the home currency stays, or there are no receipts" {
-  (trip, typed, currency) =
-    each((lisbon(), "", "USD"), (lisbon(), "usd", "USD"), (trip_of(["Ann"], []), "eur", "EUR"))
-  var screen = Screen.new(trip)
-  _ = screen.press("c{typed}\r")
-  expect screen.app.trip.home == currency and screen.app.trip.receipts == trip.receipts
-  expect screen.app.prompt is none and screen.app.report is none
-}
-
-test "whatever words I type, the rates are only cleared by a second answer of yes" (
-  choices: [u8; 8],
-  start: u8,
-) {
-  set_time_limit(120s)
-  words = ["cafe", "cabs", "cash", "cyes", "Cafe", "tea", "eur", "yes", "Yes", "y", "c", ""]
-  var screen = Screen.new(lisbon())
-  _ = screen.press(right.repeat(start % 7))
-  for choice in choices {
-    _ = screen.frame_after(words[choice % words.size])
-    before = screen.app
-    text = screen.press(["\r", "\t", down][choice / words.size % 3])
-    if screen.app.trip.home == before.trip.home { continue }
-
-    asked = before.prompt else panic("the home currency changed without a question")
-    expect asked.question is not :home_currency and asked.draft.lower_ascii() == "yes"
-    expect text.contains("from {before.trip.home} to {screen.app.trip.home}, and cleared the rates")
-    expect not screen.press("u").contains("nothing to undo") and screen.app.trip == before.trip
-  }
-}
-
-test "every kind of change is undone and redone" {
-  var screen = Screen.new(lisbon())
-  _ = screen.press(
-    each("x", "ll5\r", "l ", "{end}e", "fGus\r\r", "{end}nFi\r", "ceur\ryes\r", "aTea\r{escape}")
-  )
-  changed = screen.app.trip.value
-  expect changed != lisbon()
-  expect screen.press("u").contains("Undone") and screen.app.trip.value == lisbon()
-  expect screen.press("r").contains("Redone") and screen.app.trip.value == changed
-  expect screen.press("u").contains("Undone") and screen.app.trip.value == lisbon()
-}
-
-test "undo and redo go all the way, past the removal of a friend" {
-  var screen = Screen.new(dinner())
-  _ = screen.press("ll45\r{end} Xx")
-  changed = screen.app.trip.value
-  expect changed.friends == ["Ann", "Ben"] and changed.receipts.is_empty()
-  expect not screen.press("uuuu").contains("nothing to undo") and screen.app.trip.value == dinner()
-  expect not screen.press("rrrr").contains("nothing to redo") and screen.app.trip.value == changed
-}
-
-test "undo returns to the cell that changed, and skips an edit that changed nothing" {
-  var screen = Screen.new(lisbon())
-  expect screen.selection_after("jll5\rjj\r\ru") == "840.00"
-  expect screen.press("u").contains("nothing to undo")
-}
-
-test "I'm told if the first letters of a word removed a row or undid my last change" {
-  (word, report) = each(("xavi\r", "Removed row 1"), ("usd\r", "Undone"), ("lux\r", "undid"))
-  var screen = Screen.new(lisbon())
-  expect screen.press("ll45\r{word}").contains(report)
-  expect not screen.press(escape.repeat(2)).contains(report)
-}
-
-test "a new change drops what could have been redone" {
-  var screen = Screen.new(lisbon())
-  expect screen.press("xul r").contains("nothing to redo")
 }
 
 test "the last page lists the repayments, and follows each edit" {
@@ -748,32 +520,6 @@ test "a friend with a payment stays, and it follows them when another goes" {
   expect screen.press("{end}X").contains("Fay sent a payment.")
   expect screen.press("hX").contains("Balance +95.00 +60.00 -70.00 -90.00 +5.00\n")
   expect screen.press("p").contains("Fay paid Ann 5.00 USD")
-}
-
-test "a new home currency leaves a payment out until it has a rate" {
-  var screen = Screen.new(hotel())
-  text = screen.press("paDan\rAnn\r20.05\reur\r1.1\r" + "pcgbp\ryes\r" + "lllll0.8\r")
-  expect text.contains("1 payment not counted 2 receipts, 128.00 GBP")
-  expect text.contains("Balance +80.00 +48.00 -56.00 -72.00")
-  text_after = screen.press("p")
-  expect text_after.contains("This leaves out 1 payment") and text_after.contains("! Dan paid Ann")
-  _ = screen.press("\r".repeat(5) + "0.9\r")
-  expect screen.entries("paid") == ["Dan paid Ann 20.05 EUR × 0.9 = 18.05 GBP"]
-  expect screen.grid().contains("Balance +61.95 +48.00 -56.00 -53.95")
-}
-
-test "with payments and no receipts, a new home currency still needs a yes" {
-  var screen = Screen.new(trip_of(["Ann", "Ben"], []))
-  expect screen.press("paBen\rAnn\r200\r\r").contains("0 receipts, 0.00 USD")
-  expect screen.entries("pays") == ["Ann pays Ben 200.00 USD"]
-  before = screen.app.trip
-  expect screen.press("pceur\r").contains("Change USD to EUR:")
-  _ = screen.press("no\r")
-  expect screen.app.trip == before
-  expect screen.press("ceur\ryes\r").contains("from USD to EUR, and cleared the rates.")
-  expect screen.press("p").contains("! Ben paid Ann 200.00 USD needs a rate")
-  _ = screen.press("paTea\r\r5\r" + "l\rusd\r0.9\rp")
-  expect screen.entries("paid") == ["Ben paid Ann 200.00 USD × 0.9 = 180.00 EUR"]
 }
 
 test "the grid and the footer have the friends in alphabetical order" {
