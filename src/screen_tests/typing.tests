@@ -2,7 +2,46 @@
 import extra/tui
 import ../prompt
 import ../samples { dinner, dollars, hotel, trip_of, with_payments }
+import ../trip { Trip }
 import ./screen { Screen, clear_line, down, end, escape, home, paste, right }
+
+// After the keys in `place`, the input does what it would in the empty question that `asking` opens
+// there. The keys that follow show that the cursor is in the same place, too.
+fn check_starts_answer(trip: Trip, place: Str, asking: Str, input: tui.Event) {
+  var direct = Screen.new(trip), in_question = Screen.new(trip)
+  _ = direct.frame_after(place)
+  _ = in_question.frame_after(place + asking)
+  direct.session.send_event(input)
+  in_question.session.send_event(input)
+  for keys in ["", "5", "\r", escape] {
+    expect direct.press(keys) == in_question.press(keys)
+    expect direct.app.prompt == in_question.app.prompt and direct.app.trip == in_question.app.trip
+    expect keys is "\r" | "\x1b" or direct.app.trip.value == trip
+  }
+}
+
+fn check_does_nothing(trip: Trip, place: Str, input: tui.Event) {
+  var screen = Screen.new(trip)
+  before = screen.press(place)
+  screen.session.send_event(input)
+  expect screen.press("") == before and screen.app.prompt is none
+}
+
+// Its page has two lines still to pay, and then a payment.
+fn partly_repaid() -> Trip { with_payments(hotel(), [dollars(2, 1, 60)]) }
+
+// The printable ASCII characters and a few others, apart from these.
+fn chars_except(commands: Str) -> List<Char> {
+  chars = List.filled_by(95, offset => Char(u8(32 + offset))) + "é₹李".char_list()
+  chars.filter(char => not commands.contains("{char}"))
+}
+
+const repayments_commands = "jkaxurpq?"
+
+// `codes` adds control characters, which a generated text seldom has.
+fn paste_of(text: Text, codes: [u8]) -> tui.Event {
+  :paste(text + codes.map(code => "{Char(code)}").join(""))
+}
 
 test "a word that's typed at a cell goes into that cell" {
   var screen = Screen.new(trip_of(["Ann", "Alex"], ["Taxi | Ann | 30"]))
@@ -17,11 +56,10 @@ test "money that's typed at a friend's cell isn't taken for shares" {
 test "in every column, a character that the help gives no meaning there starts an answer" {
   set_time_limit(120s)
   column = each(0..7)
-  commands = if column < 6 { "hjklaxfcurpq?" } else { "hjklaxfcurpq?enX" }
+  commands = if column < 6 { " hjklaxfcurpq?" } else { " hjklaxfcurpq?enX" }
   var screen = Screen.new(dinner())
   _ = screen.press(right.repeat(column))
-  for char in List.filled_by(94, offset => Char(u8(33 + offset))) + "é₹李".char_list() {
-    if commands.contains("{char}") { continue }
+  for char in chars_except(commands) {
     _ = screen.frame_after("{char}")
     expect screen.app.prompt == prompt.Prompt { question: :cell, draft: "{char}" }
     _ = screen.frame_after(escape)
@@ -39,36 +77,21 @@ test "a paste starts an answer, which waits for Enter and runs no command" {
   expect screen.app.trip.value == trip_of(["Ann", "Ben", "Cat"], ["xmas lunch | Ann | 42.50"])
 }
 
-// The keys that follow show that the cursor is in the same place, too.
-fn check_paste(column: Size, text: Str) {
-  var on_cell = Screen.new(dinner()), in_question = Screen.new(dinner())
-  _ = on_cell.frame_after(right.repeat(column))
-  _ = in_question.frame_after(right.repeat(column) + "\r" + clear_line)
-  on_cell.session.send_event(:paste(text))
-  in_question.session.send_event(:paste(text))
-  for keys in ["", "5", "\r"] {
-    expect on_cell.press(keys) == in_question.press(keys)
-    expect on_cell.app.prompt == in_question.app.prompt and on_cell.app.trip == in_question.app.trip
-    expect keys == "\r" or on_cell.app.trip.value == dinner()
-  }
-}
-
 test "in every column, a paste is just as if it went into the cell's empty question" {
-  check_paste(
-    each(0..7),
-    each(
-      "",
-      " ",
-      "42.5\r\n",
-      "xuq",
-      "1\r\n2\n3\r\r",
-      "\n7",
-      "a\tb",
-      "a\r\x01\nb\n\x01",
-      "\x1b[Bx\x03\x7f",
-      "é李\u{2028}",
-    ),
+  column = each(0..7)
+  text = each(
+    "",
+    " ",
+    "42.5\r\n",
+    "xuq",
+    "1\r\n2\n3\r\r",
+    "\n7",
+    "a\tb",
+    "a\r\x01\nb\n\x01",
+    "\x1b[Bx\x03\x7f",
+    "é李\u{2028}",
   )
+  check_starts_answer(dinner(), right.repeat(column), "\r" + clear_line, :paste(text))
 }
 
 test "any text that's pasted onto a cell is as if it went into the question" (
@@ -76,15 +99,13 @@ test "any text that's pasted onto a cell is as if it went into the question" (
   text: Text,
   codes: List<u8>,
 ) {
-  check_paste(column % 7, text + codes.map(code => "{Char(code)}").join(""))
+  check_starts_answer(dinner(), right.repeat(column % 7), "\r" + clear_line, paste_of(text, codes))
 }
 
 test "a paste does nothing where there's no cell and no line to pay" {
   empty = trip_of(["Ann"], [])
   (trip, keys) = each((empty, ""), (empty, "p"), (dinner(), "?"))
-  var screen = Screen.new(trip)
-  text = screen.press(keys)
-  expect screen.press(paste("ax")) == text and screen.app.prompt is none
+  check_does_nothing(trip, keys, :paste("ax"))
 }
 
 test "an amount that's typed or pasted on a line is what's recorded, once I press Enter" {
@@ -105,42 +126,31 @@ test "an amount that's typed or pasted on a line is what's recorded, once I pres
   expect screen.entries("pays") == ["Ben pays Ann 75.00 USD", cat]
 }
 
-// On a line, this input is just as if it came after Enter. On a recorded payment it does nothing.
-fn check_start_of_amount(position: Size, input: tui.Event) {
-  trip = with_payments(hotel(), [dollars(2, 1, 60)])
-  var direct = Screen.new(trip), in_question = Screen.new(trip)
-  start = direct.press("p" + down.repeat(position))
-  direct.session.send_event(input)
-  if position == 2 {
-    expect direct.press("") == start and direct.app.prompt is none
-    return
-  }
-
-  _ = in_question.frame_after("p" + down.repeat(position) + "\r")
-  in_question.session.send_event(input)
-  for keys in ["", "5", "\r", escape] {
-    expect direct.press(keys) == in_question.press(keys)
-    expect direct.app.prompt == in_question.app.prompt and direct.app.trip == in_question.app.trip
-    expect keys is "\r" | "\x1b" or direct.app.trip.value == trip
-  }
-}
-
 test "on a line, no character is dropped unless it's one of the page's commands" {
   set_time_limit(120s)
-  position = each(0..3)
-  for char in List.filled_by(95, offset => Char(u8(32 + offset))) + "é₹李".char_list() {
-    if not "jkaxurpq?".contains("{char}") {
-      check_start_of_amount(position, :key(:char(char), :plain))
-    }
+  place = "p" + down.repeat(each(0..2))
+  for char in chars_except(repayments_commands) {
+    check_starts_answer(partly_repaid(), place, "\r", :key(:char(char), :plain))
   }
 }
 
-test "nor is any paste, and none of it runs as commands" (
-  position: u8,
+test "any text that's pasted on a line starts its amount, and none of it runs as commands" (
+  line: u8,
   text: Text,
   codes: List<u8>,
 ) {
   set_time_limit(120s)
-  pasted = text + codes.map(code => "{Char(code)}").join("")
-  check_start_of_amount(position % 3, :paste(pasted))
+  check_starts_answer(partly_repaid(), "p" + down.repeat(line % 2), "\r", paste_of(text, codes))
+}
+
+test "on a recorded payment, a character that isn't one of the page's commands does nothing" {
+  set_time_limit(120s)
+  for char in chars_except(repayments_commands) {
+    check_does_nothing(partly_repaid(), "p" + down.repeat(2), :key(:char(char), :plain))
+  }
+}
+
+test "on a recorded payment, a paste does nothing" (text: Text, codes: List<u8>) {
+  set_time_limit(120s)
+  check_does_nothing(partly_repaid(), "p" + down.repeat(2), paste_of(text, codes))
 }
