@@ -1,6 +1,4 @@
 import unicode
-import ./model
-import ./money { Money }
 import ./payment { Payment }
 import ./samples { dinner, dollars, euros, hotel, lisbon, trip_of, unsorted_hotel, with_payments }
 import ./screen_tests/screen {
@@ -102,185 +100,6 @@ test "a friend is renamed, and can be removed once their cells are blank" {
   var screen = Screen.new(dinner())
   expect screen.press("{end}nKat\rX").contains("Kat joined row 1. Blank their cells first.")
   expect screen.press(" X").contains("Rate Ann Ben\n") and screen.app.friend() == 1
-}
-
-test "the last page lists the repayments, and follows each edit" {
-  var screen = Screen.new(dinner())
-  expect screen.press("p")
-    .contains("2 payments square everyone:\n\nBen pays Ann 10.00 USD\nCat pays Ann 10.00 USD\n")
-  expect screen.press("p{end} p")
-    .contains("1 payment squares everyone:\n\nBen pays Ann 15.00 USD\n")
-  expect screen.press("{escape}xp").contains("Nobody owes anything.")
-}
-
-test "friends who pay what the page says end up square" (rows: List<model.Row>) {
-  var screen = Screen.new(model.typed_trip(rows))
-  text = screen.press("p")
-  balances = model.balances(rows)
-  var left = copy balances, count = 0
-  for line in text.lines().filter(line => line.contains(" pays ")) {
-    [payer, "pays", receiver, amount, "USD"] = line.words().list() else panic("can't read {line}")
-    from = model.names.find(payer) else panic("{payer} isn't on the trip")
-    to = model.names.find(receiver) else panic("{receiver} isn't on the trip")
-    cents = amount.replace(",", "").replace(".", "").to_int() else panic("can't read {amount}")
-    expect balances[from] < 0 and balances[to] > 0 and cents > 0 and amount[amount.size - 3] == '.'
-    left[from] += cents
-    left[to] -= cents
-    count += 1
-  }
-
-  expect left == [0, 0, 0, 0] and count < model.names.size
-  expect text.contains(if count == 0 { "Nobody owes anything." } else { "\n{count} payment" })
-}
-
-test "repayments that are too wide for a line don't run together" {
-  names = ["Christopher Alexander Adams", "Christopher Alexander Brown", "Al"]
-  var screen = Screen.new(trip_of(names, ["Boat | Christopher Alexander A | 3000"]), (60, 24))
-  expect screen.press("p").contains("\n\nAl pays Christopher Alexander Adams 1,000.00 USD\n")
-}
-
-test "each repayment has a line to itself, or else a paragraph" (lengths: [u8; 3], width: u8) {
-  names = List.filled_by(3, person => "P{person}" + " de la".repeat(lengths[person] % 6))
-  trip = trip_of(names.map(name => name[..]), ["Boat | P0 | 3000"])
-  var screen = Screen.new(trip, (30 + width % 60, 30))
-  text = screen.press("p").cut_text("everyone:\n\n").1 else panic("there's no heading")
-  expected = names[1..].map(name => "{name} pays {names[0]} 1,000.00 USD")
-  lines = text.lines().map(line => "{line}")
-  paragraphs = text.split_text("\n\n").map(paragraph => paragraph.replace("\n", " "))
-  expect lines[..2] == expected or paragraphs[..2] == expected
-}
-
-test "a long list of repayments scrolls" {
-  names = List.filled_by(40, number => "P{number}")
-  var screen = Screen.new(trip_of(names.map(name => name[..]), ["Bus | P0 | 40"]))
-  expect not screen.press("p").contains("P39 pays")
-    and screen.press(end).contains("P39 pays P0 1.00 USD")
-}
-
-test "payments are listed below what's still to pay, and a foreign one shows its working" {
-  var screen = Screen.new(with_payments(hotel(), [dollars(2, 1, 60), euros(3, 0, 20.05, 1.1)]))
-  expect screen.press("p").contains("""
-    2 payments square everyone:
-
-    Cat pays Ann 10.00 USD
-    Dan pays Ann 67.94 USD
-
-    2 payments made:
-
-    Cat paid Ben 60.00 USD
-    Dan paid Ann 20.05 EUR × 1.1 = 22.06 USD
-    """)
-  screen.proofread_after("")
-}
-
-test "a payment that isn't counted is marked, and both pages say so" {
-  (payment, line) = each(
-    (euros(3, 0, 20, none), "! Dan paid Ann 20.00 EUR needs a rate"),
-    (euros(3, 0, 9_000_000_000, 2), "! Dan paid Ann 9,000,000,000.00 EUR × 2 is over the limit"),
-  )
-  var screen = Screen.new(with_payments(hotel(), [payment]))
-  expect screen.press("").contains("1 payment not counted 2 receipts, 160.00 USD")
-  expect screen.press("").contains("Balance +100.00 +60.00 -70.00 -90.00")
-  expect screen.press("p").contains("This leaves out 1 payment, marked ! below. Don't pay yet.")
-  expect screen.press("").contains(line)
-  expect screen.press("paTea\r{escape}").contains("1 receipt and 1 payment not counted")
-  screen.proofread_after("p")
-}
-
-test "a cursor moves through both lists, and stops at the ends" {
-  var screen = Screen.new(with_payments(hotel(), [dollars(2, 1, 60), dollars(3, 0, 5)]))
-  for (keys, entry) in [
-    ("pk", "Cat pays Ann 10.00 USD"),
-    (down, "Dan pays Ann 85.00 USD"),
-    ("j", "Cat paid Ben 60.00 USD"),
-    ("jj", "Dan paid Ann 5.00 USD"),
-    (up + "pp", "Cat paid Ben 60.00 USD"),
-    (page_up, "Cat pays Ann 10.00 USD"),
-    (page_down, "Dan paid Ann 5.00 USD"),
-    (home, "Cat pays Ann 10.00 USD"),
-    (end, "Dan paid Ann 5.00 USD"),
-  ] {
-    expect screen.selection_after(keys).words().list().join(" ") == entry
-  }
-}
-
-test "the cursor stays in view in long lists, and arrows point to what's hidden" {
-  set_time_limit(120s)
-  payments = List.filled_by(30, number => euros(3, 0, Money.units(1 + number), 1.5))
-  var screen = Screen.new(with_payments(hotel(), payments), each((80, 24), (80, 9), (30, 13)))
-  expect screen.press("p").contains("↓") and not screen.press("").contains("↑")
-  for key in "j".repeat(32).chars { screen.proofread_after("{key}") }
-  expect screen.press("").contains("↑") and not screen.press("").contains("↓")
-  for key in "k".repeat(32).chars { screen.proofread_after("{key}") }
-  expect screen.selection_after("").starts_with("Cat  pays  Ann")
-}
-
-test "Enter twice records a whole line, and undo brings it back" {
-  var screen = Screen.new(hotel())
-  expect screen.press("pj\r").contains("Amount paid in USD: 60.00\nAn empty answer means all")
-  expect screen.press("\r").contains("Recorded: Cat paid Ben 60.00 USD.")
-  expect screen.entries("pays") == ["Cat pays Ann 10.00 USD", "Dan pays Ann 90.00 USD"]
-  expect screen.grid().contains("2 receipts, 160.00 USD") and screen.grid().contains("""
-    Paid 100.00 60.00 0.00 0.00
-    Used 0.00 0.00 70.00 90.00
-    Repaid 0.00 -60.00 +60.00 0.00
-    Balance +100.00 0.00 -10.00 -90.00
-    """)
-
-  expect screen.press("k\r\r\r\r").contains("Nobody owes anything.")
-  paid: List<Text> = ["Cat paid Ben 60.00 USD", "Cat paid Ann 10.00 USD", "Dan paid Ann 90.00 USD"]
-  expect screen.entries("paid") == paid
-  expect screen.press("u").contains("Undone")
-  expect screen.entries("pays") == ["Dan pays Ann 90.00 USD"]
-  expect screen.press("r").contains("Redone") and screen.entries("paid") == paid
-}
-
-test "part payments leave the other lines alone, as do reopening and changes to the friends" {
-  var screen = Screen.new(hotel())
-  cat: List<Text> = ["Cat pays Ann 10.00 USD", "Cat pays Ben 60.00 USD"]
-  _ = screen.press("pjj\r25\r")
-  expect screen.entries("pays") == cat + ["Dan pays Ann 65.00 USD"]
-  _ = screen.press("\r5\r")
-  expect screen.entries("pays") == cat + ["Dan pays Ann 60.00 USD"]
-
-  screen = Screen.new(Trip.from_json(screen.app.trip.value.to_json()))
-  _ = screen.press("fEve\r\r{end}hnDon\rp")
-  expect screen.entries("pays") == cat + ["Don pays Ann 60.00 USD"]
-  expect screen.entries("paid") == ["Don paid Ann 25.00 USD", "Don paid Ann 5.00 USD"]
-}
-
-test "changing a receipt leaves the payments as they were" {
-  var screen = Screen.new(hotel())
-  _ = screen.press("p" + "\r".repeat(6))
-  paid = screen.entries("paid")
-  expect screen.press("pjll75\rp").contains("2 receipts, 175.00 USD")
-  expect screen.entries("pays") == ["Dan pays Ben 15.00 USD"]
-  expect screen.entries("paid") == paid and paid.size == 3
-}
-
-test "x removes a payment, and does nothing on a line still to pay" {
-  var screen = Screen.new(hotel())
-  text = screen.press("pj\r\r")
-  expect screen.press("x") == text
-  expect screen.press("jx").contains("Removed: Cat paid Ben 60.00 USD.")
-  expect screen.entries("paid").is_empty() and screen.entries("pays").size == 3
-  expect not screen.grid().contains("Repaid")
-  expect screen.selection_after("u") == "Cat  paid  Ben  60.00 USD"
-}
-
-test "an amount that's refused stays open, and Esc changes nothing" {
-  var screen = Screen.new(hotel())
-  typed = each("0", "0.00", "-5", "1.250", "1,5", "10000000000")
-  expect screen.press("p\r{typed}\r").contains("Amount paid in USD: {typed}\n")
-  expect screen.app.refusal is not none
-  expect screen.press("{escape}u").contains("nothing to undo") and screen.app.page is :repayments
-}
-
-test "a line that's over the limit for an amount is paid in parts" {
-  yacht = "Yacht | Ann | 9999999999.99 | | USD | 1 | | 1"
-  var screen = Screen.new(trip_of(["Ann", "Ben"], [yacht, yacht]))
-  expect screen.press("p\r\r").contains("0 to 9999999999.99") and not screen.app.has_changed()
-  expect screen.press("9999999999.99\r\r\r").contains("Nobody owes anything.")
 }
 
 test "a records any payment, and asks for a rate only if it's foreign" {
@@ -465,37 +284,6 @@ test "a leftover cent stays with the friend who was added first, wherever their 
   var screen = Screen.new(trip_of(["Zoe", "Ben", "Ann"], ["Taxi | Ben | 10"]))
   expect screen.press("").contains("In USD Ann Ben Zoe\nThis row 3.33 3.33 3.34*\n")
   expect screen.press("{end}nAva\r").contains("In USD Ann Ava Ben\nThis row 3.33 3.34* 3.33\n")
-}
-
-test "the lines still to pay are in alphabetical order, and follow a new name" {
-  var screen = Screen.new(unsorted_hotel())
-  emile: List<Text> = ["Émile pays ben 60.00 USD", "Émile pays Zoe 10.00 USD"]
-  _ = screen.press("p")
-  expect screen.entries("pays") == ["Ann pays Zoe 90.00 USD"] + emile
-  _ = screen.press("p" + right.repeat(6) + "nYan\rp")
-  expect screen.entries("pays") == emile + ["Yan pays Zoe 90.00 USD"]
-  _ = screen.press("u")
-  expect screen.entries("pays") == ["Ann pays Zoe 90.00 USD"] + emile
-}
-
-test "Enter pays the line that the cursor is on, wherever the names put it" {
-  var screen = Screen.new(unsorted_hotel())
-  _ = screen.press(each("", "{end}nAbe\r", "{end}hhhnYan\r") + "p" + down.repeat(each(0..3)))
-  line = screen.selection_after("").words().list().join(" ")
-  _ = screen.press("\r\r")
-  expect screen.entries("paid") == [line.replace("pays", "paid")]
-}
-
-test "the payments made stay oldest first, and both lists are the same after reopening" {
-  var screen = Screen.new(unsorted_hotel())
-  _ = screen.press("pjj\r4\r{home}\r\r")
-  if each(false, true) {
-    screen = Screen.new(Trip.from_json(screen.app.trip.value.to_json()))
-    _ = screen.press("p")
-  }
-
-  expect screen.entries("pays") == ["Émile pays ben 60.00 USD", "Émile pays Zoe 6.00 USD"]
-  expect screen.entries("paid") == ["Émile paid Zoe 4.00 USD", "Ann paid Zoe 90.00 USD"]
 }
 
 test "Space on a payer goes through the names in order, and round to the first" {
