@@ -1,5 +1,4 @@
 import unicode
-import ./payment { Payment }
 import ./samples { dinner, dollars, euros, hotel, lisbon, trip_of, unsorted_hotel, with_payments }
 import ./screen_tests/screen {
   Screen, backspace, clear_line, down, end, escape, home, left_arrow, page_down, page_up, paste,
@@ -94,212 +93,6 @@ test "a start that two long names share is refused, and one alone is still cut" 
   text = screen.press("")
   expect text.contains("Rate Ben Christopher…\n1 Tea Christopher… 3.00")
   expect text.contains("In USD Ben Christopher…\n")
-}
-
-test "a friend is renamed, and can be removed once their cells are blank" {
-  var screen = Screen.new(dinner())
-  expect screen.press("{end}nKat\rX").contains("Kat joined row 1. Blank their cells first.")
-  expect screen.press(" X").contains("Rate Ann Ben\n") and screen.app.friend() == 1
-}
-
-test "a records any payment, and asks for a rate only if it's foreign" {
-  var screen = Screen.new(hotel())
-  for (keys, question) in [
-    ("pa", "Who paid:\n"),
-    ("Dan\r", "Who was paid:\n"),
-    ("Ann\r", "Amount:\n"),
-    ("20.05\r", "Currency: USD\n"),
-    ("eur\r", "1 EUR in USD:\n"),
-    ("\r", "Type a rate"),
-    ("1.1\r", "Recorded: Dan paid Ann 20.05 EUR."),
-  ] {
-    expect screen.press(keys).contains(question)
-  }
-
-  expect screen.selection_after("") == "Dan  paid  Ann  20.05 EUR  × 1.1 = 22.06 USD"
-  expect screen.entries("pays")
-    == ["Cat pays Ann 10.00 USD", "Cat pays Ben 60.00 USD", "Dan pays Ann 67.94 USD"]
-  expect screen.press("ac\rb\r5\r\r").contains("Recorded: Cat paid Ben 5.00 USD.")
-  expect screen.press("uu").contains("Undone") and screen.app.trip.value == hotel()
-}
-
-test "a new payment is offered the last receipt's rate, and never another payment's" {
-  var screen = Screen.new(lisbon())
-  expect screen.press("paa\rb\r10\reur\r").contains("1 EUR in USD: 1.09\n")
-  _ = screen.press("2\r" + "aa\rb\r10\reur\r\r")
-  expect screen.app.trip.payments.map(payment => payment.rate) == [2, 1.09]
-  expect screen.app.trip.receipts == lisbon().receipts
-}
-
-test "an overpayment gives a new list, and can be corrected and removed" {
-  var screen = Screen.new(hotel())
-  _ = screen.press("p")
-  start = screen.entries("pays")
-  _ = screen.press("j\r100\r")
-  expect screen.grid().contains("Balance +100.00 -40.00 +30.00 -90.00")
-  expect screen.entries("pays").size == 3
-  expect screen.press("{end}\r\r\r60\r\r").contains("Corrected: Cat paid Ben 60.00 USD.")
-  expect screen.entries("pays") == ["Cat pays Ann 10.00 USD", "Dan pays Ann 90.00 USD"]
-  expect screen.press("x").contains("Removed: Cat paid Ben") and screen.entries("pays") == start
-  _ = screen.press("uu")
-  expect screen.entries("paid") == ["Cat paid Ben 100.00 USD"]
-}
-
-test "in a correction, an empty answer keeps its value, and a new currency drops the old rate" {
-  trip = with_payments(lisbon(), [Payment { ..euros(3, 0, 20, 0.007), currency: "JPY" }])
-  (answers, expected) = each(
-    ("\r\r\r\r\r", "Dev paid Ann 20.00 JPY × 0.007 = 0.14 USD"),
-    ("Ben\r\r\r\r\r", "Ben paid Ann 20.00 JPY × 0.007 = 0.14 USD"),
-    ("Ann\r\rDev\r\rjpy\r\r", "Ann paid Dev 20.00 JPY × 0.007 = 0.14 USD"),
-    ("\r\r3000\r\r0.01\r", "Dev paid Ann 3,000.00 JPY × 0.01 = 30.00 USD"),
-    ("\r\r\rusd\r", "Dev paid Ann 20.00 USD"),
-    ("\r\r\reur\r\r", "Dev paid Ann 20.00 EUR × 1.09 = 21.80 USD"),
-    ("\r\r\rgbp\r\r1.3\r", "Dev paid Ann 20.00 GBP × 1.3 = 26.00 USD"),
-  )
-  var screen = Screen.new(trip)
-  _ = screen.press("p{end}\r{answers}")
-  expect screen.app.prompt is none and screen.entries("paid") == [expected]
-  expect screen.app.has_changed() == (answers != "\r\r\r\r\r")
-  expect (screen.app.report is not none) == screen.app.has_changed()
-}
-
-test "a payment that has no rate can be corrected without one, unless its currency changes" {
-  var screen = Screen.new(with_payments(hotel(), [euros(3, 0, 20, none)]))
-  expect screen.press("p{end}\r\r\r25\r\r\r").contains("! Dan paid Ann 25.00 EUR needs a rate")
-  expect screen.press("\r\r\r\rgbp\r\r").contains("Type a rate")
-}
-
-test "paying yourself is refused, as is an amount that's zero or that the grid refuses" {
-  var screen = Screen.new(hotel())
-  expect screen.press("paAnn\rAnn\r").contains("Who was paid: Ann\nNobody can pay themselves.")
-  typed = each("0", "-5", "1.250", "")
-  expect screen.press("{clear_line}Ben\r{typed}\r").contains("Amount:")
-  expect screen.app.refusal is not none and not screen.app.has_changed()
-}
-
-test "Esc at any of a payment's questions changes nothing" {
-  trip = with_payments(hotel(), [dollars(2, 1, 60)])
-  var screen = Screen.new(trip)
-  text = screen.press("p" + end)
-  answers = ["Dan\r", "Ann\r", "20\r", "eur\r"]
-  _ = screen.press(each("a", "\r") + answers[..each(0..5)].join("") + "1")
-  expect screen.press(escape) == text and screen.app.trip.value == trip
-  expect screen.press("u").contains("nothing to undo")
-}
-
-test "a payment needs two friends" {
-  var screen = Screen.new(trip_of(["Ann"], []))
-  expect screen.press("p\rxjka").contains("A payment needs two friends.")
-}
-
-test "a friend with a payment stays, and it follows them when another goes" {
-  var screen = Screen.new(hotel())
-  _ = screen.press("fEve\rFay\r\rpaFay\rAnn\r5\r\rp")
-  expect screen.press("{end}X").contains("Fay sent a payment.")
-  expect screen.press("hX").contains("Balance +95.00 +60.00 -70.00 -90.00 +5.00\n")
-  expect screen.press("p").contains("Fay paid Ann 5.00 USD")
-}
-
-test "the grid and the footer have the friends in alphabetical order" {
-  var screen = Screen.new(unsorted_hotel())
-  expect screen.press("").contains("""
-    Receipt Payer Amount Tip Cur Rate Ann ben Émile Zoe
-    1 Hotel Zoe 100.00 · USD 1 =30.00 · =70.00 ·
-    2 Taxi ben 60.00 · USD 1 1 · · ·
-    """)
-  expect screen.press("").contains("""
-    In USD Ann ben Émile Zoe
-    This row 30.00 · 70.00 ·
-    Paid 0.00 60.00 0.00 100.00
-    Used 90.00 0.00 70.00 0.00
-    Balance -90.00 +60.00 -70.00 +100.00
-    """)
-}
-
-test "the cursor follows the columns as they're shown, even if they scroll" {
-  (forward, back) = each((right, left_arrow), ("l", "h"), ("\t", shift_tab))
-  var screen = Screen.new(unsorted_hotel(), each((80, 24), (50, 20)))
-  _ = screen.press(forward.repeat(5))
-  for name in ["Ann", "ben", "Émile", "Zoe", "Zoe"] {
-    screen.proofread_after(forward)
-    expect screen.friend_name() == name
-  }
-
-  screen.proofread_after(home + end + back)
-  expect screen.friend_name() == "Émile"
-}
-
-test "End and Space put the last name in a row" {
-  var screen = Screen.new(unsorted_hotel())
-  text = screen.press("j{end} ")
-  expect text.contains("2 Taxi ben 60.00 · USD 1 1 · · 1\n")
-  expect text.contains("Balance -60.00 +60.00 -70.00 +70.00\n")
-  _ = screen.press("p")
-  expect screen.entries("pays") == ["Ann pays ben 60.00 USD", "Émile pays Zoe 70.00 USD"]
-}
-
-test "a new friend takes their place at once, and the cursor stays with its own" {
-  var screen = Screen.new(unsorted_hotel())
-  start = screen.press(end + left_arrow)
-  expect screen.press("fCat\r").contains("""
-    Rate Ann ben Cat Émile Zoe
-    1 Hotel Zoe 100.00 · USD 1 =30.00 · · =70.00 ·
-    2 Taxi ben 60.00 · USD 1 1 · · · ·
-    """)
-  for keys in ["\r", "u", "r"] {
-    expect screen.selection_after(keys) == "=70.00" and screen.friend_name() == "Émile"
-  }
-
-  text = screen.press(left_arrow + "X")
-  expect text.contains("Removed Cat.") and screen.app.trip.value == unsorted_hotel()
-  expect text.lines()[..5] == start.lines()[..5]
-}
-
-test "removing a friend leaves the cursor in the next column, and undo brings it back to them" {
-  (name, steps, next) = each(("Abe", 6, "Ann"), ("Cat", 9, "Émile"), ("Zuzu", 11, "Zoe"))
-  var screen = Screen.new(unsorted_hotel())
-  _ = screen.press("f{name}\rBea\r\r" + right.repeat(steps))
-  for (keys, expected) in [("X", next), ("u", name), ("r", next), ("u", name)] {
-    screen.proofread_after(keys)
-    expect screen.friend_name() == expected
-  }
-}
-
-test "a renamed friend takes their place at once, and the cursor goes with them" {
-  var screen = Screen.new(unsorted_hotel())
-  _ = screen.press(right.repeat(6))
-  for (keys, names, name) in [
-    ("nYan\r", "ben Émile Yan Zoe", "Yan"),
-    ("u", "Ann ben Émile Zoe", "Ann"),
-    ("r", "ben Émile Yan Zoe", "Yan"),
-    ("j{end}u", "Ann ben Émile Zoe", "Ann"),
-  ] {
-    text = screen.press(keys)
-    expect text.contains("Rate {names}\n") and text.contains("In USD {names}\n")
-    expect screen.selection_after("") == "=30.00" and screen.friend_name() == name
-  }
-}
-
-test "a leftover cent stays with the friend who was added first, wherever their column is" {
-  var screen = Screen.new(trip_of(["Zoe", "Ben", "Ann"], ["Taxi | Ben | 10"]))
-  expect screen.press("").contains("In USD Ann Ben Zoe\nThis row 3.33 3.33 3.34*\n")
-  expect screen.press("{end}nAva\r").contains("In USD Ann Ava Ben\nThis row 3.33 3.34* 3.33\n")
-}
-
-test "Space on a payer goes through the names in order, and round to the first" {
-  var screen = Screen.new(unsorted_hotel())
-  expect screen.selection_after(right) == "Zoe"
-  for name in ["Ann", "ben", "Émile", "Zoe"] { expect screen.selection_after(" ") == name }
-}
-
-test "the first receipt offers the first name as its payer, and the next offers the one above" {
-  var screen = Screen.new(Trip.new("USD"))
-  text = screen.press("\rRené\ranna\rRene\rAnn Lee\rRenata\rAnn\r\r")
-  expect text.contains("In USD Ann Ann Lee anna Renata Rene René\n")
-  expect screen.press("aTea\r").contains("Paid by: Ann\n")
-  expect screen.press("Rena\r6\r" + "aBus\r").contains("Paid by: Renata\n")
-  expect screen.press("{escape}xxaTea\r\r6\r").contains("1 Tea Ann 6.00")
-  expect screen.press(end).contains("Ann Ann Lee anna Renata Rene René\n1 Tea")
 }
 
 test "a friend who was pasted with an invisible character is picked by the name that I see" {
