@@ -9,9 +9,19 @@ import server/scenarios {
 import ./samples { dinner, hotel, lisbon }
 import ./trip { Trip }
 
-fn with_lisbon(scene: fn()) {
-  scenarios.run(main, autostart: false, files: [("lisbon.json", lisbon().to_json())], scene)
+// Runs the scene on a machine that has just this file.
+fn with_trip(path: Str, trip: Trip, scene: fn()) {
+  scenarios.run(main, autostart: false, files: [(path, trip.to_json())], scene)
 }
+
+fn trip_in(path: Str) -> Trip {
+  text = read_file(path) else panic("{path} is missing")
+  Trip.from_json(text) catch e { panic("{path} is damaged: {e}") }
+}
+
+fn titles_in(path: Str) -> List<Text> { trip_in(path).receipts.map(receipt => receipt.title) }
+
+fn first_amount_in(path: Str) -> Text { trip_in(path).receipts[0].amount.text() }
 
 fn screen(process: HostProcess, rows: Size = 24) -> Text {
   var pane = tui.Pane.new(80, rows, 0)
@@ -21,38 +31,29 @@ fn screen(process: HostProcess, rows: Size = 24) -> Text {
 
 fn words_on(process: HostProcess) -> Text { screen(process).words().list().join(" ") }
 
+// What was printed once the shell's screen was back.
+fn printed_lines(process: HostProcess) -> List<Text> {
+  var pane = tui.Pane.new(200, 24, 0)
+  _ = pane.push(process.terminal_output().bytes)
+  pane.frame(0).text().lines().filter(line => not line.is_blank()).map(line => "{line}")
+}
+
 // Types the keys, and waits for the screen to show the text.
 fn press(process: HostProcess, keys: Str, expected: Str) {
   process.type_text(keys)
   expect becomes_true(5s, () => screen(process).contains(expected))
 }
 
-fn open_lisbon() -> HostProcess {
-  process = start_command("lisbon.json", has_terminal: true)
-  press(process, "", "4 receipts")
+// Starts the program on this file, or with no argument, and waits until it shows the trip.
+fn open(file: Str? = none) -> HostProcess {
+  receipts = trip_in(file else "trip.json").receipts.size.with_noun("receipt", "receipts")
+  process = start_command(file else "", has_terminal: true)
+  press(process, "", receipts)
   process
 }
-
-fn with_dinner(scene: fn()) {
-  scenarios.run(main, autostart: false, files: [("trip.json", dinner().to_json())], scene)
-}
-
-fn open_dinner() -> HostProcess {
-  process = start_command("", has_terminal: true)
-  press(process, "", "1 receipt")
-  process
-}
-
-fn titles_in(path: Str) -> List<Text> {
-  text = read_file(path) else panic("{path} is missing")
-  trip = Trip.from_json(text) catch e { panic("{path} is damaged: {e}") }
-  trip.receipts.map(receipt => receipt.title)
-}
-
-fn saved_titles() -> List<Text> { titles_in("lisbon.json") }
 
 test "a new trip is kept in trip.json, and is there the next time" with scenarios {
-  with_lisbon(() => {
+  scenarios.run(main, autostart: false, () => {
     first = start_command("", has_terminal: true)
     first.type_text("eur\rAnn\rBen\r\raTaxi\rb\r30\rq")
     expect first.wait_for_exit(5s) == 0
@@ -62,12 +63,12 @@ test "a new trip is kept in trip.json, and is there the next time" with scenario
 
 test "a percentage tip follows the amount in a later run, and a tip in money doesn't"
     with scenarios {
-  with_dinner(() => {
-    first = open_dinner()
+  with_trip("trip.json", dinner(), () => {
+    first = open()
     first.type_text("lll10%\rq")
     expect first.wait_for_exit(5s) == 0
 
-    second = open_dinner()
+    second = open()
     press(second, "ll300\r", "1 receipt, 330.00 USD")
     words = words_on(second)
     expect words.contains("Ann 300.00 10% USD") and words.contains("+220.00 -110.00 -110.00")
@@ -76,7 +77,7 @@ test "a percentage tip follows the amount in a later run, and a tip in money doe
 }
 
 test "payments are saved as they're made, and the next run has the same list" with scenarios {
-  scenarios.run(main, autostart: false, files: [("trip.json", hotel().to_json())], () => {
+  with_trip("trip.json", hotel(), () => {
     first = start_command("", has_terminal: true)
     press(first, "pjj\r30\r", "Recorded")
     _ = tasks.sleep(250ms)
@@ -116,7 +117,7 @@ test "an older file is shown in alphabetical order, and quitting leaves it alone
 }
 
 test "only looking makes no file" with scenarios {
-  with_lisbon(() => {
+  scenarios.run(main, autostart: false, () => {
     process = start_command("", has_terminal: true)
     process.type_text("\r\rq")
     expect process.wait_for_exit(5s) == 0 and read_file("trip.json") is none
@@ -124,19 +125,19 @@ test "only looking makes no file" with scenarios {
 }
 
 test "Ctrl-C saves the last change" with scenarios {
-  with_lisbon(() => {
-    process = open_lisbon()
+  with_trip("lisbon.json", lisbon(), () => {
+    process = open("lisbon.json")
     process.type_text("x\x03")
-    expect process.wait_for_exit(5s) == 130 and saved_titles().size == 3
+    expect process.wait_for_exit(5s) == 130 and titles_in("lisbon.json").size == 3
   })
 }
 
 test "SIGTERM saves the last change, and puts the shell's screen back" with scenarios {
-  with_lisbon(() => {
-    process = open_lisbon()
+  with_trip("lisbon.json", lisbon(), () => {
+    process = open("lisbon.json")
     press(process, "x", "3 receipts")
     process.signal(:term)
-    expect process.wait_for_exit(5s) == 143 and saved_titles().size == 3
+    expect process.wait_for_exit(5s) == 143 and titles_in("lisbon.json").size == 3
     expect process.terminal_output().contains("\x1b[?1049l")
   })
 }
@@ -144,8 +145,8 @@ test "SIGTERM saves the last change, and puts the shell's screen back" with scen
 test "a change is on the disk within a quarter of a second, even while keys keep coming"
     with scenarios {
   keys = each("", "l", " ")
-  with_lisbon(() => {
-    process = open_lisbon()
+  with_trip("lisbon.json", lisbon(), () => {
+    process = open("lisbon.json")
     process.type_text("xl")
     for _ in 0..5 {
       _ = tasks.sleep(50ms)
@@ -153,48 +154,34 @@ test "a change is on the disk within a quarter of a second, even while keys keep
     }
 
     process.signal(:kill)
-    expect saved_titles().size == 3
+    expect titles_in("lisbon.json").size == 3
   })
 }
 
 test "of two copies that edit at once, one saves and the other says that it can't" with scenarios {
-  with_lisbon(() => {
-    (first, second) = (open_lisbon(), open_lisbon())
+  with_trip("lisbon.json", lisbon(), () => {
+    (first, second) = (open("lisbon.json"), open("lisbon.json"))
     first.type_text("aTea\r\r3\r")
     second.type_text("aBus\r\r4\r")
     _ = tasks.sleep(5s)
 
     warning = "Not saved: the file has been changed by someone else"
-    has_first_won = saved_titles().has("Tea")
-    expect saved_titles().has("Bus") != has_first_won
+    has_first_won = titles_in("lisbon.json").has("Tea")
+    expect titles_in("lisbon.json").has("Bus") != has_first_won
     expect screen(first).contains(warning) != has_first_won
     expect screen(second).contains(warning) == has_first_won
 
     loser = if has_first_won { second } else { first }
     loser.type_text("q")
-    expect loser.wait_for_exit(5s) == 1 and saved_titles().has("Tea") == has_first_won
+    expect loser.wait_for_exit(5s) == 1 and titles_in("lisbon.json").has("Tea") == has_first_won
     expect titles_in("lisbon.json.unsaved").has(if has_first_won { "Bus" } else { "Tea" })
   })
 }
 
-// What was printed once the shell's screen was back.
-fn printed_lines(process: HostProcess) -> List<Text> {
-  var pane = tui.Pane.new(200, 24, 0)
-  _ = pane.push(process.terminal_output().bytes)
-  pane.frame(0).text().lines().filter(line => not line.is_blank()).map(line => "{line}")
-}
-
-fn open_dinner_in(path: Str) -> HostProcess {
-  write_file(path, dinner().to_json())
-  process = start_command(path, has_terminal: true)
-  press(process, "", "1 receipt")
-  process
-}
-
 test "a trip that another copy kept from being saved goes to a new file, which one line names"
     with scenarios {
-  with_lisbon(() => {
-    (first, second) = (open_dinner_in("lisbon.json"), open_dinner_in("lisbon.json"))
+  with_trip("lisbon.json", dinner(), () => {
+    (first, second) = (open("lisbon.json"), open("lisbon.json"))
     first.type_text("aTaxi\r\r20\rq")
     expect first.wait_for_exit(5s) == 0
     theirs = read_file("lisbon.json")
@@ -213,11 +200,11 @@ test "a trip that another copy kept from being saved goes to a new file, which o
 
 test "closing the terminal keeps my trip under the next free name, if its file was replaced"
     with scenarios {
-  with_lisbon(() => {
+  with_trip("lisbon.json", dinner(), () => {
     write_file("lisbon.json.unsaved", hotel().to_json())
-    process = open_dinner_in("lisbon.json")
+    process = open("lisbon.json")
     process.type_text("aTaxi\r\r20\r")
-    expect becomes_true(5s, () => saved_titles().size == 2)
+    expect becomes_true(5s, () => titles_in("lisbon.json").size == 2)
     write_file("lisbon.json", lisbon().to_json())
     process.signal(:hup)
     expect process.wait_for_exit(5s) == 129
@@ -228,8 +215,8 @@ test "closing the terminal keeps my trip under the next free name, if its file w
 }
 
 test "if the whole folder has gone, my trip is printed" with scenarios {
-  with_lisbon(() => {
-    process = open_dinner_in("trips/lisbon.json")
+  with_trip("trips/lisbon.json", dinner(), () => {
+    process = open("trips/lisbon.json")
     process.type_text("aTaxi\r\r20\r")
     expect becomes_true(5s, () => titles_in("trips/lisbon.json").size == 2)
     mine = read_file("trips/lisbon.json") else panic("it was saved")
@@ -242,16 +229,10 @@ test "if the whole folder has gone, my trip is printed" with scenarios {
   })
 }
 
-fn saved_amount() -> Text {
-  text = read_file("trip.json") else panic("the file has gone")
-  trip = Trip.from_json(text) catch e { panic("the file is damaged: {e}") }
-  trip.receipts[0].amount.text()
-}
-
-fn open_dinner_and_save_40() -> HostProcess {
-  process = open_dinner()
+fn open_and_save_40() -> HostProcess {
+  process = open()
   process.type_text("ll40\r")
-  expect becomes_true(5s, () => saved_amount() == "40.00")
+  expect becomes_true(5s, () => first_amount_in("trip.json") == "40.00")
   process
 }
 
@@ -270,13 +251,13 @@ fn suspend_after(process: HostProcess, keys: Str) {
 }
 
 test "a change just before Ctrl-Z is in the file while the program is suspended" with scenarios {
-  with_dinner(() => {
-    process = open_dinner()
+  with_trip("trip.json", dinner(), () => {
+    process = open()
     press(process, "ll90\rh", "90.00 USD")
-    expect becomes_true(5s, () => saved_amount() == "90.00")
+    expect becomes_true(5s, () => first_amount_in("trip.json") == "90.00")
     suspend_after(process, "120\r")
     _ = tasks.sleep(15s)
-    expect saved_amount() == "120.00"
+    expect first_amount_in("trip.json") == "120.00"
 
     process.signal(:cont)
     press(process, "", "1 receipt, 120.00 USD")
@@ -289,17 +270,17 @@ test "whatever I did, and however recently, suspending leaves the file as quitti
   set_time_limit(120s)
   keys = each("", "x", "ll5\r", "aTea\r", "fGus\r", "p5\r", "x?", "xu", "ceur\ryes\rp\r")
   pause = each(0ms, 120ms, 199ms, 201ms)
-  with_dinner(() => {
-    // The spacing shows whether the file has been written at all.
-    start = dinner().to_json() + "\n"
-    write_file("trip.json", start)
-    quitter = open_dinner()
+
+  // The spacing shows whether the file has been written at all.
+  start = dinner().to_json() + "\n"
+  scenarios.run(main, autostart: false, files: [("trip.json", start)], () => {
+    quitter = open()
     quitter.type_text(keys + "\x03")
     expect quitter.wait_for_exit(5s) == 130
     expected = read_file("trip.json")
 
     write_file("trip.json", start)
-    process = open_dinner()
+    process = open()
     process.type_text(keys)
     _ = tasks.sleep(pause)
     suspend_after(process, "")
@@ -308,10 +289,11 @@ test "whatever I did, and however recently, suspending leaves the file as quitti
   })
 }
 
-test "if that save fails, it suspends anyway, and warns me as soon as I return" with scenarios {
+test "if the save before Ctrl-Z fails, it suspends anyway, and warns me as soon as I return"
+    with scenarios {
   is_full = each(false, true)
-  with_dinner(() => {
-    process = open_dinner()
+  with_trip("trip.json", dinner(), () => {
+    process = open()
     if is_full {
       main_host().edit_disk(disk => disk.free_bytes = 0)
     } else {
@@ -329,8 +311,8 @@ test "if that save fails, it suspends anyway, and warns me as soon as I return" 
 
 test "if the file is replaced after my last save, quitting keeps my trip and says why"
     with scenarios {
-  with_dinner(() => {
-    process = open_dinner_and_save_40()
+  with_trip("trip.json", dinner(), () => {
+    process = open_and_save_40()
     write_file("trip.json", lisbon().to_json())
     process.type_text("q")
     expect process.wait_for_exit(5s) == 1 and read_file("trip.json") == lisbon().to_json()
@@ -340,17 +322,17 @@ test "if the file is replaced after my last save, quitting keeps my trip and say
 }
 
 test "if the file is removed after my last save, quitting writes it again" with scenarios {
-  with_dinner(() => {
-    process = open_dinner_and_save_40()
+  with_trip("trip.json", dinner(), () => {
+    process = open_and_save_40()
     remove_file("trip.json")
     process.type_text("q")
-    expect process.wait_for_exit(5s) == 0 and saved_amount() == "40.00"
+    expect process.wait_for_exit(5s) == 0 and first_amount_in("trip.json") == "40.00"
   })
 }
 
 test "a file that's removed while I only look stays removed" with scenarios {
-  with_dinner(() => {
-    process = open_dinner()
+  with_trip("trip.json", dinner(), () => {
+    process = open()
     remove_file("trip.json")
     process.type_text("q")
     expect process.wait_for_exit(5s) == 0 and read_file("trip.json") is none
@@ -374,8 +356,8 @@ test "whatever happens to the file, a trip that I changed ends up in it or in a 
   ]
   events = each(edits) + [each(Event.look, Event.wait), each(mishaps)] + each(edits)
   stop = each(Stop.all)
-  with_dinner(() => {
-    process = open_dinner()
+  with_trip("trip.json", dinner(), () => {
+    process = open()
     var amounts: List<Int> = [30]
     var has_changed = false, is_removed = false, theirs: Text? = none
     for index, event in events {
@@ -444,12 +426,12 @@ const spare_names: List<Text> = [
 test "whichever names are taken, my trip gets the first free one, and no file is overwritten"
     with scenarios {
   var expected: List<Text?> = List.filled_by(3, _ => each<Text?>(none, "", "notes")) + [none]
-  with_dinner(() => {
+  with_trip("trip.json", dinner(), () => {
     for index, held in expected {
       if held is some(text) { write_file(spare_names[index], text) }
     }
 
-    process = open_dinner_and_save_40()
+    process = open_and_save_40()
     free = expected.find_where(held => held is none) else panic("the last is free")
     expected[free] = read_file("trip.json")
     write_file("trip.json", "shopping list")
@@ -463,8 +445,8 @@ test "whichever names are taken, my trip gets the first free one, and no file is
 test "a signal that comes while I'm quitting waits until my trip is in a file" with scenarios {
   (signal, code) = each((unix.SignalKind.hup, 129), (:int, 130), (:term, 143), (:quit, 131))
   (delay, is_replaced) = (each(5ms, 15ms, 25ms, 35ms), each(false, true))
-  with_dinner(() => {
-    process = open_dinner()
+  with_trip("trip.json", dinner(), () => {
+    process = open()
     if is_replaced { write_file("trip.json", "shopping list") }
     scenarios.set_disk_fault(:slow(20ms))
     process.type_text("ll40\rq")
@@ -478,8 +460,8 @@ test "a signal that comes while I'm quitting waits until my trip is in a file" w
 
 test "two copies that quit at once each keep their trip, in the file that they name"
     with scenarios {
-  with_dinner(() => {
-    copies = [(open_dinner(), "Tea"), (open_dinner(), "Bus")]
+  with_trip("trip.json", dinner(), () => {
+    copies = [(open(), "Tea"), (open(), "Bus")]
     write_file("trip.json", "shopping list")
     for (process, title) in copies { process.type_text("a{title}\r\r3\rq") }
     for (process, title) in copies {
@@ -492,9 +474,9 @@ test "two copies that quit at once each keep their trip, in the file that they n
 
 test "whatever fails at exit, no file is overwritten, and my trip is in a new one or is printed"
     with scenarios {
-  with_dinner(() => {
+  with_trip("trip.json", dinner(), () => {
     write_file(spare_names[0], "notes")
-    process = open_dinner_and_save_40()
+    process = open_and_save_40()
     _ = tasks.sleep(1s)
     mine = read_file("trip.json") else panic("it was saved")
     write_file("trip.json", "shopping list")
@@ -515,8 +497,8 @@ test "whatever fails at exit, no file is overwritten, and my trip is in a new on
 }
 
 test "quitting needs no room on the disk if the file still has my trip" with scenarios {
-  with_dinner(() => {
-    process = open_dinner_and_save_40()
+  with_trip("trip.json", dinner(), () => {
+    process = open_and_save_40()
     _ = tasks.sleep(1s)
     main_host().edit_disk(disk => disk.free_bytes = 0)
     changes = main_host().edit_disk(disk => disk.changes_tried)
@@ -529,8 +511,8 @@ test "quitting needs no room on the disk if the file still has my trip" with sce
 test "quitting keeps my trip if the file can't be read, and prints it if the disk is full"
     with scenarios {
   is_removed = each(false, true)
-  with_dinner(() => {
-    process = open_dinner_and_save_40()
+  with_trip("trip.json", dinner(), () => {
+    process = open_and_save_40()
     _ = tasks.sleep(1s)
     if is_removed {
       remove_file("trip.json")
@@ -548,22 +530,22 @@ test "quitting keeps my trip if the file can't be read, and prints it if the dis
 }
 
 test "a full disk is reported until there's room again" with scenarios {
-  with_lisbon(() => {
-    process = open_lisbon()
+  with_trip("lisbon.json", lisbon(), () => {
+    process = open("lisbon.json")
     main_host().edit_disk(disk => disk.free_bytes = 0)
     press(process, "x", "Not saved")
-    expect saved_titles().size == 4
+    expect titles_in("lisbon.json").size == 4
 
     main_host().edit_disk(disk => disk.free_bytes = 1 << 20)
     expect becomes_true(5s, () => not screen(process).contains("Not saved"))
-    expect saved_titles().size == 3
+    expect titles_in("lisbon.json").size == 3
   })
 }
 
 test "the warning of a failed save is on every page, however short the screen" with scenarios {
   (rows, keys) = (each(3, 12, 24), each("", "p", "?", "a"))
-  with_lisbon(() => {
-    process = open_lisbon()
+  with_trip("lisbon.json", lisbon(), () => {
+    process = open("lisbon.json")
     main_host().edit_disk(disk => disk.free_bytes = 0)
     process.resize(80, rows)
     process.type_text("x{keys}")
@@ -572,8 +554,8 @@ test "the warning of a failed save is on every page, however short the screen" w
 }
 
 test "an answer that's half typed survives the warning of a failed save" with scenarios {
-  with_lisbon(() => {
-    process = open_lisbon()
+  with_trip("lisbon.json", lisbon(), () => {
+    process = open("lisbon.json")
     main_host().edit_disk(disk => disk.free_bytes = 0)
     press(process, "xaTa\x1b[D", "Not saved")
     press(process, "e", "New receipt: Tea")
@@ -582,8 +564,8 @@ test "an answer that's half typed survives the warning of a failed save" with sc
 
 test "whatever fails, the file has a whole trip, and a clean exit means that it's the new one"
     with scenarios {
-  with_lisbon(() => {
-    before = saved_titles()
+  with_trip("lisbon.json", lisbon(), () => {
+    before = titles_in("lisbon.json")
     var has_succeeded = false
     simulate(() => {
       process = start_command("lisbon.json", has_terminal: true)
@@ -593,7 +575,7 @@ test "whatever fails, the file has a whole trip, and a clean exit means that it'
       has_succeeded = process.wait_for_exit(1m) == 0
     })
 
-    after = saved_titles()
+    after = titles_in("lisbon.json")
     expect after == before[2..] or (not has_succeeded and (after == before or after == before[1..]))
   })
 }
@@ -612,17 +594,16 @@ test "a file that isn't a valid trip is left alone" with scenarios {
     (`1.09`, `0`),
     (`"shares": 3`, `"shares": 0`),
   )
-  with_lisbon(() => {
-    damaged = lisbon().to_json().replace(good, bad)
-    write_file("lisbon.json", damaged)
+  damaged = lisbon().to_json().replace(good, bad)
+  scenarios.run(main, autostart: false, files: [("lisbon.json", damaged)], () => {
     result = run_command("lisbon.json")
     expect result.exit_code == 1 and result.stderr.contains("can't read the trip")
     expect read_file("lisbon.json") == damaged
   })
 }
 
-test "it says so if there's no terminal" with scenarios {
-  with_lisbon(() => {
+test "the program says so if there's no terminal" with scenarios {
+  with_trip("lisbon.json", lisbon(), () => {
     result = run_command("lisbon.json")
     expect result.exit_code == 1 and result.stderr.contains("can't use the terminal")
   })
