@@ -1,5 +1,6 @@
 // Types into the built program, PROGRAM, on a terminal of its own, and checks what it draws.
 import exec
+import file_details
 import io
 import net
 import settings
@@ -21,6 +22,7 @@ fn start(file: Str) -> Running {
   options = exec.Start {
     input: :terminal,
     output: :terminal,
+    error: :terminal,
     rows: 24,
     columns: 80,
     input_permit: exec.any_input(),
@@ -39,12 +41,16 @@ fn Running.press(edit self, keys: Str, expected: Str) {
   wait_for(@terminal, edit @screen, expected)
 }
 
-fn Running.quit(edit self) {
+// Returns what it wrote from then on.
+fn Running.quit(edit self, expected_code: Int = 0) -> Text {
   @terminal.add("q".bytes)
 
   // Read to the end, since it can't end while the terminal's buffer is full.
-  while tasks.limit_waits(10s, () => @terminal.next()) is not none {}
-  if not exec.wait_for_end(@child) is :exited(0) { panic("it didn't end cleanly") }
+  var output = List<u8>()
+  while tasks.limit_waits(10s, () => @terminal.next()) is some(bytes) { output.extend(bytes) }
+  :exited(code) = exec.wait_for_end(@child) else panic("it was killed")
+  if code != expected_code { panic("it exited with {code}") }
+  output.utf8_lossy()
 }
 
 // Runs the program on trip.json. Each step has keys to type, and the text that they should bring
@@ -52,7 +58,7 @@ fn Running.quit(edit self) {
 fn play(steps: [(Str, Str)]) {
   var running = start("trip.json")
   for (keys, expected) in steps { running.press(keys, expected) }
-  running.quit()
+  _ = running.quit()
 }
 
 // The limits in package.stet, and a terminal that has really gone, only show in the built program.
@@ -73,7 +79,33 @@ fn close_terminal_on_unsaved_trip() {
 
   var reopened = start("trips/huge.json.unsaved-2")
   reopened.press("", "4,999 receipts")
-  reopened.quit()
+  _ = reopened.quit()
+}
+
+fn rescue_past_folder_and_link() {
+  other = `{"home":"EUR","friends":["Zed"],"receipts":[]}`
+  io.save("lisbon.json", `{"home":"USD","friends":["Ann","Ben"],"receipts":[]}`)
+  io.make_folders("lisbon.json.unsaved")
+  file_details.make_symlink("nowhere", "lisbon.json.unsaved-2")
+  var running = start("lisbon.json")
+  running.press("aTaxi\r\r20\r", "1 receipt, 20.00 USD")
+
+  // The lock waits for a save that's under way.
+  io.update("lisbon.json", _ => copy other.bytes)
+  output = running.quit(expected_code: 1)
+
+  // `exec.any_argument` puts ./ before the file's name.
+  if not output.contains("It's in ./lisbon.json.unsaved-3\r\n") { panic("it wrote {output}") }
+  if io.read_text("lisbon.json") != other
+      or not io.list_names("lisbon.json.unsaved").is_empty()
+      or file_details.link_target("lisbon.json.unsaved-2") != "nowhere".bytes
+      or io.exists("nowhere") {
+    panic("it changed what was there")
+  }
+
+  var reopened = start("lisbon.json.unsaved-3")
+  reopened.press("", "1 receipt, 20.00 USD")
+  _ = reopened.quit()
 }
 
 // Sixteen friends, which is the slowest number to settle, and 5,000 receipts for the largest
@@ -131,4 +163,5 @@ fn main() {
   ])
 
   close_terminal_on_unsaved_trip()
+  rescue_past_folder_and_link()
 }

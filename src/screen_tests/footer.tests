@@ -49,3 +49,29 @@ test "the footer says why a row isn't counted" {
   var screen = Screen.new(trip_of(["Ann"], [row]))
   expect screen.press("").contains("Row 1 isn't counted: {reason}.")
 }
+
+test "a short screen's footer drops its details, then its balances, and then the rest" {
+  (rows, has_payment) = (each(8..=16), each(false, true))
+  trip = trip_of(["Ann", "Ben"], ["Tea | Ann | 30"])
+  var screen =
+    Screen.new(if has_payment { with_payments(trip, [dollars(1, 0, 5)]) } else { trip }, (80, rows))
+
+  summary = "Row 1: 30.00 USD\n"
+  names = "In USD Ann Ben\n"
+  spending = "This row 15.00 15.00\nPaid 30.00 0.00\nUsed 15.00 15.00\n"
+  repaid = if has_payment { "Repaid -5.00 +5.00\n" } else { "" }
+  balances = if has_payment { "Balance +10.00 -10.00\n" } else { "Balance +15.00 -15.00\n" }
+  expected: Text = if rows >= if has_payment { 16 } else { 15 } {
+    summary + names + spending + repaid + balances + "ahead behind\n"
+  } else if rows >= 11 {
+    summary + names + balances
+  } else if rows >= 9 {
+    summary
+  } else {
+    ""
+  }
+
+  // The header and the grid are above it, and the hint and the keys are below.
+  sections = screen.press("").split_text("─".repeat(80) + "\n").list()
+  expect sections[2..sections.size - 1].join("") == expected
+}

@@ -119,3 +119,28 @@ test "a friend with a payment stays, and it follows them when another goes" {
   expect screen.press("hX").contains("Balance +95.00 +60.00 -70.00 -90.00 +5.00\n")
   expect screen.press("p").contains("Fay paid Ann 5.00 USD")
 }
+
+test "an empty new name keeps the old one, and leaves nothing to undo" {
+  var screen = Screen.new(trip_of(["Ann", "Ben"], ["Tea | Ann | 30 | | EUR | 1.1"]))
+  expect screen.press("{end}n").contains("New name: Ben\n")
+  expect screen.press("\ru").contains("nothing to undo") and screen.friend_name() == "Ben"
+}
+
+test "an empty new name is checked as the old one would be, if that came from a file" {
+  json = trip_of(["Ann", "Ben"], []).to_json()
+  var padded = Screen.new(Trip.from_json(json.replace("Ben", "Ben ")))
+  _ = padded.press("{end}n\r")
+  expect padded.app.trip.friends == ["Ann", "Ben"]
+
+  var alike = Screen.new(Trip.from_json(json.replace("Ben", "Ann\u{200e}")))
+  expect alike.press("{end}n\r").contains("Ann is already on the trip.")
+}
+
+test "leftover cents start with the friend who was added first, and then take turns" {
+  var screen = Screen.new(trip_of(["Zoe", "Ann"], List.filled(3, "Tea | Ann | 1.01"[..])))
+  for (keys, portions) in [("", "0.50 0.51*"), ("j", "0.51* 0.50"), ("j", "0.50 0.51*")] {
+    expect screen.press(keys).contains("In USD Ann Zoe\nThis row {portions}\n")
+  }
+
+  expect screen.press("").contains("Used 1.51 1.52\nBalance +1.52 -1.52\n")
+}

@@ -3,7 +3,7 @@ import unicode
 import extra/tui
 import ../samples { dollars, hotel, trip_of, with_payments }
 import ../trip { Trip }
-import ./screen { Screen, end, paste, right }
+import ./screen { Screen, end, escape, home, paste, right }
 
 fn as_seen(text: Str) -> Text {
   unicode
@@ -165,4 +165,36 @@ test "an empty answer is refused if no friend is offered" {
   asked = screen.app.prompt
   _ = screen.press("\r")
   expect screen.app.refusal is not none and screen.app.prompt == asked
+}
+
+test "a double space counts in the order but not in a name, and accents count in both" {
+  var screen = Screen.new(Trip.new("USD"))
+  _ = screen.press("\rSören\rJo Lee\rSøren\rJo  Zed\r\r" + "aTea\r\r3\r")
+  expect screen.press("").contains("Rate Jo Zed Jo Lee Søren Sören\n")
+  expect screen.selection_after("{home}l\rSÖREN\rh") == "Sören"
+  expect screen.selection_after("\rjo zed\rh") == "Jo  Zed"
+  for (keys, refusal) in [
+    ("\rSoren\r", "Several names fit. Type the accents too."),
+    ("\rsør\r", "Several names start that way. Type more of the name."),
+    ("fjo zed\r", "Jo Zed is already on the trip."),
+  ] {
+    expect screen.press(keys).contains(refusal)
+    _ = screen.press(escape)
+  }
+
+  expect screen.press("fSoren\r\r").contains("In USD Jo Zed Jo Lee Soren Søren Sören\n")
+}
+
+test "a name whose accent is parted from its letter is new, but an answer can't tell it apart" {
+  var screen = Screen.new(trip_of(["René"], ["Tea"]))
+  _ = screen.press("f" + paste("Rene\u{200d}\u{301}") + "\r\r")
+  expect screen.app.trip.friends.size == 2
+  expect screen.press("l\rRené\r").contains("Several friends have that name.")
+}
+
+test "a long name is cut in a heading and in a report, and is whole in the list of payments" {
+  var screen = Screen.new(trip_of(["Maximiliana Wolfenstein", "Ben"], ["Tea | Max | 30"]))
+  expect screen.press("").contains("Rate Ben Maximiliana…\n")
+  expect screen.press("p\r\r").contains("Recorded: Ben paid Maximiliana Wolfens… 15.00 USD.")
+  expect screen.entries("paid") == ["Ben paid Maximiliana Wolfenstein 15.00 USD"]
 }

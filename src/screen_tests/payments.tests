@@ -1,6 +1,7 @@
 // The questions that record any payment, or correct one.
 import ../payment { Payment }
 import ../samples { dollars, euros, hotel, lisbon, trip_of, with_payments }
+import ../trip { Trip }
 import ./screen { Screen, clear_line, end, escape }
 
 test "a records any payment, and asks for a rate only if it's foreign" {
@@ -91,4 +92,27 @@ test "Esc at any of a payment's questions changes nothing" {
 test "a payment needs two friends" {
   var screen = Screen.new(trip_of(["Ann"], []))
   expect screen.press("p\rxjka").contains("A payment needs two friends.")
+}
+
+test "what's offered keeps every digit, in a correction after reopening and on a line" {
+  var screen = Screen.new(trip_of(["Ann", "Ben"], ["Flights | Ann | 5000"]))
+  expect screen.press("paBen\rAnn\r1234567.89\rIDR\r0.0000612345\r").contains("= 75.60 USD")
+
+  screen = Screen.new(Trip.from_json(screen.app.trip.value.to_json()))
+  _ = screen.press("p" + end)
+  for question in [
+    "Who paid: Ben\n",
+    "Who was paid: Ann\n",
+    "Amount: 1234567.89\n",
+    "Currency: IDR\n",
+    "1 IDR in USD: 0.0000612345\n",
+  ] {
+    expect screen.press("\r").contains(question)
+  }
+
+  expect screen.press("\ru").contains("nothing to undo")
+  expect screen.press("k\r").contains("Amount paid in USD: 2424.40\n")
+  text = screen.press("\r")
+  expect text.contains("Recorded: Ben paid Ann 2,424.40 USD.")
+  expect text.contains("Nobody owes anything.")
 }

@@ -1,7 +1,7 @@
 // Adding, filling in and removing a receipt, and the questions that a cell asks.
-import ../samples { dinner, lisbon }
+import ../samples { dinner, lisbon, trip_of }
 import ../trip { Trip }
-import ./screen { Screen, backspace, clear_line, down, end, escape, right, up }
+import ./screen { Screen, backspace, clear_line, down, end, escape, home, right, up }
 
 test "a new trip asks for its currency and friends, and a new receipt for its payer and amount" {
   var screen = Screen.new(Trip.new("USD"))
@@ -129,4 +129,23 @@ test "single keys change the payer and who joined" {
   expect screen.press(" h{backspace}h3\r").contains("USD 1 3 · 1\n")
   expect screen.press("e").contains("USD 1 3 1 1\n")
   expect screen.press("e").contains("USD 1 · · ·\n")
+}
+
+test "a rate and a title are edited from their own text, and only the title can be cleared" {
+  var screen = Screen.new(trip_of(["Ann", "Ben"], ["Tea | Ann | 30 | | EUR | 1.1"]))
+  _ = screen.press("lllll\r")
+  expect screen.app.prompt?.draft == "1.1"
+  expect screen.press("{clear_line}\r").contains("1 EUR in USD:\nType a rate")
+  _ = screen.press("{escape}{home}\r")
+  expect screen.app.prompt?.draft == "Tea"
+  expect screen.press("{clear_line}\r").contains("1 receipt, 33.00 USD")
+  expect screen.app.trip.receipts[0].title == ""
+}
+
+test "a payer and a currency are offered, and what I type replaces them" {
+  (keys, question, typed) = each(("l", "Paid by: Ann\n", "Ben"), ("llll", "Currency: USD\n", "eur"))
+  var screen = Screen.new(dinner())
+  expect screen.press("{keys}\r").contains(question)
+  _ = screen.press(typed)
+  expect screen.app.prompt?.draft == typed
 }
