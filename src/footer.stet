@@ -7,12 +7,10 @@ import ./money { no_tip, show_cents }
 import ./receipt { Problem, Receipt, Split }
 import ./sheet { Column }
 
-const labels = ["This row", "Paid", "Used", "Repaid", "Balance", ""]
+// The table's lines, from the top.
+type Line = names | this_row | paid | used | repaid | balance | standing
 
-// Positions in the table, whose line 0 has the names.
-const all_lines: List<Size> = [0, 1, 2, 3, 4, 5, 6]
-const all_but_repaid: List<Size> = [0, 1, 2, 3, 5, 6]
-const names_and_balances: List<Size> = [0, 5]
+const names_and_balances: List<Line> = [:names, :balance]
 
 // Takes at most `rows`. The table's details are the first to go, and then its balances.
 pub fn show(edit app: App, columns: Size, rows: Int) {
@@ -22,7 +20,7 @@ pub fn show(edit app: App, columns: Size, rows: Int) {
 
   ui.separator()
   ui.styled_text(runs)
-  details = if app.has_payments() { all_lines } else { all_but_repaid }
+  details = Line.all.filter(line => line is not :repaid or app.has_payments())
   if room >= details.size {
     show_table(edit app, details)
   } else if room >= names_and_balances.size {
@@ -30,41 +28,49 @@ pub fn show(edit app: App, columns: Size, rows: Int) {
   }
 }
 
-fn show_table(edit app: App, lines: [Size]) {
+fn show_table(edit app: App, lines: [Line]) {
   ui.canvas(height: :fixed(lines.size), (edit frame) => {
     if app.trip.friends.is_empty() { return }
-    heading = Run { text: "In {app.trip.home}", style: Style { dim: true } }
-    left = Column { cells: [heading] + labels.map(text => Run { text }), align: :left }
+    labels = Column { cells: lines.map(line => label(line, app.trip.home)), align: :left }
     balances = app.ledger.value.balances()
     people = app.friend_order.value
-    columns = people.map(person => only(lines, friend_column(app, person, balances[person])))
+    columns = people.map(person => Column {
+      cells: lines.map(line => cell(app, line, person, balances[person])),
+    })
+
     current = app.friend()
     cursor = people.find_where(person => current == person) else 0
-    sheet.draw(edit frame, only(lines, left), columns, cursor, edit app.footer_scroll)
+    sheet.draw(edit frame, labels, columns, cursor, edit app.footer_scroll)
   })
 }
 
-fn only(lines: [Size], column: Column) -> Column {
-  Column { ..column, cells: lines.map(line => column.cells[line]) }
+fn label(line: Line, home: Str) -> Run {
+  match line {
+    :names => Run { text: "In {home}", style: Style { dim: true } }
+    :this_row => Run { text: "This row" }
+    :paid => Run { text: "Paid" }
+    :used => Run { text: "Used" }
+    :repaid => Run { text: "Repaid" }
+    :balance => Run { text: "Balance" }
+    :standing => Run { text: "" }
+  }
 }
 
 // Each cell ends in a space or a star, so that the digits line up.
-fn friend_column(app: App, person: Size, balance: Int) -> Column {
+fn cell(app: App, line: Line, person: Size, balance: Int) -> Run {
   account = app.ledger.accounts[person]
   (word, color) = standing(balance)
-  Column {
-    cells: [
-      Run {
-        text: "{app.short_names.value[person]} ",
-        style: grid.heading_style(app.friend() == person),
-      },
-      Run { text: portion_text(app, person) },
-      Run { text: "{show_cents(account.paid)} " },
-      Run { text: "{show_cents(account.used)} " },
-      Run { text: "{signed(account.repaid)} " },
-      Run { text: "{signed(balance)} ", style: Style { color, bold: true } },
-      Run { text: "{word} ", style: Style { color } },
-    ],
+  match line {
+    :names => Run {
+      text: "{app.short_names.value[person]} ",
+      style: grid.heading_style(app.friend() == person),
+    }
+    :this_row => Run { text: portion_text(app, person) }
+    :paid => Run { text: "{show_cents(account.paid)} " }
+    :used => Run { text: "{show_cents(account.used)} " }
+    :repaid => Run { text: "{signed(account.repaid)} " }
+    :balance => Run { text: "{signed(balance)} ", style: Style { color, bold: true } }
+    :standing => Run { text: "{word} ", style: Style { color } }
   }
 }
 
