@@ -1,3 +1,5 @@
+import unicode
+
 fn sorted(names: [Text]) -> List<Text> { order_of(names).map(person => names[person]) }
 
 // The names are in order, and come out that way whichever of them was typed first.

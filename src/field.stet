@@ -2,7 +2,7 @@
 import unicode
 import ./money { Amount, Currency, Tip, no_tip }
 import ./receipt { Cell, Receipt, Shares, max_shares }
-import ./spelling { looks_of, with_accents, without_accents }
+import ./spelling { visible_key }
 import ./trip { Refusal, Trip, changes_only, spreads_rate }
 
 pub type Field = title | payer | amount | tip | currency | rate | friend(Size)
@@ -77,41 +77,21 @@ pub fn Field.enter(self, edit trip: Trip, row: Size, typed: Str) {
   trip.replace_receipt(row, receipt)
 }
 
-// Takes a whole name, or else a whole name but for its accents, or else the start of one. An empty
-// answer means the friend who's `offered`.
+// An empty answer means the friend who's `offered`.
 pub fn read_friend(trip: Trip, text: Str, offered: Size?) -> Size {
   // Typing a friend's whole name, as I see it, never picks someone else.
-  claim if succeeds and not looks_of(text).is_empty() {
-    every person, name in trip.friends { looks_of(name) != looks_of(text) or result == person }
+  claim if succeeds and not visible_key(text).is_empty() {
+    every person, name in trip.friends {
+      visible_key(name) != visible_key(text) or result == person
+    }
   }
 
-  claim if looks_of(text).is_empty() and offered is some(person) { succeeds and result == person }
-
-  if looks_of(text).is_empty() {
-    return offered else fail Refusal { message: "Type a name, or the start of one." }
+  claim if visible_key(text).is_empty() and offered is some(person) {
+    succeeds and result == person
   }
 
-  typed = with_accents(text)
-  is_whole = trip.friends.map(name => with_accents(name) == typed)
-  if only_fit(is_whole, "Several friends have that name. Rename one of them.") is some(person) {
-    return person
-  }
-
-  plain = without_accents(text)
-  names = trip.friends.map(name => without_accents(name))
-  only_fit(names.map(name => name == plain), "Several names fit. Type the accents too.")
-    else only_fit(
-      names.map(name => name.starts_with(plain)),
-      "Several names start that way. Type more of the name.",
-    )
-    else fail Refusal { message: "Nobody on the trip has that name." }
-}
-
-// Returns the one friend who fits, or none if nobody does. Several are refused with this message.
-fn only_fit(fits: [Bool], message: Str) -> Size? {
-  first = try fits.find(true)
-  if fits[first + 1..].has(true) { fail Refusal { message } }
-  first
+  if visible_key(text).is_empty() and offered is some(person) { return person }
+  spelling.pick_friend(trip.friends, text)
 }
 
 fn read_amount(text: Str) -> Amount {

@@ -2,12 +2,12 @@
 // shares only the proved arithmetic, and the key that a name sorts by, with the code that draws.
 import extra/term_ui as ui
 import extra/tui { Frame }
-import ./alphabet { sort_key }
 import ./app { App }
 import ./ledger { Ledger, Outcome }
 import ./money { Rate }
 import ./payment { Payment }
 import ./receipt { Receipt }
+import ./spelling { sort_key }
 import ./trip { Trip }
 
 // A name or a title may be cut short with an ellipsis, but a figure has to be whole.

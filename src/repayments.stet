@@ -2,9 +2,9 @@
 part proofs/shrinking
 
 import json { Json }
-import ./alphabet { sort_key }
 import ./circles
 import ./payment { Payment }
+import ./spelling { sort_key }
 import ./trip { Names }
 
 // `from` and `to` are positions among the friends.

@@ -7,12 +7,12 @@ import ./money { Currency, Rate, no_tip }
 import ./payment { Payment }
 import ./receipt { Cell, Receipt }
 import ./repayments { Repayment }
-import ./spelling { looks_of }
+import ./spelling { file_key, sort_key, visible_key }
 
 pub type Names = List<Text> where are_distinct_names(it), "can't have a blank or repeated name"
 
 fn are_distinct_names(names: [Text]) -> Bool {
-  keys = Set.of(names.map(name => unicode.name_key(name)))
+  keys = Set.of(names.map(name => file_key(name)))
   keys.size == names.size and not keys.has("")
 }
 
@@ -45,8 +45,8 @@ pub fn Trip.to_json(self) -> Text { json.pretty(json.encode(self)) + "\n" }
 pub fn Trip.from_json(bytes: [u8]) -> Trip { json.decode_saved<Trip>(bytes) }
 
 pub spec fn is_free_name(trip: Trip, name: Str, owner: Size?) -> Bool {
-  not looks_of(name).is_empty() and every person, friend in trip.friends {
-    some(person) == owner or looks_of(friend) != looks_of(name)
+  not visible_key(name).is_empty() and every person, friend in trip.friends {
+    some(person) == owner or visible_key(friend) != visible_key(name)
   }
 }
 
@@ -56,10 +56,10 @@ fn Trip.free_name(self, typed: Str, owner: Size?) -> Text {
   claim if succeeds { result == unicode.trim(typed) }
 
   name = unicode.trim(typed)
-  looks = looks_of(name)
-  if looks.is_empty() { fail Refusal { message: "A friend needs a name." } }
+  key = visible_key(name)
+  if key.is_empty() { fail Refusal { message: "A friend needs a name." } }
   for person, friend in @friends {
-    if some(person) != owner and looks_of(friend) == looks {
+    if some(person) != owner and visible_key(friend) == key {
       fail Refusal { message: "{friend} is already on the trip." }
     }
   }
@@ -254,9 +254,8 @@ pub fn Trip.add_receipt(edit self, title: Str) {
     and if (old @receipts).last() is some(above) {
       added.payer == above.payer and added.currency == above.currency and added.rate == above.rate
     } else {
-      added.currency == @home and every name in @friends {
-        alphabet.sort_key(@friends[added.payer]) <= alphabet.sort_key(name)
-      }
+      added.currency == @home
+        and every name in @friends { sort_key(@friends[added.payer]) <= sort_key(name) }
     }
 
   cells = List.filled(@friends.size, Cell.shares(1))
