@@ -2,7 +2,7 @@
 import unicode
 import ./money { Amount, Currency, Tip, no_tip }
 import ./receipt { Cell, Receipt, Shares, max_shares }
-import ./spelling { visible_key }
+import ./spelling
 import ./trip { Refusal, Trip, changes_only, spreads_rate }
 
 pub type Field = title | payer | amount | tip | currency | rate | friend(Size)
@@ -66,7 +66,7 @@ pub fn Field.enter(self, edit trip: Trip, row: Size, typed: Str) {
   var receipt = trip.receipts[row].value
   match self {
     :title => receipt.title = text
-    :payer => receipt.payer = read_friend(trip, text, receipt.payer)
+    :payer => receipt.payer = spelling.pick_friend(trip.friends, text)
     :amount => receipt.amount = if text.is_empty() { 0 } else { read_bill(text, receipt.tip) }
     :tip => receipt.tip = if text.is_empty() { no_tip } else { read_tip(text, receipt.amount) }
     :currency => return trip.set_currency(row, read_currency(text))
@@ -75,23 +75,6 @@ pub fn Field.enter(self, edit trip: Trip, row: Size, typed: Str) {
   }
 
   trip.replace_receipt(row, receipt)
-}
-
-// An empty answer means the friend who's `offered`.
-pub fn read_friend(trip: Trip, text: Str, offered: Size?) -> Size {
-  // Typing a friend's whole name, as I see it, never picks someone else.
-  claim if succeeds and not visible_key(text).is_empty() {
-    every person, name in trip.friends {
-      visible_key(name) != visible_key(text) or result == person
-    }
-  }
-
-  claim if visible_key(text).is_empty() and offered is some(person) {
-    succeeds and result == person
-  }
-
-  if visible_key(text).is_empty() and offered is some(person) { return person }
-  spelling.pick_friend(trip.friends, text)
 }
 
 fn read_amount(text: Str) -> Amount {

@@ -1,5 +1,6 @@
 // The questions that are asked on the bottom line, and what their answers do.
 import unicode
+import ./answer { Answer, Wording, ask_for_currency, ask_for_friend, ask_for_rate }
 import ./app { App }
 import ./field
 import ./money { Currency, Money }
@@ -21,10 +22,6 @@ pub type Question =
 
 pub data Prompt { question: Question, draft: Text = "" }
 
-// If there's a `default`, it's what an empty answer means. One that `names_friend` is only shown,
-// and isn't read back as an answer, since two friends in an older file may look alike.
-pub data Wording { label: Text, hint: Text, default: Text = "", names_friend: Bool = false }
-
 pub fn wording(app: App, question: Question) -> Wording {
   match question {
     :cell | :new_payer | :new_amount => cell_wording(app)
@@ -36,7 +33,7 @@ pub fn wording(app: App, question: Question) -> Wording {
     :rename(person) => Wording {
       label: "New name",
       hint: "Their cells stay as they are.",
-      default: app.trip.friends[person],
+      offer: :text(app.trip.friends[person]),
     }
     :home_currency => Wording {
       label: "Home currency",
@@ -45,7 +42,7 @@ pub fn wording(app: App, question: Question) -> Wording {
       } else {
         "Three letters, like EUR. You'll repay each other in this."
       },
-      default: app.trip.home,
+      offer: :text(app.trip.home),
     }
     :confirm_home(home) => Wording {
       label: "Change {app.trip.home} to {home}",
@@ -54,7 +51,7 @@ pub fn wording(app: App, question: Question) -> Wording {
     :pay_line(line) => Wording {
       label: "Amount paid in {app.trip.home}",
       hint: "An empty answer means all of it.",
-      default: Money.units(line.cents).text(),
+      offer: :text(Money.units(line.cents).text()),
     }
     :payment(form) => form.wording(app.trip.value)
   }
@@ -65,16 +62,11 @@ fn cell_wording(app: App) -> Wording {
   currency = receipt.currency
   match app.field() {
     :title => Wording { label: "Receipt", hint: "What was it for?" }
-    :payer => Wording {
-      label: "Paid by",
-      hint: "The start of a name is enough.",
-      default: app.trip.friends[receipt.payer],
-      names_friend: true,
-    }
+    :payer => ask_for_friend("Paid by", receipt.payer)
     :amount => Wording { label: "Amount in {currency}", hint: "Leave out the tip." }
     :tip => Wording { label: "Tip in {currency}", hint: "An amount like 4.50, or 10%." }
-    :currency => Wording { label: "Currency", hint: "Three letters, like EUR.", default: currency }
-    :rate => Wording { label: "1 {currency} in {app.trip.home}", hint: "A rate like 1.085." }
+    :currency => ask_for_currency(currency)
+    :rate => ask_for_rate(currency, app.trip.home, none)
     :friend(person) => Wording {
       label: app.trip.friends[person],
       hint: "Shares like 2, a fixed amount of {currency} like =12.50, or nothing.",
@@ -88,8 +80,14 @@ pub fn ask(edit app: App, question: Question) { app.prompt = Prompt { question }
 pub fn edit_cell(edit app: App, start: Str? = none) {
   require app.has_receipts()
 
-  has_default = not cell_wording(app).default.is_empty()
-  current = if has_default { "" } else { app.field().text_in(app.trip.value, app.cursor.row) }
+  // A payer or a currency is replaced and not corrected, so there's nothing to start from.
+  field = app.field()
+  current = if field is :payer | :currency {
+    ""
+  } else {
+    field.text_in(app.trip.value, app.cursor.row)
+  }
+
   app.prompt = Prompt { question: :cell, draft: start else current }
 }
 
@@ -110,9 +108,7 @@ pub fn pay_line(edit app: App, index: Size, start: Str = "") {
 // After a Refusal, the prompt stays open so that the answer can be corrected.
 pub fn submit(edit app: App) {
   prompt = app.prompt else panic("a prompt is open")
-  typed = unicode.trim(prompt.draft)
-  asked = wording(app, prompt.question)
-  answer: Text = if typed.is_empty() and not asked.names_friend { asked.default } else { typed }
+  answer = Answer(unicode.trim(prompt.draft), wording(app, prompt.question).offer)
   next = apply(edit app, prompt.question, answer)
   app.prompt = next.map(question => Prompt { question })
 }
@@ -124,13 +120,20 @@ pub fn submit_and_move(edit app: App, rows: Int) {
   if app.prompt is none { app.move_to(start.row + rows, start.column) }
 }
 
+// The only friend that a cell offers is its own payer, so taking that offer changes nothing.
+fn enter_in_cell(edit app: App, answer: Answer) {
+  if answer is not :friend(_) { app.enter(answer.as_text()) }
+}
+
+spec fn is_yes(answer: Answer) -> Bool { answer is :text(text) and text.lower_ascii() == "yes" }
+
 // Returns the question that follows, if any.
-fn apply(edit app: App, question: Question, answer: Str) -> Question? {
+fn apply(edit app: App, question: Question, answer: Answer) -> Question? {
   // Once there are receipts or payments, the home currency changes only on a yes to a question that
   // names it.
   claim if old app.trip.receipts.size + old app.trip.payments.size > 0
       and app.trip.home != old app.trip.home {
-    question == :confirm_home(app.trip.home) and answer.lower_ascii() == "yes"
+    question == :confirm_home(app.trip.home) and is_yes(answer)
   }
 
   // The first answer costs me no rate, and nor does a second that isn't yes.
@@ -139,7 +142,7 @@ fn apply(edit app: App, question: Question, answer: Str) -> Question? {
   }
 
   claim if question is :confirm_home(home) {
-    if answer.lower_ascii() == "yes" { app.trip.home == home } else { app.trip == old app.trip }
+    if is_yes(answer) { app.trip.home == home } else { app.trip == old app.trip }
   }
 
   // Only a payment's last answer touches the trip, so Esc has nothing to take back.
@@ -149,34 +152,34 @@ fn apply(edit app: App, question: Question, answer: Str) -> Question? {
 
   match question {
     :cell => {
-      app.enter(answer)
+      enter_in_cell(edit app, answer)
       needs_rate = app.field() is :currency and app.trip.receipts[app.cursor.row].rate is none
       app.move_by(0, 1)
       if needs_rate { return :cell }
     }
     :new_title => {
-      app.add_receipt(answer)
+      app.add_receipt(answer.as_text())
       return :new_payer
     }
     :new_payer | :new_amount => {
-      app.enter(answer)
+      enter_in_cell(edit app, answer)
       app.move_by(0, 1)
       if question is :new_payer { return :new_amount }
     }
-    :new_friend => if not answer.is_empty() {
-      app.add_friend(answer)
+    :new_friend => if not answer.as_text().is_empty() {
+      app.add_friend(answer.as_text())
       return :new_friend
     }
-    :rename(person) => app.rename_friend(person, answer)
+    :rename(person) => app.rename_friend(person, answer.as_text())
     :home_currency => {
-      home = field.read_currency(answer)
+      home = field.read_currency(answer.as_text())
       if app.has_rates() and home != app.trip.home { return :confirm_home(home) }
       app.set_home(home)
       if app.trip.friends.is_empty() { return :new_friend }
     }
-    :confirm_home(home) => if answer.lower_ascii() == "yes" { app.set_home(home) }
+    :confirm_home(home) => if answer.as_text().lower_ascii() == "yes" { app.set_home(home) }
     :pay_line(line) => {
-      amount = field.read_amount_paid(answer)
+      amount = field.read_amount_paid(answer.as_text())
       app.record_payment(Payment {
         from: line.from,
         to: line.to,

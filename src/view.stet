@@ -182,11 +182,12 @@ fn message_line(app: App, hint: Str) {
 fn prompt_lines(edit app: App) {
   question = app.prompt?.question else panic("a prompt is open")
   wording = prompt.wording(app, question)
+  placeholder = wording.placeholder(app.trip.value)
   var is_submitted = false
   ui.row(gap: 1, () => {
     ui.label("{wording.label}:", style: Style { color: :cyan, bold: true }, width: :at_most(24))
     if edit app.prompt is some(open) {
-      is_submitted = ui.text_input("answer", edit open.draft, placeholder: wording.default)
+      is_submitted = ui.text_input("answer", edit open.draft, placeholder: placeholder)
     }
   })
 
