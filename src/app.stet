@@ -11,7 +11,7 @@ import ./payment { Payment, repaid_by }
 import ./prompt { Prompt }
 import ./receipt { Cell, Receipt }
 import ./repayments {
-  Repayment, Transfer, is_in_name_order, is_list_for, is_paid_on, is_shrunk, settles,
+  LineToPay, NamedLine, is_in_name_order, is_list_for, is_paid_on, is_shrunk, settles,
 }
 import ./sheet { Scroll }
 import ./spelling
@@ -148,7 +148,7 @@ pub fn App.has_rates(self) -> Bool { @has_receipts() or @has_payments() }
 pub fn App.has_changed(self) -> Bool { not @past.is_empty() or not @future.is_empty() }
 
 // The lines are in the order that they're kept in, which isn't how they're shown.
-pub fn App.still_to_pay(self) -> List<Repayment> {
+pub fn App.still_to_pay(self) -> List<LineToPay> {
   claim is_list_for(balances_of(@ledger.value), result)
   claim if @trip.payments.is_empty() {
     result == repayments.plan(@ledger.value.balances())
@@ -161,7 +161,7 @@ pub fn App.still_to_pay(self) -> List<Repayment> {
   repayments.keep_or_plan(@trip.kept_list, balances)
 }
 
-pub fn App.repayments(self) -> List<Transfer> {
+pub fn App.repayments(self) -> List<NamedLine> {
   claim settles(result, @trip.friends, @ledger.value.balances())
   claim is_in_name_order(result)
 
@@ -398,7 +398,7 @@ pub fn App.record_payment(edit self, payment: Payment) {
       and @ledger.accounts[person].repaid == account.repaid + repaid_by(person, payment)
   }
 
-  // Paying a listed repayment, in whole or in part, changes no other line.
+  // Paying a line, in whole or in part, changes no other line.
   claim if (old self).still_to_pay() returns old_list {
     if @still_to_pay() returns new_list {
       every index, line in old_list {

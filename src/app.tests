@@ -63,7 +63,7 @@ test "removing a friend doesn't bring back an old list that had them" {
   app.change(
     trip => trip.add_payment(
       dollars(3, 0, 30),
-      [Repayment { from: 4, to: 0, cents: 500 }] + hotel_after_30().trip.kept_list,
+      [LineToPay { from: 4, to: 0, cents: 500 }] + hotel_after_30().trip.kept_list,
     )
   )
 
@@ -101,7 +101,7 @@ type Step =
   | reopen
 
 // Pays this line, and returns what the list should then be.
-fn App.pay(edit self, index: Size, cents: Int, is_abroad: Bool) -> List<Transfer> {
+fn App.pay(edit self, index: Size, cents: Int, is_abroad: Bool) -> List<NamedLine> {
   var lines = @repayments()
   from = @trip.friends.find(lines[index].payer) else panic("the payer is a friend")
   to = @trip.friends.find(lines[index].receiver) else panic("the receiver is a friend")
@@ -118,7 +118,7 @@ fn App.pay(edit self, index: Size, cents: Int, is_abroad: Bool) -> List<Transfer
 }
 
 // Returns what the list should be after the step, or none if it may be a new one.
-fn App.take_step(edit self, step: Step, new_name: Str) -> List<Transfer>? {
+fn App.take_step(edit self, step: Step, new_name: Str) -> List<NamedLine>? {
   var lines = @repayments()
   match step {
     :pay_part(line, cents) | :pay_abroad(line, cents) => if not lines.is_empty() {

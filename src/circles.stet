@@ -1,5 +1,5 @@
 // Finds circles: groups of friends whose balances cancel out, so that they can settle among
-// themselves. A circle takes one payment fewer than it has members, so more circles make a shorter
+// themselves. A circle takes one line fewer than it has members, so more circles make a shorter
 // list.
 
 // The search looks at every subset of those who aren't square, so each person doubles its time.

@@ -6,7 +6,7 @@ import ./field
 import ./money { Currency, Money }
 import ./payment { Payment }
 import ./payment_form { Form }
-import ./repayments { Repayment }
+import ./repayments { LineToPay }
 
 pub type Question =
   | cell  // The one at the cursor, which stays there until the prompt closes.
@@ -17,7 +17,7 @@ pub type Question =
   | rename(Size)
   | home_currency
   | confirm_home(Currency)
-  | pay_line(Repayment)
+  | pay_line(LineToPay)
   | payment(Form)
 
 pub data Prompt { question: Question, draft: Text = "" }

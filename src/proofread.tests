@@ -230,7 +230,7 @@ fn selected_entry(app: App) -> Text {
 fn check_repayments(lines: [Text], selection: Str, app: App, ledger: Ledger) {
   trip = app.trip.value
   texts = entry_texts(trip)
-  transfers = texts[..texts.size - trip.payments.size]
+  to_pay = texts[..texts.size - trip.payments.size]
   var expected = List<Text>(), marked = List<Text>()
   left_out = ledger.outcomes.count(outcome => outcome is :left_out(_))
   unpaid = trip.payments.count(payment => payment.value.worth() is none)
@@ -246,20 +246,20 @@ fn check_repayments(lines: [Text], selection: Str, app: App, ledger: Ledger) {
     expected.push("This leaves out {marked.join(", and ")}. Don't pay yet.")
   }
 
-  expected.push(match transfers.size {
+  expected.push(match to_pay.size {
     0 => "Nobody owes anything."
     1 => "1 payment squares everyone:"
-    else => "{transfers.size} payments square everyone:"
+    else => "{to_pay.size} payments square everyone:"
   })
 
-  expected.extend(transfers)
+  expected.extend(to_pay)
   for index, payment in trip.payments {
     if index == 0 {
       expected.push("{trip.payments.size.with_noun("payment", "payments")} made:")
     }
 
     if payment.value.worth() is none { expected.push("!") }
-    expected.push(texts[transfers.size + index])
+    expected.push(texts[to_pay.size + index])
   }
 
   expect selection == squeezed(selected_entry(app))

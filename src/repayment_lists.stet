@@ -5,7 +5,7 @@ import extra/tui { Run, Style }
 import ./app { App }
 import ./money { show_cents }
 import ./payment { Payment }
-import ./repayments { Transfer }
+import ./repayments { NamedLine }
 import ./trip { Trip }
 
 // The left margin has room for a mark, and the right one for an arrow.
@@ -14,13 +14,12 @@ const margin = 2
 // A shorter page needs its blank lines for the lists.
 const min_spacious_height = 12
 
-// A row of the screen.
-data Line { text: Text = "", style: Style = Style {}, is_marked: Bool = false }
+data ScreenLine { text: Text = "", style: Style = Style {}, is_marked: Bool = false }
 
 // What the lists are laid out from. `gap` is the number of blank lines around a heading.
-data Layout { trip: read Trip, to_pay: [Transfer], cursor: Size, width: Size, gap: Size }
+data Layout { trip: read Trip, to_pay: [NamedLine], cursor: Size, width: Size, gap: Size }
 
-pub fn show(edit app: App, to_pay: [Transfer]) {
+pub fn show(edit app: App, to_pay: [NamedLine]) {
   ui.canvas((edit frame) => {
     trip = app.trip
     layout = Layout {
@@ -57,16 +56,16 @@ pub fn show(edit app: App, to_pay: [Transfer]) {
 
 fn Layout.count(self) -> Size { @to_pay.size + @trip.payments.size }
 
-fn Layout.blank_lines(self) -> List<Line> { List.filled(@gap, Line {}) }
+fn Layout.blank_lines(self) -> List<ScreenLine> { List.filled(@gap, ScreenLine {}) }
 
-fn Layout.wrap(self, text: Str, style: Style) -> List<Line> {
+fn Layout.wrap(self, text: Str, style: Style) -> List<ScreenLine> {
   tui.wrap([Run { text }], @width)
-    .map(runs => Line { text: runs.map(run => run.text).join("").trim_end(), style })
+    .map(runs => ScreenLine { text: runs.map(run => run.text).join("").trim_end(), style })
 }
 
-fn Layout.notices(self, receipts: Size) -> List<Line> {
+fn Layout.notices(self, receipts: Size) -> List<ScreenLine> {
   payments = @trip.uncounted_payments()
-  var left_out = List<Text>(), lines = List<Line>()
+  var left_out = List<Text>(), lines = List<ScreenLine>()
   if receipts > 0 {
     left_out.push("{receipts.with_noun("receipt", "receipts")}, marked ! in the grid")
   }
@@ -96,7 +95,7 @@ fn Layout.follow_cursor(self, last_top: Size, room: Size) -> Size {
 }
 
 // The whole entries that fit. If none does, the first is shown without its heading.
-fn Layout.in_view(self, top: Size, room: Size) -> List<List<Line>> {
+fn Layout.in_view(self, top: Size, room: Size) -> List<List<ScreenLine>> {
   var entries = @entries(top, room)
   while entries.size > 1 and entries.sum(lines => lines.size) > room { _ = entries.pop() }
   if entries[0].size > room {
@@ -108,7 +107,7 @@ fn Layout.in_view(self, top: Size, room: Size) -> List<List<Line>> {
 }
 
 // The lines for each of at most `limit` entries. Only these are laid out, since there may be many.
-fn Layout.entries(self, top: Size, limit: Size) -> List<List<Line>> {
+fn Layout.entries(self, top: Size, limit: Size) -> List<List<ScreenLine>> {
   (end, split) = (min(top + limit, @count()), @to_pay.size)
   to_pay = @to_pay[min(top, split)..min(end, split)].map(line => line_cells(line, @trip.home))
   made = @trip.payments[max(top - split, 0)..max(end - split, 0)].map(
@@ -121,7 +120,7 @@ fn Layout.entries(self, top: Size, limit: Size) -> List<List<Line>> {
 
 // A table's rows would run together if they wrapped, so then each gets a paragraph instead.
 // `first` is the first row's position on the page, and its lines begin with the heading.
-fn Layout.list(self, heading: Str, rows: [List<Text>], first: Size) -> List<List<Line>> {
+fn Layout.list(self, heading: Str, rows: [List<Text>], first: Size) -> List<List<ScreenLine>> {
   table_text = unicode.format_table(rows, [:left, :left, :left, :right])
   aligned = table_text.lines()
   is_table = aligned.all(line => tui.display_width(line) <= @width)
@@ -137,12 +136,12 @@ fn Layout.list(self, heading: Str, rows: [List<Text>], first: Size) -> List<List
     } else if is_table {
       lines
     } else {
-      [Line {}] + lines
+      [ScreenLine {}] + lines
     }
   })
 }
 
-fn line_cells(line: Transfer, home: Str) -> List<Text> {
+fn line_cells(line: NamedLine, home: Str) -> List<Text> {
   [line.payer, "pays", line.receiver, "{show_cents(line.cents)} {home}"]
 }
 

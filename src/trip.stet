@@ -6,7 +6,7 @@ import ./alphabet
 import ./money { Currency, Rate, no_tip }
 import ./payment { Payment }
 import ./receipt { Cell, Receipt }
-import ./repayments { Repayment }
+import ./repayments { LineToPay }
 import ./spelling { file_key, sort_key, visible_key }
 
 pub type Names = List<Text> where are_distinct_names(it), "can't have a blank or repeated name"
@@ -23,7 +23,7 @@ pub type Trip {
   pub readonly receipts: List<Frozen<Receipt>>,
   pub readonly payments: List<Frozen<Payment>> = [],  // Oldest first.
   // What was still to pay when the latest payment was recorded. Other changes may have outdated it.
-  pub readonly kept_list: List<Repayment> = [],
+  pub readonly kept_list: List<LineToPay> = [],
 }
   claim every receipt in @receipts {
     receipt.cells.size == @friends.size and receipt.payer < @friends.size
@@ -379,7 +379,7 @@ fn Trip.can_hold(self, payment: Payment) -> Bool {
     and (payment.currency != @home or payment.rate == 1)
 }
 
-pub fn Trip.add_payment(edit self, take payment: Payment, take kept_list: List<Repayment> = []) {
+pub fn Trip.add_payment(edit self, take payment: Payment, take kept_list: List<LineToPay> = []) {
   require @can_hold(payment)
 
   claim changes_only_payments(old self, self) and @payments == old @payments + [Frozen.of(payment)]

@@ -2,7 +2,7 @@
 part of repayments
 
 // `after` is the balances once `cents` of this line has been paid.
-pub spec fn is_moved_by(line: Repayment, cents: Int, before: [Int], after: [Int]) -> Bool {
+pub spec fn is_moved_by(line: LineToPay, cents: Int, before: [Int], after: [Int]) -> Bool {
   after.size == before.size and every person, balance in before {
     after[person]
       == balance
@@ -12,11 +12,11 @@ pub spec fn is_moved_by(line: Repayment, cents: Int, before: [Int], after: [Int]
 }
 
 pub proof fn shrunk_list_holds(
-  lines: [Repayment],
+  lines: [LineToPay],
   balances: [Int],
   index: Int,
   cents: Int,
-  shrunk: [Repayment],
+  shrunk: [LineToPay],
   moved: [Int],
 ) {
   require is_list_for(balances, lines) and is_shrunk(lines, index, cents, shrunk)
@@ -36,7 +36,7 @@ pub proof fn shrunk_list_holds(
 }
 
 // Nobody both pays and is paid, so each of someone's lines counts toward their total.
-proof fn within_totals(lines: [Repayment], balances: [Int], person: Int) {
+proof fn within_totals(lines: [LineToPay], balances: [Int], person: Int) {
   require 0 <= person < balances.size and every line in lines { goes_up(line, balances) }
 
   claim if balances[person] < 0 {
@@ -55,7 +55,7 @@ proof fn within_totals(lines: [Repayment], balances: [Int], person: Int) {
 }
 
 // Paying the first line squares at least one person, and leaves a list for the others.
-proof fn fewer_than_people(lines: [Repayment], balances: [Int]) {
+proof fn fewer_than_people(lines: [LineToPay], balances: [Int]) {
   require is_list_for(balances, lines)
 
   claim lines.is_empty() or lines.size < balances.count(balance => balance != 0)
