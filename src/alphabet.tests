@@ -46,7 +46,7 @@ test "anything else goes by its Unicode number" {
   ])
 }
 
-// Each character, and the place in the alphabet that the ticket gives it.
+// Each character, and its place in the alphabet, as README.md orders the friends.
 const letters: List<(Text, Int)> = [
   (" ", 0),
   ("a", 1),

@@ -21,7 +21,7 @@ import ./trip {
 }
 
 // A report cuts a title or a name to this, so that it can't crowd out the grid.
-const max_title_width = 20
+const max_reported_width = 20
 
 pub table Page | title: Str {
   receipts     | "Receipts"
@@ -141,8 +141,7 @@ pub fn App.has_receipts(self) -> Bool { not @trip.receipts.is_empty() }
 
 pub fn App.has_payments(self) -> Bool { not @trip.payments.is_empty() }
 
-// Whether a new home currency would have rates to clear.
-pub fn App.has_rates(self) -> Bool { @has_receipts() or @has_payments() }
+pub fn App.has_receipts_or_payments(self) -> Bool { @has_receipts() or @has_payments() }
 
 // Whether this run has changed the trip, even if that's been undone since.
 pub fn App.has_changed(self) -> Bool { not @past.is_empty() or not @future.is_empty() }
@@ -312,13 +311,16 @@ pub fn App.remove_receipt(edit self) {
   claim @trip.receipts == (old @trip.receipts).without(old @cursor.row)
 
   row = @cursor.row
-  title = unicode.truncate(@trip.receipts[row].title, max_title_width)
+  title = unicode.truncate(@trip.receipts[row].title, max_reported_width)
   @change(trip => trip.remove_receipt(row), report: "Removed row {row + 1}: {title}.")
 }
 
 pub fn App.set_home(edit self, home: Currency) {
   report = "Changed the home currency from {@trip.home} to {home}, and cleared the rates."
-  @change(trip => trip.set_home(home), report: if @has_rates() { report } else { none })
+  @change(
+    trip => trip.set_home(home),
+    report: if @has_receipts_or_payments() { report } else { none },
+  )
 }
 
 pub fn App.add_friend(edit self, name: Str) {
@@ -382,8 +384,8 @@ pub fn App.remove_friend(edit self, person: Size) {
 }
 
 fn App.describe(self, payment: Payment) -> Text {
-  sender = unicode.truncate(@trip.friends[payment.from], max_title_width)
-  receiver = unicode.truncate(@trip.friends[payment.to], max_title_width)
+  sender = unicode.truncate(@trip.friends[payment.from], max_reported_width)
+  receiver = unicode.truncate(@trip.friends[payment.to], max_reported_width)
   "{sender} paid {receiver} {money.show_cents(payment.amount.units)} {payment.currency}"
 }
 

@@ -183,13 +183,13 @@ pub fn Ledger.total(self) -> Int { @accounts.sum(account => account.paid) }
 pub fn Ledger.left_out_count(self) -> Size { @outcomes.count(outcome => outcome is :left_out(_)) }
 
 // However long the trip, rounding never costs me more than a cent over a friend who had the same.
-pub proof fn alike_pay_alike(trip: Trip, ledger: Ledger, left: Size, right: Size) {
-  require is_ledger_of(trip, ledger) and left < right < trip.friends.size
-  require every receipt in trip.receipts { receipt.cells[left] == receipt.cells[right] }
+pub proof fn alike_pay_alike(trip: Trip, ledger: Ledger, earlier: Size, later: Size) {
+  require is_ledger_of(trip, ledger) and earlier < later < trip.friends.size
+  require every receipt in trip.receipts { receipt.cells[earlier] == receipt.cells[later] }
 
-  claim -1 <= ledger.accounts[left].used - ledger.accounts[right].used <= 1
+  claim -1 <= ledger.accounts[earlier].used - ledger.accounts[later].used <= 1
 
-  alike_alternate(trip, ledger.outcomes, ledger.outcomes.size, left, right)
+  alike_alternate(trip, ledger.outcomes, ledger.outcomes.size, earlier, later)
 }
 
 // A friend who has no part in any receipt or payment owes nothing, and moves nobody else's cent.

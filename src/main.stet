@@ -32,7 +32,7 @@ fn try_to_save(edit state: State) {
   state.file.save(state.app.trip) catch e { state.save_error = "{e}" }
 }
 
-// A save that fails is tried again, with a warning on the screen until it works.
+// A save that fails is tried again, and its error is kept until one works.
 fn autosave(edit state: State) {
   // No timer runs while the program is suspended, so Ctrl-Z saves first, and is then passed on.
   ui.intercept_keys(event => {
@@ -48,7 +48,9 @@ fn autosave(edit state: State) {
   } else if ui.every("save", save_delay) {
     try_to_save(edit state)
   }
+}
 
+fn show_save_warning(state: State) {
   if state.save_error is some(reason) {
     ui.text("Not saved: {reason}", style: Style { color: :red, bold: true, reverse: true })
   }
@@ -60,8 +62,10 @@ fn run_on_screen(edit state: State) -> ui.Ending {
   options = ui.Options { uses_mouse: false, uses_alt: false }
   (ending, received) = terminal.full_screen(time_to_stop, screen => with ScreenIo = screen.io() {
     ui.run(edit state, options, (edit draft, edit provider) => with ui.View = edit provider {
-      // The warning goes at the top, since a short screen cuts off what's at the bottom.
       autosave(edit draft)
+
+      // The warning goes at the top, since a short screen cuts off what's at the bottom.
+      show_save_warning(draft)
       view.show(edit draft.app)
     })
   })

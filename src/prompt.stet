@@ -37,7 +37,7 @@ pub fn wording(app: App, question: Question) -> Wording {
     }
     :home_currency => Wording {
       label: "Home currency",
-      hint: if app.has_rates() {
+      hint: if app.has_receipts_or_payments() {
         "Changing this clears the rates, for you to enter again."
       } else {
         "Three letters, like EUR. You'll repay each other in this."
@@ -173,7 +173,7 @@ fn apply(edit app: App, question: Question, answer: Answer) -> Question? {
     :rename(person) => app.rename_friend(person, answer.as_text())
     :home_currency => {
       home = field.read_currency(answer.as_text())
-      if app.has_rates() and home != app.trip.home { return :confirm_home(home) }
+      if app.has_receipts_or_payments() and home != app.trip.home { return :confirm_home(home) }
       app.set_home(home)
       if app.trip.friends.is_empty() { return :new_friend }
     }

@@ -11,7 +11,7 @@ test "a leftover cent goes to each person in turn" {
   expect rota.cents(1000, [1, 1, 1]) == [333, 334, 333]
 }
 
-test "two who take a cent together keep their order, even if that's right to left" {
+test "two who take a cent together keep their order, even if the one who was added later is ahead" {
   var rota = Rota.new(3)
   expect rota.cents(2, [1, 1, 1]) == [1, 1, 0]
   expect rota.cents(2, [1, 1, 1]) == [1, 0, 1]

@@ -1,23 +1,24 @@
 // Why taking turns keeps two friends who share alike within a cent of each other.
 part of ledger
 
-// The one on the left has either paid the same and is next, or has paid a cent more and isn't.
-proof fn alike_alternate(trip: Trip, outcomes: [Outcome], rows: Int, left: Int, right: Int) {
+// The one who was added earlier has either paid the same and is next, or has paid a cent more and
+// isn't.
+proof fn alike_alternate(trip: Trip, outcomes: [Outcome], rows: Int, earlier: Int, later: Int) {
   require follows_rules(trip, outcomes) and 0 <= rows <= outcomes.size
-  require 0 <= left < right < trip.friends.size
-  require every receipt in trip.receipts { receipt.cells[left] == receipt.cells[right] }
+  require 0 <= earlier < later < trip.friends.size
+  require every receipt in trip.receipts { receipt.cells[earlier] == receipt.cells[later] }
 
-  claim has_waited_longer(right, left, outcomes[..rows])
-    != has_waited_longer(left, right, outcomes[..rows])
-  claim outcomes[..rows].sum(outcome => used_by(left, outcome))
-      - outcomes[..rows].sum(outcome => used_by(right, outcome))
-    == if has_waited_longer(left, right, outcomes[..rows]) { 0 } else { 1 }
+  claim has_waited_longer(later, earlier, outcomes[..rows])
+    != has_waited_longer(earlier, later, outcomes[..rows])
+  claim outcomes[..rows].sum(outcome => used_by(earlier, outcome))
+      - outcomes[..rows].sum(outcome => used_by(later, outcome))
+    == if has_waited_longer(earlier, later, outcomes[..rows]) { 0 } else { 1 }
   decreases rows
 
   if rows > 0 {
     row = rows - 1
-    alike_alternate(trip, outcomes, row, left, right)
-    alike_in_row(trip.receipts[row].value, outcomes[row], outcomes[..row], left, right)
+    alike_alternate(trip, outcomes, row, earlier, later)
+    alike_in_row(trip.receipts[row].value, outcomes[row], outcomes[..row], earlier, later)
   }
 }
 
