@@ -2,14 +2,14 @@
 // differences between two names. All of them ignore case, and whether an accented letter is one
 // character or two.
 //
-//   Key              Used for                       Also ignores
-//   file_key         the names in a file            spaces at either end
-//   visible_key      a new name, or a blank one     all spacing, and invisible characters
-//   rejoined_key     a whole name in an answer      those, even between a letter and its accent
-//   accentless_key   other answers, and headings    those, and accents
-//   sort_key         the order of the friends       the kind of space, invisible characters, accents
+//   Key             Used for                     Also ignores
+//   file_key        the names in a file          spaces at either end
+//   visible_key     a new name, or a blank one   spacing, and invisible characters
+//   rejoined_key    a whole name in an answer    those, even between a letter and its accent
+//   accentless_key  other answers, and headings  those, and accents
+//   sort_key        the order of the friends     kinds of space, invisible characters and accents
 //
-// "All spacing" is the kind and the number of the spaces. Two words never match one.
+// Spacing is the kind and the number of the spaces, so "Jo Lee" never matches "JoLee".
 import text_search
 import unicode
 import extra/tui
